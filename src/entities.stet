@@ -1,0 +1,45 @@
+// The people, agencies and companies that the desk is researching.
+import error
+import json { Json }
+import sql { Row }
+import unicode
+import server/db { Page, Tx }
+import server/http { Created }
+import server/row_ids { Id }
+import server/verbs { Verbs }
+import ./access { Entities, Member }
+import ./fields { Label, Paging }
+
+pub fn add_routes(edit router: http.Router<Text>) {
+  router.change("POST /entities", add_entity)
+  router.read("GET /entities", list_entities)
+}
+
+pub type Kind = person | agency | company
+pub Kind is Json
+pub Kind is Row
+
+pub data Entity is Json, Row { id: Id<Entities>, kind: Kind, name: Text }
+
+fn name_key(name: Str) -> Text { unicode.name_key(name).words().list().join(" ") }
+
+data NewEntity is Json { kind: Kind, name: Label }
+
+// Someone who was entered twice would have their terms split, which would hide their overlaps.
+fn add_entity(member: Member, edit tx: Tx, new: NewEntity) -> Created<Entity> {
+  added = tx.execute_one<Entity>("""
+    insert into {access.entities(member)} (kind, name, name_key)
+    values ({new.kind}, {new.name}, {name_key(new.name)})
+    on conflict (kind, name_key) do nothing returning *
+    """)
+  Created(added else fail error.conflict("That name is already entered.", code: "name_taken"))
+}
+
+data Filter is http.Query { kind: Kind? = none, name: Label? = none }
+
+fn list_entities(member: Member, filter: Filter, paging: Paging) -> Page<Entity> {
+  var rows = access.entities(member)
+  if filter.kind is some(kind) { rows = rows.where("kind = {kind}") }
+  if filter.name is some(part) { rows = rows.where("strpos(name_key, {name_key(part)}) > 0") }
+  db.page<Entity>(rows, "id", paging.page())
+}
