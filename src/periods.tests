@@ -1,0 +1,46 @@
+fn days_of(text: Str) -> Text {
+  period = Period.read(text) else return "refused"
+  "{Date.from_day_number(period.days.first)} {Date.from_day_number(period.days.last)}"
+}
+
+test "every bare year runs from its first day to its last" {
+  for number in 1..=9998 {
+    year = number.zero_pad(4)
+    expect days_of(year) == "{year}-01-01 {year}-12-31"
+  }
+}
+
+test "a month is all of its days, and a day is itself" {
+  expect days_of("2019-02") == "2019-02-01 2019-02-28"
+  expect days_of("2020-02") == "2020-02-01 2020-02-29"
+  expect days_of("2019-12") == "2019-12-01 2019-12-31"
+  expect days_of("2019-03-14") == "2019-03-14 2019-03-14"
+}
+
+test "a season covers both of its usual meanings" {
+  expect days_of("Spring 2019") == "2019-03-01 2019-06-22"
+  expect days_of("summer 2019") == "2019-06-01 2019-09-24"
+  expect days_of(each("autumn 2019", "fall 2019")) == "2019-09-01 2019-12-23"
+  expect days_of("winter 2018/2019") == "2018-12-01 2019-03-21"
+}
+
+test "a range includes all of both its ends" {
+  expect days_of("2018-11..2019") == "2018-11-01 2019-12-31"
+  expect days_of("spring 2019..2019-07-04") == "2019-03-01 2019-07-04"
+}
+
+expect Period.read("undated")?.days == all_time
+
+test "a period that's ambiguous or doesn't exist is refused" {
+  for text in [
+    "", "19", "+019", "20190", "0000", "9999", "9999-12-31", "2019-", "2019-3", "2019-13",
+    "2019-02-29", "spring", "winter 2019", "winter 2018/2020", "spring 2018/2019", "2020..2019",
+    "2019..", "..2019", "2018..2019..2020", "undated..2019", " 2019",
+  ] {
+    expect days_of(text) == "refused"
+  }
+}
+
+test "a period keeps its words" (text: Text) {
+  if Period.read(text) is some(period) { expect "{period}" == text }
+}
