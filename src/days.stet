@@ -13,3 +13,8 @@ pub data Span { first: Day, last: Day } where first <= last
 pub const all_time = Span { first: long_ago, last: far_future }
 
 pub spec fn Span.has(self, day: Int) -> Bool { @first <= day <= @last }
+
+pub fn Span.shared_with(self, other: Span) -> Span? {
+  (first, last) = (max(@first, other.first), min(@last, other.last))
+  if first <= last { Span { first, last } } else { none }
+}

@@ -1,0 +1,58 @@
+// Statements for the other tests.
+import ./days { Span }
+import ./narrowing { Says, Statement, Tenure }
+import ./periods { Period }
+
+pub fn span(period: Str) -> Span { (Period.read(period) else panic("not a period")).days }
+
+pub fn said(says: Says, period: Str, record_id: Int = 0) -> Statement {
+  Statement { record_id, says, days: span(period) }
+}
+
+// ## A small world
+// Sources only name days 2 to 6, so trying days 0 to 8 tries everything that could have happened.
+
+pub const last_day = 8
+
+type NamedDay = Int where 2 <= it <= 6
+pub data Remark { says: Says, one_end: NamedDay, other_end: NamedDay }
+
+pub fn statements_of(remarks: [Remark]) -> List<Statement> {
+  List.filled_by(remarks.size, at => {
+    Remark { says, one_end, other_end } = remarks[at]
+    days = Span { first: min(one_end, other_end), last: max(one_end, other_end) }
+    Statement { record_id: at, says, days }
+  })
+}
+
+// A statement holds if it's true of at least one day of its period.
+fn holds(statement: Statement, start: Int, end: Int) -> Bool {
+  for day in statement.days.first..=statement.days.last {
+    is_true = match statement.says {
+      :started_in => start == day
+      :started_by => start <= day
+      :started_no_earlier_than | :awarded_no_earlier_than => start >= day
+      :ended_in => end == day
+      :ended_by | :awarded_by => end <= day
+      :ended_no_earlier_than => end >= day
+      :serving_in | :serving_by => start <= day <= end
+      :awarded_in => start == day and end <= statement.days.last
+    }
+
+    if is_true { return true }
+  }
+
+  false
+}
+
+// A slow model of narrowing, which tries every start and end.
+pub fn tenures_allowed_by(statements: [Statement]) -> List<Tenure> {
+  var tenures = List<Tenure>()
+  for start in 0..=last_day {
+    for end in start..=last_day {
+      if statements.all(each => holds(each, start, end)) { tenures.push(Tenure { start, end }) }
+    }
+  }
+
+  tenures
+}
