@@ -1,4 +1,4 @@
-// Runs of whole days.
+// Runs and sets of whole days.
 import time
 
 pub type Day = time.DayNumber
@@ -17,4 +17,64 @@ pub spec fn Span.has(self, day: Int) -> Bool { @first <= day <= @last }
 pub fn Span.shared_with(self, other: Span) -> Span? {
   (first, last) = (max(@first, other.first), min(@last, other.last))
   if first <= last { Span { first, last } } else { none }
+}
+
+// Any set of days. Its spans are in no order, and may overlap.
+pub data DaySet { spans: List<Span> }
+
+pub spec fn DaySet.has(self, day: Int) -> Bool {
+  any span in @spans { span.has(day) }
+}
+
+// Some day in the set, or none if it's empty.
+pub fn DaySet.any_day(self) -> Day? {
+  claim if result is some(day) {
+    @has(day)
+  } else {
+    every day: Day { not @has(day) }
+  }
+
+  @spans.first()?.first
+}
+
+fn DaySet.without_span(self, gap: Span) -> DaySet {
+  claim every day: Day { result.has(day) == (@has(day) and not gap.has(day)) }
+
+  var left = DaySet { spans: [] }
+  for at, span in @spans {
+    invariant every day: Day {
+      left.has(day) == (not gap.has(day) and any done in @spans[..at] { done.has(day) })
+    }
+
+    if span.first < gap.first {
+      left.spans.push(Span { first: span.first, last: min(span.last, gap.first - 1) })
+    }
+
+    if span.last > gap.last {
+      left.spans.push(Span { first: max(span.first, gap.last + 1), last: span.last })
+    }
+  }
+
+  left
+}
+
+pub fn DaySet.without(self, other: DaySet) -> DaySet {
+  claim every day: Day { result.has(day) == (@has(day) and not other.has(day)) }
+
+  var left = self
+  for at, gap in other.spans {
+    invariant every day: Day {
+      left.has(day) == (@has(day) and not any done in other.spans[..at] { done.has(day) })
+    }
+
+    left = left.without_span(gap)
+  }
+
+  left
+}
+
+pub fn DaySet.shared_with(self, other: DaySet) -> DaySet {
+  claim every day: Day { result.has(day) == (@has(day) and other.has(day)) }
+
+  @without(@without(other))
 }

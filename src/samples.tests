@@ -56,3 +56,13 @@ pub fn tenures_allowed_by(statements: [Statement]) -> List<Tenure> {
 
   tenures
 }
+
+// Leaves out each remark that contradicts the ones before it.
+pub fn consistent_statements(remarks: [Remark]) -> List<Statement> {
+  var kept = List<Statement>()
+  for statement in statements_of(remarks) {
+    if not tenures_allowed_by(kept + [statement]).is_empty() { kept.push(statement) }
+  }
+
+  kept
+}
