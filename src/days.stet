@@ -37,6 +37,15 @@ pub fn DaySet.any_day(self) -> Day? {
   @spans.first()?.first
 }
 
+// Whether it has a day from `first` to `last`, which may be an empty range.
+pub fn DaySet.has_any(self, first: Int, last: Int) -> Bool {
+  claim every day: Day {
+    if first <= day <= last and @has(day) { result }
+  }
+
+  @spans.any(span => max(span.first, first) <= min(span.last, last))
+}
+
 fn DaySet.without_span(self, gap: Span) -> DaySet {
   claim every day: Day { result.has(day) == (@has(day) and not gap.has(day)) }
 

@@ -83,3 +83,61 @@ pub fn Question.answer(self) -> Overlap {
   proof days_decide(self, hit, miss)
   if hit is none { :ruled_out } else if miss is none { :certain } else { :possible }
 }
+
+// ## The dates to confirm
+// A date needs confirming if two allowed histories differ only in it, and just one of them
+// overlaps.
+
+pub data OpenEnds { start: Bool, end: Bool }
+
+// The lists are in the same order as the question's.
+pub data ToConfirm { award: Bool, appointments: List<OpenEnds>, directorships: List<OpenEnds> }
+
+pub spec fn ends_agree(open: [OpenEnds], one: [Tenure], other: [Tenure]) -> Bool {
+  open.size == one.size and open.size == other.size and every at, ends in open {
+    (not ends.start or one[at].start == other[at].start)
+      and (not ends.end or one[at].end == other[at].end)
+  }
+}
+
+pub spec fn ToConfirm.agree(self, one: History, other: History) -> Bool {
+  (not @award or one.awarded == other.awarded)
+    and ends_agree(@appointments, one.appointments, other.appointments)
+    and ends_agree(@directorships, one.directorships, other.directorships)
+}
+
+// A start or an end matters if it could fall on either side of a day that may be an overlap, unless
+// another term in the same seat surely covers that day.
+fn open_ends(terms: [Limits], possible_days: DaySet) -> List<OpenEnds> {
+  claim result.size == terms.size
+  claim every day: Day {
+    if possible_days.has(day) and not is_sure(terms, day) { names_all_around(result, terms, day) }
+  }
+
+  undecided = possible_days.without(surely_serving(terms))
+  terms.map(term => OpenEnds {
+    start: undecided.has_any(term.start.first, term.start.last - 1),
+    end: undecided.has_any(term.end.first + 1, term.end.last),
+  })
+}
+
+pub fn Question.to_confirm(self) -> ToConfirm {
+  claim result.appointments.size == @appointments.size
+    and result.directorships.size == @directorships.size
+
+  // Confirming these dates settles the question, whatever the others turn out to be.
+  claim every one: History {
+    every other: History {
+      if @allows(one) and @allows(other) and result.agree(one, other) {
+        one.overlaps() == other.overlaps()
+      }
+    }
+  }
+
+  possible_days = @possible_days()
+  ToConfirm {
+    award: @award.first < @award.last and @answer() is :possible,
+    appointments: open_ends(@appointments, possible_days),
+    directorships: open_ends(@directorships, possible_days),
+  }
+}

@@ -45,6 +45,24 @@ test "both seats have to be held on the same day" {
   expect question.answer() == :ruled_out
 }
 
+const settled = OpenEnds { start: false, end: false }
+
+test "only the vague dates that matter need confirming" {
+  expect on_board("2019-05-02", [term("2019", "2022")]).to_confirm() == ToConfirm {
+    award: false,
+    appointments: [settled],
+    directorships: [OpenEnds { start: true, end: false }],
+  }
+
+  expect on_board("2019", [term("2019-05-02", "2022")]).to_confirm()
+    == ToConfirm { award: true, appointments: [settled], directorships: [settled] }
+}
+
+test "a vague date doesn't matter if another term covers it" {
+  question = on_board("2019", [term("2015", "2019-02"), term("2018", "2019-09")])
+  expect question.to_confirm().directorships == [settled, OpenEnds { start: false, end: true }]
+}
+
 // ## A slow model
 // It tries every history of a small world, with two terms in one seat and one in the other.
 
@@ -82,4 +100,26 @@ test "the answer agrees with trying every history" (world: World) {
   outcomes = world.histories().values()
   expect (world.question().answer() is :certain) == not outcomes.has(false)
   expect (world.question().answer() is :ruled_out) == not outcomes.has(true)
+}
+
+fn can_change_the_outcome(histories: Map<[Int; 7], Bool>, date: Int) -> Bool {
+  var outcomes = Map<[Int; 7], Bool>()
+  for history, overlaps in histories {
+    var other_dates = history
+    other_dates[date] = 0
+    if outcomes.get_or_insert(other_dates, overlaps) != overlaps { return true }
+  }
+
+  false
+}
+
+test "a date needs confirming exactly if changing it alone can change the outcome" (world: World) {
+  to_confirm = world.question().to_confirm()
+  var named: List<Bool> = [to_confirm.award]
+  for ends in to_confirm.appointments + to_confirm.directorships {
+    named.extend([ends.start, ends.end])
+  }
+
+  histories = world.histories()
+  expect named == List.filled_by(7, date => can_change_the_outcome(histories, date))
 }

@@ -101,3 +101,10 @@ proof fn days_decide(question: Question, hit: Day?, miss: Day?) {
     history_is_covered(question, history)
   }
 }
+
+spec fn names_all_around(open: [OpenEnds], terms: [Limits], day: Day) -> Bool {
+  open.size == terms.size and every at, term in terms {
+    (open[at].start or not (term.start.first <= day < term.start.last))
+      and (open[at].end or not (term.end.first < day <= term.end.last))
+  }
+}
