@@ -67,3 +67,23 @@ pub Entities is row_ids.Table {
 }
 
 pub fn entities(_: Member) -> sql.Writable<Entities, sql.Everyone> { Entities.rows() }
+
+pub type Terms {}
+Terms is tables.Shared { name = "term" }
+
+pub Terms is row_ids.Table {
+  Key = Int
+  fn column() -> row_ids.Column { Terms.whole().ids_in("id") }
+}
+
+pub fn terms(_: Member) -> sql.Writable<Terms, sql.Everyone> { Terms.rows() }
+
+pub type Awards {}
+Awards is tables.Shared { name = "award" }
+
+pub Awards is row_ids.Table {
+  Key = Int
+  fn column() -> row_ids.Column { Awards.whole().ids_in("id") }
+}
+
+pub fn awards(_: Member) -> sql.Writable<Awards, sql.Everyone> { Awards.rows() }

@@ -34,5 +34,26 @@ pub Migrations is db.Schema {
           unique (kind, name_key))
         """,
     ),
+    db.step(
+      "create_term_and_award",
+      """
+        create table term (
+          id bigserial primary key,
+          kind text not null check (kind in ('appointment', 'directorship')),
+          person_id bigint not null references entity,
+          organization_id bigint not null references entity,
+          title text not null);
+        create index term_by_person on term (person_id, id);
+        create index term_by_seat on term (organization_id, person_id);
+
+        create table award (
+          id bigserial primary key,
+          agency_id bigint not null references entity,
+          company_id bigint not null references entity,
+          title text not null);
+        create index award_by_agency on award (agency_id, id);
+        create index award_by_company on award (company_id, id)
+        """,
+    ),
   ]
 }

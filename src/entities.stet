@@ -21,6 +21,14 @@ pub Kind is Row
 
 pub data Entity is Json, Row { id: Id<Entities>, kind: Kind, name: Text }
 
+// Fails with 400 unless the id, which came from a request's `field`, is that of an entity of this
+// kind.
+pub fn check_kind(member: Member, edit tx: Tx, field: Str, id: Int, kind: Kind) {
+  if tx.find<Entity>(access.entities(member), id)?.kind != kind {
+    fail error.with_field(error.bad_request("No {kind} has that id."), field)
+  }
+}
+
 fn name_key(name: Str) -> Text { unicode.name_key(name).words().list().join(" ") }
 
 data NewEntity is Json { kind: Kind, name: Label }

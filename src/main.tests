@@ -56,3 +56,62 @@ test "a name is entered once for each kind, however it's capitalized or spaced" 
     expect rae.get("/entities?name=%25").int_at("items.size") == 0
   })
 }
+
+// ## Terms and awards
+
+// A desk that has entered one official, with an appointment, a directorship and an award to ask
+// about.
+data Desk { reporter: TestClient, editor: TestClient }
+
+const ada = 1
+const harbor_authority = 2
+const dredging_company = 3
+const appointment = 1
+const directorship = 2
+const contract = 1
+
+fn Desk.add_term(self, kind: Str, person_id: Int, organization_id: Int) -> Reply {
+  body = json.object().put("kind", kind).put("person_id", person_id).put("title", "Member")
+  @reporter.post("/terms", body.put("organization_id", organization_id).finish())
+}
+
+fn Desk.add_award(self, agency_id: Int, company_id: Int) -> Reply {
+  body = json.object().put("agency_id", agency_id).put("company_id", company_id)
+  @reporter.post("/awards", body.put("title", "Channel dredging").finish())
+}
+
+fn open_desk() -> Desk {
+  desk = Desk { reporter: add_account("rae", "reporter"), editor: add_account("ed", "editor") }
+  expect add_entity(desk.reporter, "person", "Ada Vale").int_at("id") == ada
+  expect add_entity(desk.reporter, "agency", "Harbor Authority").int_at("id") == harbor_authority
+  expect add_entity(desk.reporter, "company", "Brightwater Dredging").int_at("id")
+    == dredging_company
+  expect desk.add_term("appointment", ada, harbor_authority).int_at("id") == appointment
+  expect desk.add_term("directorship", ada, dredging_company).int_at("id") == directorship
+  expect desk.add_award(harbor_authority, dredging_company).int_at("id") == contract
+  desk
+}
+
+test "a term or an award has to name the right kinds of entity" {
+  with_server(() => {
+    desk = open_desk()
+    refusal = desk.add_term("appointment", ada, dredging_company)
+    expect refusal.status() == 400 and refusal.text_at("field") == "organization_id"
+    expect refusal.contains("No agency has that id.")
+    expect desk.add_term("directorship", ada, harbor_authority).status() == 400
+    expect desk.add_term("directorship", 99, dredging_company).text_at("field") == "person_id"
+    expect desk.add_award(ada, dredging_company).text_at("field") == "agency_id"
+    expect desk.add_award(harbor_authority, harbor_authority).text_at("field") == "company_id"
+  })
+}
+
+test "terms and awards are listed by whom they involve" {
+  with_server(() => {
+    ed = open_desk().editor
+    expect ed.get("/terms?person_id={ada}").int_at("items.size") == 2
+    expect ed.get("/terms?person_id=99").int_at("items.size") == 0
+    expect ed.get("/terms?organization_id={dredging_company}").int_at("items.0.id") == directorship
+    expect ed.get("/awards?agency_id={harbor_authority}").int_at("items.size") == 1
+    expect ed.get("/awards?company_id={harbor_authority}").int_at("items.size") == 0
+  })
+}

@@ -1,0 +1,54 @@
+// A term is one unbroken spell in a public office or on a company's board. It has no dates of its
+// own, since those only come from records.
+import json { Json }
+import sql { Row }
+import server/db { Page, Tx }
+import server/http { Created }
+import server/row
+import server/row_ids { Id }
+import server/verbs { Verbs }
+import ./access { Member, Terms }
+import ./entities
+import ./fields { Label, Paging }
+
+pub fn add_routes(edit router: http.Router<Text>) {
+  router.change("POST /terms", add_term)
+  router.read("GET /terms", list_terms)
+}
+
+pub table Kind | held_at: entities.Kind {
+  appointment  | :agency
+  directorship | :company
+}
+
+pub Kind is Json
+pub Kind is Row
+
+pub data Term is Json, Row {
+  id: Id<Terms>,
+  kind: Kind,
+  person_id: Int,
+  organization_id: Int,
+  title: Text,
+}
+
+data NewTerm is Json { kind: Kind, person_id: Int, organization_id: Int, title: Label }
+
+fn add_term(member: Member, edit tx: Tx, new: NewTerm) -> Created<Term> {
+  entities.check_kind(member, edit tx, "person_id", new.person_id, :person)
+  entities.check_kind(member, edit tx, "organization_id", new.organization_id, new.kind.held_at)
+  Created(row.required(tx.execute_one<Term>("""
+    insert into {access.terms(member)} (kind, person_id, organization_id, title)
+    values ({new.kind}, {new.person_id}, {new.organization_id}, {new.title})
+    returning *
+    """)))
+}
+
+data Filter is http.Query { person_id: Int? = none, organization_id: Int? = none }
+
+fn list_terms(member: Member, filter: Filter, paging: Paging) -> Page<Term> {
+  var rows = access.terms(member)
+  if filter.person_id is some(id) { rows = rows.where("person_id = {id}") }
+  if filter.organization_id is some(id) { rows = rows.where("organization_id = {id}") }
+  db.page<Term>(rows, "id", paging.page())
+}
