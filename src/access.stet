@@ -41,6 +41,10 @@ pub fn sign_in(request: http.SignInRequest, admin_token: keys.Key) -> auth.SignI
   })
 }
 
+pub fn account_id(member: Member) -> Int {
+  member.id.to_int() else panic("sign_in only returns the ids of accounts")
+}
+
 // ## Tables
 
 pub type Accounts {}
@@ -87,3 +91,13 @@ pub Awards is row_ids.Table {
 }
 
 pub fn awards(_: Member) -> sql.Writable<Awards, sql.Everyone> { Awards.rows() }
+
+pub type Records {}
+Records is tables.Shared { name = "record" }
+
+pub Records is row_ids.Table {
+  Key = Int
+  fn column() -> row_ids.Column { Records.whole().ids_in("id") }
+}
+
+pub fn records(_: Member) -> sql.Writable<Records, sql.Everyone> { Records.rows() }

@@ -55,5 +55,26 @@ pub Migrations is db.Schema {
         create index award_by_company on award (company_id, id)
         """,
     ),
+    db.step(
+      "create_record",
+      """
+        create table record (
+          id bigserial primary key,
+          term_id bigint references term,
+          award_id bigint references award,
+          says text not null,
+          period text not null,
+          source text not null,
+          quote text,
+          status text not null default 'pending',
+          entered_by bigint not null references account,
+          entered_at timestamptz not null default now(),
+          constraint has_one_subject check ((term_id is null) <> (award_id is null)),
+          constraint fits_subject check ((says like 'awarded%') = (award_id is not null)));
+        create index record_by_term on record (term_id, status, id);
+        create index record_by_award on record (award_id, status, id);
+        create index record_by_status on record (status, id)
+        """,
+    ),
   ]
 }

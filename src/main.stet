@@ -13,6 +13,7 @@ import ./accounts
 import ./awards
 import ./database
 import ./entities
+import ./records
 import ./terms
 
 fn add_routes(edit router: http.Router<Text>) {
@@ -20,6 +21,7 @@ fn add_routes(edit router: http.Router<Text>) {
   entities.add_routes(edit router)
   terms.add_routes(edit router)
   awards.add_routes(edit router)
+  records.add_routes(edit router)
   router.health("/healthz", () => true)
 }
 

@@ -115,3 +115,66 @@ test "terms and awards are listed by whom they involve" {
     expect ed.get("/awards?company_id={harbor_authority}").int_at("items.size") == 0
   })
 }
+
+// ## Records
+
+fn record_body(subject: Str, id: Int, says: Str, period: Str, source: Str = "The Gazette") -> Text {
+  json.object()
+    .put(subject, id)
+    .put("says", says)
+    .put("period", period)
+    .put("source", source)
+    .finish()
+}
+
+fn Desk.enter(self, id: Int, says: Str, period: Str) -> Int {
+  subject = if says.starts_with("awarded") { "award_id" } else { "term_id" }
+  @reporter.post("/records", record_body(subject, id, says, period)).int_at("id")
+}
+
+test "a record waits for review, and keeps its bare year through a restart" {
+  with_server(() => {
+    desk = open_desk()
+    id = desk.enter(directorship, "started_in", "2019")
+    kill()
+    start([])
+
+    record = desk.editor.get("/records/{id}")
+    expect record.text_at("period") == "2019" and record.text_at("source") == "The Gazette"
+    expect record.text_at("status") == "pending" and record.int_at("entered_by") == 2
+    expect desk.editor.get("/records?status=pending&term_id={directorship}").int_at("items.size")
+      == 1
+    for filter in ["status=accepted", "term_id=1", "award_id=1"] {
+      expect desk.editor.get("/records?{filter}").int_at("items.size") == 0
+    }
+  })
+}
+
+test "a record needs a source, a real period and one subject that it fits" {
+  with_server(() => {
+    rae = open_desk().reporter
+    bodies: List<Text> = [
+      record_body("term_id", appointment, "started_in", "2019", source: " "),
+      record_body("term_id", appointment, "started_in", "2019-02-30"),
+      record_body("term_id", appointment, "awarded_in", "2019"),
+      record_body("award_id", contract, "serving_by", "2019"),
+      record_body("term_id", 99, "started_in", "2019"),
+      record_body("award_id", 99, "awarded_in", "2019"),
+      `{"term_id":1,"award_id":1,"says":"ended_in","period":"2019","source":"x"}`,
+      `{"term_id":1,"says":"ended_in","period":"2019","source":"x","status":"accepted"}`,
+    ]
+    for body in bodies { expect rae.post("/records", body).status() == 400 }
+    expect rae.get("/records").int_at("items.size") == 0
+  })
+}
+
+test "a retry doesn't enter a record twice, even if a reply is lost" {
+  set_time_limit(120s)
+  with_server(() => {
+    rae = open_desk().reporter.with_header("idempotency-key", "k")
+    body = record_body("term_id", appointment, "started_in", "2019")
+    _ = simulate(only: [:lost_reply], () => rae.post("/records", body))
+    expect rae.post("/records", body).status() == 201
+    expect rae.get("/records").int_at("items.size") == 1
+  })
+}

@@ -1,0 +1,85 @@
+// A record is one thing that one source says about the dates of a term or an award.
+import error
+import json { Json }
+import sql { Row }
+import server/db { Page, Tx }
+import server/http { Created }
+import server/row
+import server/row_ids { Id }
+import server/verbs { Verbs }
+import ./access { Member, Records }
+import ./fields { Paging, Passage }
+import ./narrowing { Says }
+import ./periods { Period }
+
+pub fn add_routes(edit router: http.Router<Text>) {
+  router.change("POST /records", add_record)
+  router.read("GET /records", list_records)
+  router.read("GET /records/:id", show_record)
+}
+
+pub type Status = pending | accepted | rejected | retracted
+pub Status is Json
+pub Status is Row
+
+pub data Record is Json, Row {
+  id: Id<Records>,
+  term_id: Int?,
+  award_id: Int?,
+  says: Says,
+  period: Period,
+  source: Text,
+  quote: Text?,
+  status: Status,
+  entered_by: Int,
+  entered_at: Moment,
+}
+
+data NewRecord is Json {
+  term_id: Int?,
+  award_id: Int?,
+  says: Says,
+  period: Period,
+  source: Passage,
+  quote: Passage?,
+}
+
+// Fails with 400 unless the record is about one thing that exists, and that it could be true of.
+fn check_subject(member: Member, edit tx: Tx, new: NewRecord) {
+  match (new.term_id, new.award_id, new.says.is_about_award) {
+    (some(id), none, false) => {
+      found = tx.one<Int>("select id from {access.terms(member)} where id = {id}")
+      _ = error.check_field("term_id", found, "must be the id of a term")
+    }
+    (none, some(id), true) => {
+      found = tx.one<Int>("select id from {access.awards(member)} where id = {id}")
+      _ = error.check_field("award_id", found, "must be the id of an award")
+    }
+    (_, _, false) => fail error.bad_request("{new.says} needs a term_id, and no award_id.")
+    (_, _, true) => fail error.bad_request("{new.says} needs an award_id, and no term_id.")
+  }
+}
+
+fn add_record(member: Member, edit tx: Tx, new: NewRecord) -> Created<Record> {
+  check_subject(member, edit tx, new)
+  Created(row.required(tx.execute_one<Record>("""
+    insert into {access.records(member)} (term_id, award_id, says, period, source, quote, entered_by)
+    values ({new.term_id}, {new.award_id}, {new.says}, {new.period}, {new.source}, {new.quote},
+      {access.account_id(member)})
+    returning *
+    """)))
+}
+
+data Filter is http.Query { status: Status? = none, term_id: Int? = none, award_id: Int? = none }
+
+fn list_records(member: Member, filter: Filter, paging: Paging) -> Page<Record> {
+  var rows = access.records(member)
+  if filter.status is some(status) { rows = rows.where("status = {status}") }
+  if filter.term_id is some(id) { rows = rows.where("term_id = {id}") }
+  if filter.award_id is some(id) { rows = rows.where("award_id = {id}") }
+  db.page<Record>(rows, "id", paging.page())
+}
+
+fn show_record(member: Member, id: Int) -> Record {
+  error.found(db.find<Record>(access.records(member), id))
+}
