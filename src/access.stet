@@ -8,6 +8,7 @@ import server/auth
 import server/http { SignedIn, Staff }
 import server/row_ids { Id }
 import server/tables
+import server/verbs
 
 // ## Callers
 
@@ -18,6 +19,11 @@ pub Role is Row
 
 // Anyone on the desk, whatever their role.
 pub type Member = SignedIn<Text>
+
+const editor_rank = 1
+claim editor_rank == Int(Role.editor)
+
+pub type Editor = verbs.HasRole<Text, editor_rank>
 pub type Admin = Staff<Text>
 
 // The first migration adds this account.

@@ -1,5 +1,6 @@
 // The tables. `stet test` checks every statement in the program against them.
 import server/db
+import server/db_rules
 import server/idempotency_sql
 
 pub type Migrations {}
@@ -76,5 +77,29 @@ pub Migrations is db.Schema {
         create index record_by_status on record (status, id)
         """,
     ),
+    db.step(
+      "add_reviews",
+      """
+        alter table record
+          add reviewed_by bigint references account,
+          add reviewed_at timestamptz,
+          add retracted_by bigint references account,
+          add retracted_at timestamptz,
+          add reason text
+        """,
+    ),
+    db_rules.on_update(
+      "record_is_only_reviewed",
+      "record",
+      """
+        (old.status, new.status)
+          in (('pending', 'accepted'), ('pending', 'rejected'), ('accepted', 'retracted'))
+        and (new.id, new.term_id, new.award_id, new.says, new.period, new.source, new.quote)
+          is not distinct from
+          (old.id, old.term_id, old.award_id, old.says, old.period, old.source, old.quote)
+        and (new.entered_by, new.entered_at) = (old.entered_by, old.entered_at)
+        """,
+    ),
+    db_rules.on_delete("record_is_kept", "record", "false"),
   ]
 }

@@ -14,6 +14,7 @@ import ./awards
 import ./database
 import ./entities
 import ./records
+import ./reviews
 import ./terms
 
 fn add_routes(edit router: http.Router<Text>) {
@@ -22,6 +23,7 @@ fn add_routes(edit router: http.Router<Text>) {
   terms.add_routes(edit router)
   awards.add_routes(edit router)
   records.add_routes(edit router)
+  reviews.add_routes(edit router)
   router.health("/healthz", () => true)
 }
 

@@ -178,3 +178,63 @@ test "a retry doesn't enter a record twice, even if a reply is lost" {
     expect rae.get("/records").int_at("items.size") == 1
   })
 }
+
+// ## Reviews
+
+fn review(client: TestClient, id: Int, action: Str) -> Reply {
+  client.post(
+    "/records/{id}/{action}",
+    if action == "accept" { "" } else { `{"reason":"Misread"}` },
+  )
+}
+
+test "only an editor reviews a record, and only once" {
+  with_server(() => {
+    desk = open_desk()
+    (good, bad) =
+      (desk.enter(appointment, "started_in", "2019"), desk.enter(appointment, "ended_in", "1919"))
+    actions = ["accept", "reject", "retract"]
+    for action in actions {
+      expect review(desk.reporter, good, action).status() == 403
+      expect review(desk.editor, 99, action).status() == 404
+    }
+
+    expect review(desk.editor, good, "retract").status() == 409
+    expect review(desk.editor, good, "accept").text_at("status") == "accepted"
+    expect review(desk.editor, good, "reject").status() == 409
+    expect review(desk.editor, bad, "reject").text_at("status") == "rejected"
+
+    retracted = review(admin(), good, "retract")
+    expect retracted.text_at("status") == "retracted" and retracted.text_at("reason") == "Misread"
+    expect retracted.int_at("reviewed_by") == 3 and retracted.int_at("retracted_by") == 1
+    for action in actions {
+      for id in [good, bad] { expect review(desk.editor, id, action).status() == 409 }
+    }
+  })
+}
+
+test "when two editors review a record at once, one decision stands" {
+  with_server(() => {
+    desk = open_desk()
+    id = desk.enter(appointment, "started_in", "2019")
+    (editors, actions) = ([desk.editor, admin()], ["accept", "reject"])
+    statuses = tasks.map_index(2, at => review(editors[at], id, actions[at]).status())
+    expect statuses.has(200) and statuses.has(409)
+    expect desk.editor.get("/records/{id}").text_at("status")
+      == if statuses[0] == 200 { "accepted" } else { "rejected" }
+  })
+}
+
+test "the database refuses to reword or delete a record" {
+  with_server(() => {
+    desk = open_desk()
+    id = desk.enter(appointment, "started_in", "2019")
+    with db.Pool = db.new_pool(), db.Db = test_db.of_scene() {
+      expect db.execute("update record set status = 'accepted', period = '2019-01-01'") fails
+      expect db.execute("delete from record") fails
+      expect db.execute("update record set status = 'accepted'") == 1
+    }
+
+    expect desk.editor.get("/records/{id}").text_at("period") == "2019"
+  })
+}

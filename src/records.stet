@@ -33,6 +33,11 @@ pub data Record is Json, Row {
   status: Status,
   entered_by: Int,
   entered_at: Moment,
+  reviewed_by: Int?,
+  reviewed_at: Moment?,
+  retracted_by: Int?,
+  retracted_at: Moment?,
+  reason: Text?,  // Why it was rejected or retracted.
 }
 
 data NewRecord is Json {

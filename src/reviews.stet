@@ -1,0 +1,69 @@
+// Editors decide which records count. A record that's wrong is retracted and entered again, so an
+// id that a story has cited always means the same thing.
+import error
+import json { Json }
+import sql
+import server/db { Tx }
+import server/http
+import server/row
+import server/verbs { Verbs }
+import ./access { Editor, Records }
+import ./fields { Passage }
+import ./records { Record, Status }
+
+pub fn add_routes(edit router: http.Router<Text>) {
+  router.change("POST /records/:id/accept", accept)
+  router.change("POST /records/:id/reject", reject)
+  router.change("POST /records/:id/retract", retract)
+}
+
+fn review(
+  editor: Editor,
+  edit tx: Tx,
+  id: Int,
+  from: Status,
+  changes: sql.Assign<Records, sql.Everyone>,
+) -> Record {
+  rows = access.records(editor.caller)
+  record = error.found(tx.find<Record>(rows, id))
+  if record.status != from {
+    fail error.conflict("That record is {record.status}, and not {from}.", code: "wrong_status")
+  }
+
+  row.required(tx.execute_one<Record>("update {rows} set {changes} where id = {id} returning *"))
+}
+
+fn accept(editor: Editor, edit tx: Tx, id: Int) -> Record {
+  by = access.account_id(editor.caller)
+  review(
+    editor,
+    edit tx,
+    id,
+    :pending,
+    "status = 'accepted', reviewed_by = {by}, reviewed_at = now()",
+  )
+}
+
+data Why is Json { reason: Passage }
+
+fn reject(editor: Editor, edit tx: Tx, id: Int, why: Why) -> Record {
+  by = access.account_id(editor.caller)
+  review(
+    editor,
+    edit tx,
+    id,
+    :pending,
+    "status = 'rejected', reviewed_by = {by}, reviewed_at = now(), reason = {why.reason}",
+  )
+}
+
+fn retract(editor: Editor, edit tx: Tx, id: Int, why: Why) -> Record {
+  by = access.account_id(editor.caller)
+  review(
+    editor,
+    edit tx,
+    id,
+    :accepted,
+    "status = 'retracted', retracted_by = {by}, retracted_at = now(), reason = {why.reason}",
+  )
+}
