@@ -107,3 +107,8 @@ pub Records is row_ids.Table {
 }
 
 pub fn records(_: Member) -> sql.Writable<Records, sql.Everyone> { Records.rows() }
+
+// The only records that count as evidence.
+pub fn accepted_records(_: Member) -> sql.Rows<Records> {
+  Records.rows().where("status = 'accepted'").read_only()
+}

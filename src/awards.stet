@@ -1,4 +1,6 @@
 // An award is a contract that an agency gave a company on one day. Which day comes from records.
+import error
+import format { Flat }
 import json { Json }
 import sql { Row }
 import server/db { Page, Tx }
@@ -9,10 +11,14 @@ import server/verbs { Verbs }
 import ./access { Awards, Member }
 import ./entities
 import ./fields { Label, Paging }
+import ./narrowing { Statement, disputed, narrow, record_ids }
+import ./records
+import ./windows { Window }
 
 pub fn add_routes(edit router: http.Router<Text>) {
   router.change("POST /awards", add_award)
   router.read("GET /awards", list_awards)
+  router.query("GET /awards/:id", show_award)
 }
 
 pub data Award is Json, Row { id: Id<Awards>, agency_id: Int, company_id: Int, title: Text }
@@ -36,4 +42,27 @@ fn list_awards(member: Member, filter: Filter, paging: Paging) -> Page<Award> {
   if filter.agency_id is some(id) { rows = rows.where("agency_id = {id}") }
   if filter.company_id is some(id) { rows = rows.where("company_id = {id}") }
   db.page<Award>(rows, "id", paging.page())
+}
+
+// It has no date while its records contradict each other.
+pub data DatedAward is Json {
+  award: Flat<Award>,
+  date: Window?,
+  record_ids: List<Int>,
+  conflicting_record_ids: List<Int>,
+}
+
+pub fn Award.dated_by(self, statements: [Statement]) -> DatedAward {
+  DatedAward {
+    award: Flat(self),
+    // What's said of an award limits its start and its end alike.
+    date: narrow(statements).map(known => Window.of(known, statements, each => each.start)),
+    record_ids: record_ids(statements),
+    conflicting_record_ids: record_ids(disputed(statements)),
+  }
+}
+
+fn show_award(member: Member, edit tx: Tx, id: Int) -> DatedAward {
+  award = error.found(tx.find<Award>(access.awards(member), id))
+  award.dated_by(records.about_award(member, edit tx, id))
 }

@@ -238,3 +238,46 @@ test "the database refuses to reword or delete a record" {
     expect desk.editor.get("/records/{id}").text_at("period") == "2019"
   })
 }
+
+// ## Narrowed dates
+
+fn Desk.establish(self, id: Int, says: Str, period: Str) -> Int {
+  review(@editor, @enter(id, says, period), "accept").int_at("id")
+}
+
+test "a term's dates are narrowed by its accepted records, and each bound names its source" {
+  with_server(() => {
+    desk = open_desk()
+    _ = desk.establish(directorship, "started_in", "2019")
+    _ = desk.establish(directorship, "serving_by", "spring 2019")
+    _ = desk.enter(directorship, "ended_in", "2020")
+
+    term = desk.reporter.get("/terms/{directorship}")
+    expect term.json_at("start")
+      == `{"earliest":"2019-01-01","earliest_set_by":[1],"latest":"2019-06-22","latest_set_by":[2]}`
+    expect term.json_at("end")
+      == `{"earliest":"2019-03-01","earliest_set_by":[2],"latest":null,"latest_set_by":[]}`
+    expect term.json_at("record_ids") == "[1,2]"
+    expect desk.reporter.get("/terms/{appointment}").json_at("start.earliest") == "null"
+    expect desk.reporter.get("/terms/99").status() == 404
+
+    _ = desk.establish(directorship, "ended_by", "2019-02")
+    contradicted = desk.reporter.get("/terms/{directorship}")
+    expect contradicted.json_at("conflicting_record_ids") == "[2,4]"
+      and not contradicted.contains("earliest")
+  })
+}
+
+test "an award has a date until its sources disagree" {
+  with_server(() => {
+    desk = open_desk()
+    _ = desk.establish(contract, "awarded_in", "2019")
+    _ = desk.establish(contract, "awarded_no_earlier_than", "2019-10")
+    expect desk.reporter.get("/awards/{contract}").json_at("date")
+      == `{"earliest":"2019-10-01","earliest_set_by":[2],"latest":"2019-12-31","latest_set_by":[1]}`
+
+    _ = desk.establish(contract, "awarded_by", "spring 2019")
+    award = desk.reporter.get("/awards/{contract}")
+    expect award.json_at("conflicting_record_ids") == "[2,3]" and not award.contains("earliest")
+  })
+}

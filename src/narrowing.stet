@@ -22,6 +22,10 @@ pub Says is Row
 
 pub data Statement { record_id: Int, says: Says, days: Span }
 
+pub fn record_ids(statements: [Statement]) -> List<Int> {
+  statements.map(statement => statement.record_id).sorted()
+}
+
 // The first and last days on which a term may really have been held. An award is treated as a term
 // that lasts for one day.
 pub data Tenure { start: Day, end: Day }

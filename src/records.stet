@@ -9,7 +9,7 @@ import server/row_ids { Id }
 import server/verbs { Verbs }
 import ./access { Member, Records }
 import ./fields { Paging, Passage }
-import ./narrowing { Says }
+import ./narrowing { Says, Statement }
 import ./periods { Period }
 
 pub fn add_routes(edit router: http.Router<Text>) {
@@ -87,4 +87,31 @@ fn list_records(member: Member, filter: Filter, paging: Paging) -> Page<Record> 
 
 fn show_record(member: Member, id: Int) -> Record {
   error.found(db.find<Record>(access.records(member), id))
+}
+
+// ## What the accepted records say
+
+data Said is Row { id: Int, says: Says, period: Period }
+
+fn Said.statement(self) -> Statement {
+  Statement { record_id: @id, says: @says, days: @period.days }
+}
+
+pub fn about_award(member: Member, edit tx: Tx, award_id: Int) -> List<Statement> {
+  tx.all<Said>(
+    "select id, says, period from {access.accepted_records(member)} where award_id = {award_id}"
+  ).map(said => said.statement())
+}
+
+data SaidOfTerm is Row { term_id: Int, said: Said }
+
+// Each of the terms is in the result, even if nothing has been accepted about it.
+pub fn about_terms(member: Member, edit tx: Tx, term_ids: [Int]) -> Map<Int, List<Statement>> {
+  var by_term = Map.of(term_ids, id => (id, List<Statement>()))
+  found = tx.all<SaidOfTerm>("""
+    select term_id, id, says, period from {access.accepted_records(member)}
+    where term_id = any({term_ids})
+    """)
+  for one in found { by_term[one.term_id].push(one.said.statement()) }
+  by_term
 }

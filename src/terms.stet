@@ -1,5 +1,7 @@
 // A term is one unbroken spell in a public office or on a company's board. It has no dates of its
 // own, since those only come from records.
+import error
+import format { Flat }
 import json { Json }
 import sql { Row }
 import server/db { Page, Tx }
@@ -10,10 +12,14 @@ import server/verbs { Verbs }
 import ./access { Member, Terms }
 import ./entities
 import ./fields { Label, Paging }
+import ./narrowing { Statement, disputed, narrow, record_ids }
+import ./records
+import ./windows { Window }
 
 pub fn add_routes(edit router: http.Router<Text>) {
   router.change("POST /terms", add_term)
   router.read("GET /terms", list_terms)
+  router.query("GET /terms/:id", show_term)
 }
 
 pub table Kind | held_at: entities.Kind {
@@ -51,4 +57,29 @@ fn list_terms(member: Member, filter: Filter, paging: Paging) -> Page<Term> {
   if filter.person_id is some(id) { rows = rows.where("person_id = {id}") }
   if filter.organization_id is some(id) { rows = rows.where("organization_id = {id}") }
   db.page<Term>(rows, "id", paging.page())
+}
+
+// It has no start or end while its records contradict each other.
+pub data DatedTerm is Json {
+  term: Flat<Term>,
+  start: Window?,
+  end: Window?,
+  record_ids: List<Int>,
+  conflicting_record_ids: List<Int>,
+}
+
+pub fn Term.dated_by(self, statements: [Statement]) -> DatedTerm {
+  limits = narrow(statements)
+  DatedTerm {
+    term: Flat(self),
+    start: limits.map(known => Window.of(known, statements, each => each.start)),
+    end: limits.map(known => Window.of(known, statements, each => each.end)),
+    record_ids: record_ids(statements),
+    conflicting_record_ids: record_ids(disputed(statements)),
+  }
+}
+
+fn show_term(member: Member, edit tx: Tx, id: Int) -> DatedTerm {
+  term = error.found(tx.find<Term>(access.terms(member), id))
+  term.dated_by(records.about_terms(member, edit tx, [id])[id])
 }
