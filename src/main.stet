@@ -13,6 +13,7 @@ import ./accounts
 import ./awards
 import ./database
 import ./entities
+import ./findings
 import ./records
 import ./reviews
 import ./terms
@@ -24,6 +25,7 @@ fn add_routes(edit router: http.Router<Text>) {
   awards.add_routes(edit router)
   records.add_routes(edit router)
   reviews.add_routes(edit router)
+  findings.add_routes(edit router)
   router.health("/healthz", () => true)
 }
 

@@ -281,3 +281,162 @@ test "an award has a date until its sources disagree" {
     expect award.json_at("conflicting_record_ids") == "[2,3]" and not award.contains("earliest")
   })
 }
+
+// ## Findings
+
+fn Desk.finding(self) -> Reply { @reporter.get("/awards/{contract}/findings/{ada}") }
+
+// Records 1 to 5 leave one thing open: whether Ada had joined the board by the day of the award.
+fn open_story() -> Desk {
+  desk = open_desk()
+  _ = desk.establish(appointment, "started_in", "2015")
+  _ = desk.establish(appointment, "ended_in", "2022")
+  _ = desk.establish(directorship, "started_in", "2019")
+  _ = desk.establish(directorship, "serving_in", "2021")
+  _ = desk.establish(contract, "awarded_in", "2019-09-12")
+  desk
+}
+
+test "a finding follows the evidence as it's accepted and retracted" {
+  with_server(() => {
+    desk = open_story()
+    expect desk.finding().text_at("verdict") == "possible"
+    expect desk.finding().json_at("to_confirm")
+      == `[{"event":"start","term_id":2,"earliest":"2019-01-01","latest":"2019-12-31"}]`
+
+    mention = desk.establish(directorship, "serving_by", "spring 2019")
+    certain = desk.finding()
+    expect certain.text_at("verdict") == "certain" and certain.json_at("to_confirm") == "[]"
+    expect certain.text_at("person.name") == "Ada Vale"
+      and certain.int_at("agency.id") == harbor_authority
+    expect certain.int_at("company.id") == dredging_company
+    expect certain.text_at("directorships.0.start.latest") == "2019-06-22"
+    expect certain.int_at("records.size") == 6
+      and certain.text_at("records.5.period") == "spring 2019"
+
+    _ = desk.establish(directorship, "started_in", "2019-11")
+    expect desk.finding().text_at("verdict") == "blocked"
+    expect desk.finding().json_at("conflicting_record_ids") == "[6,7]"
+
+    expect review(desk.editor, mention, "retract").status() == 200
+    expect desk.finding().text_at("verdict") == "ruled_out"
+    expect desk.finding().json_at("record_ids") == "[1,2,3,4,5,7]"
+  })
+}
+
+test "a finding ignores what isn't accepted, and what's about something else" {
+  with_server(() => {
+    desk = open_story()
+    before = desk.finding().body
+
+    _ = desk.enter(directorship, "started_in", "1990")
+    _ = review(desk.editor, desk.enter(contract, "awarded_in", "1990"), "reject")
+    _ = review(desk.editor, desk.establish(appointment, "ended_in", "1990"), "retract")
+    _ = desk.enter(
+      desk.add_term("directorship", ada, dredging_company).int_at("id"),
+      "serving_in",
+      "2019-09-12",
+    )
+
+    other_person = add_entity(desk.reporter, "person", "Bo Lund").int_at("id")
+    other_company = add_entity(desk.reporter, "company", "Lund Gravel").int_at("id")
+    for (person, company) in [(other_person, dredging_company), (ada, other_company)] {
+      _ = desk.establish(
+        desk.add_term("directorship", person, company).int_at("id"),
+        "serving_in",
+        "2019-09-12",
+      )
+    }
+
+    _ = desk.establish(
+      desk.add_award(harbor_authority, dredging_company).int_at("id"),
+      "awarded_in",
+      "1990",
+    )
+    expect desk.finding().body == before
+    expect desk.reporter.get("/awards/{contract}/findings/{other_person}").status() == 404
+  })
+}
+
+test "there's no finding until the award and both terms have accepted evidence" {
+  last = each(0..3)
+  with_server(() => {
+    desk = open_desk()
+    ids = [
+      desk.enter(appointment, "serving_in", "undated"),
+      desk.enter(directorship, "serving_in", "undated"),
+      desk.enter(contract, "awarded_in", "undated"),
+    ]
+    for at, id in ids {
+      if at != last { _ = review(desk.editor, id, "accept") }
+    }
+
+    expect desk.finding().status() == 404
+      and desk.reporter.get("/findings").int_at("items.size") == 0
+    _ = review(desk.editor, ids[last], "accept")
+    expect desk.finding().text_at("verdict") == "possible"
+      and desk.finding().int_at("to_confirm.size") == 5
+  })
+}
+
+test "a reappointment is weighed together with the first term" {
+  with_server(() => {
+    desk = open_story()
+    _ = desk.establish(appointment, "ended_in", "2022-06-30")
+    _ = desk.establish(directorship, "serving_in", "2023")
+    award = desk.add_award(harbor_authority, dredging_company).int_at("id")
+    _ = desk.establish(award, "awarded_in", "2022")
+    expect desk.reporter.get("/awards/{award}/findings/{ada}").text_at("verdict") == "possible"
+
+    second = desk.add_term("appointment", ada, harbor_authority).int_at("id")
+    _ = desk.establish(second, "started_in", "2022-07-01")
+    _ = desk.establish(second, "ended_no_earlier_than", "2023")
+    page = desk.reporter.get("/findings?award_id={award}")
+    expect page.int_at("items.size") == 1 and page.text_at("items.0.verdict") == "certain"
+  })
+}
+
+test "findings are filtered and paged" {
+  with_server(() => {
+    desk = open_story()
+    for year in ["2020", "2010"] {
+      _ = desk.establish(
+        desk.add_award(harbor_authority, dredging_company).int_at("id"),
+        "awarded_in",
+        year,
+      )
+    }
+
+    rae = desk.reporter
+    first = rae.get("/findings?limit=2")
+    expect first.text_at("items.0.verdict") == "possible"
+      and first.text_at("items.1.verdict") == "certain"
+    rest = rae.get("/findings?after={first.text_at("next")}")
+    expect rest.int_at("items.size") == 1 and rest.text_at("items.0.verdict") == "ruled_out"
+
+    certain = rae.get("/findings?verdict=certain")
+    expect certain.int_at("items.size") == 1 and certain.int_at("items.0.award.id") == 2
+    expect rae.get("/findings?person_id=1&agency_id=2&company_id=3").int_at("items.size") == 3
+    for field in ["award_id", "person_id", "agency_id", "company_id"] {
+      expect rae.get("/findings?{field}=99").int_at("items.size") == 0
+    }
+  })
+}
+
+test "a finding that's read during a retraction agrees with the records that it lists" {
+  with_server(() => {
+    desk = open_story()
+    mention = desk.establish(directorship, "serving_by", "spring 2019")
+    replies = tasks.map_index(5, at => if at == 4 {
+      review(desk.editor, mention, "retract")
+    } else {
+      desk.finding()
+    })
+
+    expect replies[4].status() == 200
+    for finding in replies[..4] {
+      used = if finding.text_at("verdict") == "certain" { 6 } else { 5 }
+      expect finding.int_at("record_ids.size") == used and finding.int_at("records.size") == used
+    }
+  })
+}

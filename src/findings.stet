@@ -1,0 +1,162 @@
+// There's a finding for each award and each person who held office at its agency and sat on its
+// company's board at any time. Findings aren't saved. Each is worked out from one snapshot of the
+// accepted records, so none can outlast its evidence.
+import error
+import format { Flat }
+import json { Json }
+import sql { Row }
+import time { Date }
+import server/db { Page, Tx }
+import server/http
+import server/owned
+import server/row
+import server/verbs { Verbs }
+import ./access { Member, Terms }
+import ./awards { Award, DatedAward }
+import ./entities { Entity }
+import ./evidence { Event, Evidence, TermEvidence, Verdict }
+import ./records { Record }
+import ./terms { DatedTerm, Term }
+import ./windows { known_date }
+
+pub fn add_routes(edit router: http.Router<Text>) {
+  router.query("GET /findings", list_findings)
+  router.query("GET /awards/:award_id/findings/:person_id", show_finding)
+}
+
+// ## Whom there are findings about
+// A term or an award is only a reporter's word until an editor accepts a record about it.
+
+fn sourced_terms(member: Member) -> sql.Rows<Terms> {
+  accepted = access.accepted_records(member)
+  access.terms(member)
+    .read_only()
+    .where("exists (select 1 from {accepted} where record.term_id = term.id)")
+}
+
+data Lead is Row { award_id: Int, person_id: Int, agency_id: Int, company_id: Int }
+
+fn leads(member: Member) -> sql.Rows<Lead> {
+  """
+    select distinct award.id as award_id, office.person_id, award.agency_id, award.company_id
+    from {access.awards(member)}
+    join {sourced_terms(member)} office on office.organization_id = award.agency_id
+    join {sourced_terms(member)} seat
+      on seat.organization_id = award.company_id and seat.person_id = office.person_id
+    where exists (select 1 from {access.accepted_records(member)} where record.award_id = award.id)
+    """
+}
+
+// ## One finding
+
+data DateToConfirm { event: Event, term_id: Int?, earliest: Date?, latest: Date? }
+DateToConfirm is Json { writes_null = true }
+
+data Finding is Json {
+  verdict: Verdict,
+  to_confirm: List<DateToConfirm>,
+  record_ids: List<Int>,
+  conflicting_record_ids: List<Int>,
+  person: Entity,
+  agency: Entity,
+  company: Entity,
+  award: DatedAward,
+  appointments: List<DatedTerm>,
+  directorships: List<DatedTerm>,
+}
+
+fn entity(member: Member, edit tx: Tx, id: Int) -> Entity {
+  row.required(tx.find<Entity>(access.entities(member), id))
+}
+
+// One person's terms at one organization.
+data Seat { shown: List<DatedTerm>, evidence: List<TermEvidence> }
+
+fn read_seat(member: Member, edit tx: Tx, person_id: Int, organization_id: Int) -> Seat {
+  held = tx.all<Term>("""
+    select * from {sourced_terms(member)}
+    where organization_id = {organization_id} and person_id = {person_id} order by id
+    """)
+  said = records.about_terms(member, edit tx, held.map(term => term.id.value))
+  Seat {
+    shown: held.map(term => term.dated_by(said[term.id.value])),
+    evidence: held.map(term => TermEvidence {
+      term_id: term.id.value,
+      statements: said[term.id.value],
+    }),
+  }
+}
+
+fn investigate(member: Member, edit tx: Tx, lead: Lead) -> Finding {
+  award = row.required(tx.find<Award>(access.awards(member), lead.award_id))
+  office = read_seat(member, edit tx, lead.person_id, lead.agency_id)
+  board = read_seat(member, edit tx, lead.person_id, lead.company_id)
+  known = Evidence {
+    award: records.about_award(member, edit tx, lead.award_id),
+    appointments: office.evidence,
+    directorships: board.evidence,
+  }
+
+  Finding {
+    verdict: known.verdict(),
+    to_confirm: known.dates_to_confirm().map(open => DateToConfirm {
+      event: open.event,
+      term_id: open.term_id,
+      earliest: known_date(open.days.first),
+      latest: known_date(open.days.last),
+    }),
+    record_ids: known.used_records(),
+    conflicting_record_ids: known.conflicting_records(),
+    person: entity(member, edit tx, lead.person_id),
+    agency: entity(member, edit tx, lead.agency_id),
+    company: entity(member, edit tx, lead.company_id),
+    award: award.dated_by(known.award),
+    appointments: office.shown,
+    directorships: board.shown,
+  }
+}
+
+// ## Routes
+
+data Filter is http.Query {
+  award_id: Int? = none,
+  person_id: Int? = none,
+  agency_id: Int? = none,
+  company_id: Int? = none,
+  verdict: Verdict? = none,
+}
+
+// The database doesn't know the verdicts, so a page that's filtered by one may be short or empty
+// and still have a `next`.
+fn list_findings(
+  member: Member,
+  edit tx: Tx,
+  filter: Filter,
+  paging: owned.Wanted<50>,
+) -> Page<Finding> {
+  var rows = leads(member)
+  if filter.award_id is some(id) { rows = rows.where("award_id = {id}") }
+  if filter.person_id is some(id) { rows = rows.where("person_id = {id}") }
+  if filter.agency_id is some(id) { rows = rows.where("agency_id = {id}") }
+  if filter.company_id is some(id) { rows = rows.where("company_id = {id}") }
+
+  page = tx.page<Lead>(rows, "award_id, person_id", paging.page())
+  var items = page.items.map(lead => investigate(member, edit tx, lead))
+  if filter.verdict is some(verdict) { items.retain(finding => finding.verdict == verdict) }
+  Page { items, next: page.next }
+}
+
+data CitedFinding is Json { finding: Flat<Finding>, records: List<Record> }
+
+fn show_finding(member: Member, edit tx: Tx, award_id: Int, person_id: Int) -> CitedFinding {
+  lead = error.found(
+    tx.one<Lead>(
+      "select * from {leads(member)} lead where award_id = {award_id} and person_id = {person_id}"
+    )
+  )
+  finding = investigate(member, edit tx, lead)
+  cited = tx.all<Record>(
+    "select * from {access.accepted_records(member)} where id = any({finding.record_ids}) order by id"
+  )
+  CitedFinding { finding: Flat(finding), records: cited }
+}
