@@ -7,7 +7,7 @@ import server/db { Tx }
 import server/http
 import server/row
 import server/verbs { Verbs }
-import ./access { Editor, Records }
+import ./access { Editor, Member, Records }
 import ./fields { Passage }
 import ./records { Record, Status }
 
@@ -33,15 +33,42 @@ fn review(
   row.required(tx.execute_one<Record>("update {rows} set {changes} where id = {id} returning *"))
 }
 
+// This bounds the work and the size of a finding.
+const max_accepted = 200
+
+// Counts those about the record's award, or else about its person's terms at that organization.
+fn count_accepted_beside(member: Member, edit tx: Tx, record: Record) -> Int {
+  accepted = access.accepted_records(member)
+  term_id = record.term_id else return row.required(
+    tx.one<Int>("select count(*) from {accepted} where award_id = {record.award_id}")
+  )
+
+  terms = access.terms(member)
+  row.required(tx.one<Int>("""
+    select count(*) from {terms} own
+    join {terms} other using (organization_id, person_id)
+    join {accepted} on record.term_id = other.id
+    where own.id = {term_id}
+    """))
+}
+
 fn accept(editor: Editor, edit tx: Tx, id: Int) -> Record {
   by = access.account_id(editor.caller)
-  review(
+  record = review(
     editor,
     edit tx,
     id,
     :pending,
     "status = 'accepted', reviewed_by = {by}, reviewed_at = now()",
   )
+  if count_accepted_beside(editor.caller, edit tx, record) > max_accepted {
+    fail error.conflict(
+      "{max_accepted} records are already accepted about that. Retract one first.",
+      code: "too_many_records",
+    )
+  }
+
+  record
 }
 
 data Why is Json { reason: Passage }
