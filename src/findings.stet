@@ -41,9 +41,10 @@ fn leads(member: Member) -> sql.Rows<Lead> {
     select distinct award.id as award_id, office.person_id, award.agency_id, award.company_id
     from {access.awards(member)}
     join {sourced_terms(member)} office on office.organization_id = award.agency_id
-    join {sourced_terms(member)} seat
-      on seat.organization_id = award.company_id and seat.person_id = office.person_id
     where exists (select 1 from {access.accepted_records(member)} where record.award_id = award.id)
+      and exists (
+        select 1 from {sourced_terms(member)} seat
+        where seat.organization_id = award.company_id and seat.person_id = office.person_id)
     """
 }
 
