@@ -2,6 +2,7 @@
 import json
 import keys { FakeKeys }
 import tasks
+import server/access_test { Customer }
 import server/db { Schema }
 import server/scenarios {
   Reply, TestClient, anonymous, as_user, becomes_true, day, kill, start, wait,
@@ -439,4 +440,45 @@ test "a finding that's read during a retraction agrees with the records that it 
       expect finding.int_at("record_ids.size") == used and finding.int_at("records.size") == used
     }
   })
+}
+
+// ## Roles
+
+fn set_up_colleagues(name: Str) -> Customer {
+  desk = Desk {
+    reporter: add_account("{name} reporter", "reporter"),
+    editor: add_account("{name} editor", "editor"),
+  }
+
+  person = add_entity(desk.reporter, "person", name).int_at("id")
+  agency = add_entity(desk.reporter, "agency", name).int_at("id")
+  company = add_entity(desk.reporter, "company", name).int_at("id")
+  award = desk.add_award(agency, company).int_at("id")
+  _ = desk.establish(
+    desk.add_term("appointment", person, agency).int_at("id"),
+    "serving_in",
+    "2019",
+  )
+  _ = desk.establish(
+    desk.add_term("directorship", person, company).int_at("id"),
+    "serving_in",
+    "2019",
+  )
+  _ = desk.establish(award, "awarded_in", "2019")
+  _ = review(desk.editor, desk.establish(award, "awarded_in", "2018"), "retract")
+  _ = review(desk.editor, desk.enter(award, "awarded_in", "2017"), "reject")
+  for says in ["awarded_by", "awarded_no_earlier_than"] { _ = desk.enter(award, says, "2019-05") }
+  _ = desk.editor.get("/awards/{award}/findings/{person}")
+  Customer {
+    people: [desk.editor, desk.reporter],
+    staff: [admin()],
+    staff_only: ["/accounts/*"],
+    never_changes: [([desk.reporter], "select * from record where status <> 'pending'")],
+  }
+}
+
+// This finds each route by itself, including any that are added later.
+test "no route lets a reporter change what counts as evidence" {
+  set_time_limit(5m)
+  access_test.run(with_server, set_up_colleagues, [:shared("/*")], read_rows: test_db.rows)
 }
