@@ -15,3 +15,18 @@
 5. Only evidence that an editor has accepted, and hasn't retracted, counts.
 6. A possible overlap names the dates that could change the answer, and no others.
 7. Nobody can reword or delete a record once it's entered.
+
+## Other rules
+- The whole desk shares its research. Anyone who's signed in can read all of it.
+- A term or an award is left out of findings while no record about it is accepted.
+- A verdict is about the terms that have been entered. "Ruled out" doesn't say that there was no other term.
+- A term is one unbroken spell, so someone who left and came back has two. Terms may overlap, and records about different terms never contradict each other.
+- A term with no known end isn't assumed to go on. Today's date limits nothing, and a source may name any year from 0001 to 9998.
+- A record can't date one event by another, as in "left before the award".
+- A contradiction about any of a person's terms at the agency or the company blocks the finding, even if both versions would give the same answer.
+- An editor may accept a record that contradicts another. Retracting either lifts the block.
+- Only a pending record can be accepted or rejected, and only an accepted one retracted. Anything else gets 409. To bring a record back, enter it again.
+- Entities, terms and awards can't be changed or deleted. To drop a mistaken term or award from findings, retract its records.
+- Two entities of one kind can't have the same name, ignoring case and spacing. Tell namesakes apart in the name, as in "Ada Vale (born 1961)".
+- At most 200 records can be accepted at once about one award, or about one person's terms at one organization. Accepting another gets 409.
+- An account's name has up to 100 characters, another name or a title 200, and a source, a quote or a reason 2,000. A page has up to 50 findings, or 100 of anything else.

@@ -1,3 +1,100 @@
 # Overlapping Offices, Uncertain Dates
 
 An HTTP service on Postgres that tells a newsroom whether an official sat on a company's board when their agency awarded it a contract, even if the sources only give a year, a month or a passing mention.
+
+Reporters enter records with their sources, and editors accept them. The service narrows each term's start and end, labels each overlap, and names the dates that need confirming. NOTES.md has the rules, and the readings that we chose.
+
+## Running it
+It needs an empty Postgres database (14 or later), whose URL is in DATABASE_URL. It listens on HOST and PORT, or else on 127.0.0.1:8080.
+
+    stet build
+    export ADMIN_TOKEN=$(openssl rand -hex 16)
+    tmp/main &
+
+## An example
+Was Ada Vale on Brightwater's board when her agency gave it a contract? The admin can do everything, so this uses only that token.
+
+    api() { curl -sw '\n' "127.0.0.1:8080$1" -H "Authorization: Bearer $ADMIN_TOKEN" "${@:2}"; }
+    api /entities --json '{"kind":"person","name":"Ada Vale"}'
+    api /entities --json '{"kind":"agency","name":"Harbor Authority"}'
+    api /entities --json '{"kind":"company","name":"Brightwater Dredging"}'
+    api /terms --json '{"kind":"appointment","person_id":1,"organization_id":2,"title":"Commissioner"}'
+    api /terms --json '{"kind":"directorship","person_id":1,"organization_id":3,"title":"Director"}'
+    api /awards --json '{"agency_id":2,"company_id":3,"title":"Channel dredging"}'
+    api /records --json '{"term_id":1,"says":"started_in","period":"2015","source":"Gazette 12"}'
+    api /records --json '{"term_id":1,"says":"ended_in","period":"2022-06","source":"Gazette 97"}'
+    api /records --json '{"term_id":2,"says":"started_in","period":"2019","source":"Company register"}'
+    api /records --json '{"term_id":2,"says":"serving_in","period":"2021","source":"Annual report"}'
+    api /records --json '{"award_id":1,"says":"awarded_in","period":"2019-09-12","source":"Tender notice"}'
+    for id in 1 2 3 4 5; do api /records/$id/accept -X POST; done
+    api /awards/1/findings/1
+    # {"verdict":"possible","to_confirm":[{"event":"start","term_id":2,"earliest":"2019-01-01","latest":"2019-12-31"}],"record_ids":[1,2,3,4,5],…
+
+    api /records --json '{"term_id":2,"says":"serving_by","period":"spring 2019","source":"Port Herald"}'
+    api /records/6/accept -X POST
+    api /awards/1/findings/1
+    # {"verdict":"certain","to_confirm":[],"record_ids":[1,2,3,4,5,6],…
+
+## The API
+Every route but `GET /healthz` needs a bearer token. An `editor` can do all that a `reporter` can, and an `admin` all that an editor can. A list is `{"items": […], "next": …}`, and takes `limit`, and `after` with the last page's `next`. To retry a write safely, send an `idempotency-key` header.
+
+| Route | Who | Takes |
+|-|-|-|
+| `POST /accounts` | admin | `name`, `role` |
+| `POST /accounts/:id/token` | admin | Nothing. The account's last token stops working |
+| `POST /entities` | reporter | `kind` (`person`, `agency` or `company`), `name` |
+| `POST /terms` | reporter | `kind` (`appointment` or `directorship`), `person_id`, `organization_id`, `title` |
+| `POST /awards` | reporter | `agency_id`, `company_id`, `title` |
+| `POST /records` | reporter | `term_id` or `award_id`, `says`, `period`, `source`, and optionally `quote` |
+| `POST /records/:id/accept` | editor | Nothing |
+| `POST /records/:id/reject`, `…/retract` | editor | `reason` |
+| `GET /entities` | reporter | Filters: `kind`, and part of a `name` |
+| `GET /terms` | reporter | Filters: `person_id`, `organization_id` |
+| `GET /awards` | reporter | Filters: `agency_id`, `company_id` |
+| `GET /records` | reporter | Filters: `status` (`pending`, `accepted`, `rejected` or `retracted`), `term_id`, `award_id` |
+| `GET /terms/:id`, `/awards/:id`, `/records/:id` | reporter | Nothing. A term or an award has its narrowed dates, with null for a bound that isn't known |
+| `GET /findings` | reporter | Filters: `award_id`, `person_id`, `agency_id`, `company_id`, `verdict`. With `verdict` a page may be empty and still have a `next` |
+| `GET /awards/:award_id/findings/:person_id` | reporter | Nothing. It has the finding, and its `records` in full |
+
+### What a record says
+| `says` | Means that it |
+|-|-|
+| `started_in`, `ended_in`, `awarded_in` | Happened on some day of the period |
+| `started_by`, `ended_by`, `awarded_by` | Happened in the period or earlier. Enter "before 2019" as by 2018 |
+| `started_no_earlier_than`, `ended_no_earlier_than`, `awarded_no_earlier_than` | Happened in the period or later |
+| `serving_in`, `serving_by` | Was held on at least one day of the period |
+
+| `period` | Could be any day of |
+|-|-|
+| `2019`, `2019-03`, `2019-03-14` | That year, month or day |
+| `spring 2019`, `summer 2019` | 1 March to 22 June, and 1 June to 24 September |
+| `autumn 2019` or `fall 2019`, `winter 2019/2020` | 1 September to 23 December, and 1 December to 21 March |
+| `2018-07..2019-06` | The range, with all of both ends. Use it for a quarter, a fiscal year or a southern season |
+| `undated` | Any time, as for "a former director" |
+
+### Verdicts
+A finding is about one award and one person, and weighs all of their terms at its agency and its company.
+
+| `verdict` | They held both seats on the day of the award |
+|-|-|
+| `certain` | For all the dates that the accepted sources allow |
+| `possible` | For some of them. `to_confirm` has the dates that could change the answer |
+| `ruled_out` | For none of them |
+| `blocked` | No dates fit the sources. `conflicting_record_ids` has those that disagree |
+
+## What's proved, and what's tested
+These are proved, for any records that the reasoning is given:
+- Each verdict is given exactly when the table above says.
+- A term's narrowed start and end, and an award's narrowed day, allow exactly the dates that its records do.
+- Once a period has been read as a bare year, it runs from 1 January to 31 December.
+- The records that are called conflicting on a term or an award are just those that contradict another of its records, and a term that no dates fit always has some.
+- The dates that are picked for confirming are enough: knowing them would settle the overlap.
+- A finding's `record_ids` has every record that its verdict was worked out from, and no other.
+
+These are only tested:
+- Reading a period's words, and the days of a month, a season or a range.
+- That no needless date is picked for confirming. A slow model tries every history of small cases.
+- Everything between the database and the reasoning: that a finding gets all the accepted records about its award and terms and no others, and that the reply shows the right dates, terms and records.
+- Roles, retries, reviews that race, and the largest findings on the built server.
+
+The database checks on every write that a record isn't reworded, deleted or reviewed out of order.
