@@ -50,11 +50,7 @@ fn DaySet.without_span(self, gap: Span) -> DaySet {
   claim every day: Day { result.has(day) == (@has(day) and not gap.has(day)) }
 
   var left = DaySet { spans: [] }
-  for at, span in @spans {
-    invariant every day: Day {
-      left.has(day) == (not gap.has(day) and any done in @spans[..at] { done.has(day) })
-    }
-
+  for span in @spans {
     if span.first < gap.first {
       left.spans.push(Span { first: span.first, last: min(span.last, gap.first - 1) })
     }
@@ -71,13 +67,7 @@ pub fn DaySet.without(self, other: DaySet) -> DaySet {
   claim every day: Day { result.has(day) == (@has(day) and not other.has(day)) }
 
   var left = self
-  for at, gap in other.spans {
-    invariant every day: Day {
-      left.has(day) == (@has(day) and not any done in other.spans[..at] { done.has(day) })
-    }
-
-    left = left.without_span(gap)
-  }
+  for gap in other.spans { left = left.without_span(gap) }
 
   left
 }

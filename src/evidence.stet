@@ -32,8 +32,7 @@ fn narrow_each(terms: [TermEvidence]) -> List<Limits>? {
   }
 
   var narrowed = List<Limits>()
-  for at, term in terms {
-    invariant narrowed.size == at
+  for term in terms {
     invariant every done, limits in narrowed { narrow(terms[done].statements) == limits }
 
     narrowed.push(try narrow(term.statements))

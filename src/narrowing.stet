@@ -91,6 +91,7 @@ pub fn narrow(statements: [Statement]) -> Limits? {
 
   var limits = Limits { start: all_time, end: all_time }
   for at, statement in statements {
+    // The limits allow exactly what the statements so far do.
     invariant every tenure: Tenure { all_allow(statements[..at], tenure) == limits.allows(tenure) }
 
     // Each bound comes from one statement, so a statement that crosses it contradicts that one.

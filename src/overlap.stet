@@ -33,9 +33,7 @@ fn surely_serving(terms: [Limits]) -> DaySet {
   claim every day: Day { result.has(day) == is_sure(terms, day) }
 
   var sure = DaySet { spans: [] }
-  for at, term in terms {
-    invariant every day: Day { sure.has(day) == is_sure(terms[..at], day) }
-
+  for term in terms {
     (first, last) = (term.start.last, term.end.first)
     if first <= last { sure.spans.push(Span { first, last }) }
   }

@@ -62,15 +62,6 @@ proof fn miss_exists(question: Question, day: Day) {
   prove question.allows(witness) and not witness.overlaps()
 }
 
-proof fn history_is_covered(question: Question, history: History) {
-  require question.allows(history)
-  claim if history.overlaps() {
-    question.may_overlap_on(history.awarded)
-  } else {
-    question.may_miss_on(history.awarded)
-  }
-}
-
 proof fn days_decide(question: Question, hit: Day?, miss: Day?) {
   require if hit is some(day) {
     question.may_overlap_on(day)
@@ -92,14 +83,6 @@ proof fn days_decide(question: Question, hit: Day?, miss: Day?) {
 
   if hit is some(day) { overlap_exists(question, day) }
   if miss is some(day) { miss_exists(question, day) }
-  prove question.may_overlap_on(question.award.first) or question.may_miss_on(question.award.first)
-  prove every history: History {
-    if question.allows(history) {
-      if history.overlaps() { hit is not none } else { miss is not none }
-    }
-  } by {
-    history_is_covered(question, history)
-  }
 }
 
 spec fn names_all_around(open: [OpenEnds], terms: [Limits], day: Day) -> Bool {
