@@ -1,4 +1,4 @@
-// The tables. `stet test` checks every statement in the program against them.
+// The tables.
 import server/db
 import server/db_rules
 import server/idempotency_sql
