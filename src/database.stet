@@ -101,5 +101,33 @@ pub Migrations is db.Schema {
         """,
     ),
     db_rules.on_delete("record_is_kept", "record", "false"),
+    db.step(
+      "check_reviews",
+      """
+        alter table record add constraint review_fits_status check (
+          num_nonnulls(reviewed_by, reviewed_at) = case when status = 'pending' then 0 else 2 end
+          and num_nonnulls(retracted_by, retracted_at)
+            = case when status = 'retracted' then 2 else 0 end
+          and (reason is not null) = (status in ('rejected', 'retracted')))
+        """,
+    ),
+    db_rules.on_insert("record_starts_pending", "record", "new.status = 'pending'"),
+    db_rules.on_update(
+      "retraction_keeps_acceptance",
+      "record",
+      """
+        old.status = 'pending'
+        or (new.reviewed_by, new.reviewed_at) = (old.reviewed_by, old.reviewed_at)
+        """,
+    ),
+    db_rules.on_update(
+      "record_is_reviewed_by_editor",
+      "record",
+      """
+        exists (select 1 from account where id = new.reviewed_by and role in ('editor', 'admin'))
+        and not exists (
+          select 1 from account where id = new.retracted_by and role not in ('editor', 'admin'))
+        """,
+    ),
   ]
 }

@@ -1,6 +1,7 @@
 // These tests run the real server beside an empty database, on a simulated network and clock.
 import json
 import keys { FakeKeys }
+import sql
 import tasks
 import server/access_test { Customer }
 import server/db { Schema }
@@ -226,17 +227,104 @@ test "when two editors review a record at once, one decision stands" {
   })
 }
 
+// ## What the database refuses
+// These statements go around the routes, as a mistaken new route or a script might.
+
+fn run_sql(statement: sql.Statement) -> Int {
+  with db.Pool = db.new_pool(), db.Db = test_db.of_scene() { db.execute(statement) }
+}
+
+// Naming the rule keeps a test from passing because something else refused the statement.
+fn breaks(rule: Str, statement: sql.Statement) -> Bool {
+  _ = run_sql(statement) catch e { return "{e.detail()}".contains(rule) }
+  false
+}
+
+type Tampering {}
+
+// The admin's account is 1, the reporter's is 2 and the editor's is 3.
+const accepted_by_editor: Sql = "status = 'accepted', reviewed_by = 3, reviewed_at = now()"
+
+const retracted_by_admin: Sql =
+  "status = 'retracted', retracted_by = 1, retracted_at = now(), reason = 'Misread'"
+
 test "the database refuses to reword or delete a record" {
   with_server(() => {
     desk = open_desk()
     id = desk.enter(appointment, "started_in", "2019")
-    with db.Pool = db.new_pool(), db.Db = test_db.of_scene() {
-      expect db.execute("update record set status = 'accepted', period = '2019-01-01'") fails
-      expect db.execute("delete from record") fails
-      expect db.execute("update record set status = 'accepted'") == 1
+    changes: List<sql.Fragment<Tampering>> = [
+      "id = 9",
+      "term_id = 2",
+      "says = 'ended_in'",
+      "period = '2019-01-01'",
+      "source = 'x'",
+      "quote = 'x'",
+      "entered_by = 1",
+      "entered_at = '2001-01-01'",
+    ]
+    for change in changes {
+      expect breaks("record_is_only_reviewed", "update record set {accepted_by_editor}, {change}")
     }
 
+    expect breaks("record_is_kept", "delete from record")
+    expect run_sql("truncate record") fails
+    expect run_sql("update record set {accepted_by_editor}") == 1
     expect desk.editor.get("/records/{id}").text_at("period") == "2019"
+  })
+}
+
+test "the database lets a record count only once an editor has reviewed it" {
+  with_server(() => {
+    _ = open_desk().enter(appointment, "started_in", "2019")
+    expect breaks(
+      "record_starts_pending",
+      """
+        insert into record (term_id, says, period, source, entered_by, status, reviewed_by, reviewed_at)
+        values (1, 'ended_in', '2020', 'x', 2, 'accepted', 3, now())
+        """,
+    )
+    expect breaks("review_fits_status", "update record set status = 'accepted'")
+    expect breaks("review_fits_status", "update record set status = 'accepted', reviewed_by = 3")
+    expect breaks("review_fits_status", "update record set {accepted_by_editor}, retracted_by = 3")
+    expect breaks(
+      "review_fits_status",
+      "update record set status = 'rejected', reviewed_by = 3, reviewed_at = now()",
+    )
+    expect breaks(
+      "record_is_reviewed_by_editor",
+      "update record set status = 'accepted', reviewed_by = 2, reviewed_at = now()",
+    )
+    expect breaks(
+      "record_is_only_reviewed",
+      "update record set {retracted_by_admin}, reviewed_by = 3, reviewed_at = now()",
+    )
+  })
+}
+
+test "the database keeps who accepted a record and when, and makes a retraction final" {
+  with_server(() => {
+    _ = open_desk().establish(appointment, "started_in", "2019")
+    changes: List<sql.Fragment<Tampering>> = ["reviewed_by = 1", "reviewed_at = '2001-01-01'"]
+    for change in changes {
+      expect breaks(
+        "retraction_keeps_acceptance",
+        "update record set {retracted_by_admin}, {change}",
+      )
+    }
+
+    expect breaks(
+      "record_is_reviewed_by_editor",
+      """
+        update record set status = 'retracted', retracted_by = 2, retracted_at = now(), reason = 'x'
+        """,
+    )
+    expect run_sql("update record set {retracted_by_admin}") == 1
+    expect breaks(
+      "record_is_only_reviewed",
+      """
+        update record set status = 'accepted', retracted_by = null, retracted_at = null, reason = null
+        """,
+    )
   })
 }
 
