@@ -129,5 +129,34 @@ pub Migrations is db.Schema {
           select 1 from account where id = new.retracted_by and role not in ('editor', 'admin'))
         """,
     ),
+
+    // A record names its subject by id, so changing a term, an award or an entity would reword it.
+    db_rules.on_update("entity_is_fixed", "entity", "false"),
+    db_rules.on_delete("entity_is_kept", "entity", "false"),
+    db_rules.on_update("term_is_fixed", "term", "false"),
+    db_rules.on_delete("term_is_kept", "term", "false"),
+    db_rules.on_update("award_is_fixed", "award", "false"),
+    db_rules.on_delete("award_is_kept", "award", "false"),
+
+    // Findings tell an appointment from a directorship by its organization alone.
+    db_rules.on_insert(
+      "term_fits_entities",
+      "term",
+      """
+        exists (select 1 from entity where id = new.person_id and kind = 'person')
+        and exists (
+          select 1 from entity
+          where id = new.organization_id
+            and kind = case when new.kind = 'appointment' then 'agency' else 'company' end)
+        """,
+    ),
+    db_rules.on_insert(
+      "award_fits_entities",
+      "award",
+      """
+        exists (select 1 from entity where id = new.agency_id and kind = 'agency')
+        and exists (select 1 from entity where id = new.company_id and kind = 'company')
+        """,
+    ),
   ]
 }

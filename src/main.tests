@@ -9,6 +9,7 @@ import server/scenarios {
   Reply, TestClient, anonymous, as_user, becomes_true, day, kill, start, wait,
 }
 import server/test_db
+import ./narrowing
 
 with scenarios
 
@@ -325,6 +326,62 @@ test "the database keeps who accepted a record and when, and makes a retraction 
         update record set status = 'accepted', retracted_by = null, retracted_at = null, reason = null
         """,
     )
+  })
+}
+
+test "the database keeps entities, terms and awards as they were entered" {
+  with_server(() => {
+    desk = open_desk()
+    other = add_entity(desk.reporter, "person", "Bo Lund").int_at("id")
+    expect breaks("entity_is_fixed", "update entity set name = 'Cy Moss' where id = {ada}")
+    expect breaks("entity_is_kept", "delete from entity where id = {other}")
+    expect breaks("term_is_fixed", "update term set person_id = {other}")
+    expect breaks("term_is_kept", "delete from term")
+    expect breaks("award_is_fixed", "update award set title = 'Gravel'")
+    expect breaks("award_is_kept", "delete from award")
+  })
+}
+
+test "the database refuses a term, an award or a record that names the wrong kind of thing" {
+  with_server(() => {
+    _ = open_desk()
+    terms: List<(Text, Int, Int)> = [
+      ("appointment", ada, dredging_company),
+      ("directorship", ada, harbor_authority),
+      ("directorship", harbor_authority, dredging_company),
+    ]
+    for (kind, person, organization) in terms {
+      expect breaks(
+        "term_fits_entities",
+        """
+          insert into term (kind, person_id, organization_id, title)
+          values ({kind}, {person}, {organization}, 'x')
+          """,
+      )
+    }
+
+    for (agency, company) in [(ada, dredging_company), (harbor_authority, ada)] {
+      expect breaks(
+        "award_fits_entities",
+        "insert into award (agency_id, company_id, title) values ({agency}, {company}, 'x')",
+      )
+    }
+
+    for says in narrowing.Says.all {
+      (term, award): (Int?, Int?) = if says.is_about_award {
+        (appointment, none)
+      } else {
+        (none, contract)
+      }
+
+      expect breaks(
+        "fits_subject",
+        """
+          insert into record (term_id, award_id, says, period, source, entered_by)
+          values ({term}, {award}, {says}, '2019', 'x', 2)
+          """,
+      )
+    }
   })
 }
 
