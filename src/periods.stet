@@ -14,16 +14,30 @@ table Season | first_month: Month | last_month: Month | last_day: time.Day {
   winter     | 12                 | 3                 | 21
 }
 
+// The year that four digits name, if it's one that a source may name.
+spec fn bare_year(text: [u8]) -> Year? {
+  if text.size != 4 or not text.all(byte => '0' <= byte <= '9') { return none }
+  Year.of(1000 * (text[0] - '0') + 100 * (text[1] - '0') + 10 * (text[2] - '0') + (text[3] - '0'))
+}
+
+spec fn closing_year(range: Str) -> Year? { bare_year(try range.cut_text("..").1) }
+
+spec fn ends_with(days: Span, year: Year) -> Bool {
+  days.last == Date { year, month: 12, day: 31 }.day_number()
+}
+
+spec fn is_all_of(days: Span, year: Year) -> Bool {
+  days.first == Date { year, month: 1, day: 1 }.day_number()
+    and ends_with(days, year)
+    and days.last - days.first >= 364
+}
+
 // A season has the year in which it begins.
 type Unit = year(Year) | season(Season, Year) | month(YearMonth) | day(Date)
 
 fn Unit.days(self) -> Span {
   // A bare year is all of its days, and not January first.
-  claim if self is :year(year) {
-    result.first == Date { year, month: 1, day: 1 }.day_number()
-      and result.last == Date { year, month: 12, day: 31 }.day_number()
-      and result.last - result.first >= 364
-  }
+  claim if self is :year(year) { is_all_of(result, year) }
 
   (first, last) = match self {
     :year(year) => (Date { year, month: 1, day: 1 }, Date { year, month: 12, day: 31 })
@@ -59,6 +73,8 @@ fn parse_season(name: Str, years: Str) -> Unit? {
 }
 
 fn parse_unit(text: Str) -> Unit? {
+  claim if bare_year(text) is some(year) { result == Unit.year(year) }
+
   if text.cut(' ') is (name, some(years)) { return parse_season(name, years) }
 
   year = try parse_year(text.cut('-').0)
@@ -70,6 +86,9 @@ fn parse_unit(text: Str) -> Unit? {
 }
 
 fn parse_days(text: Str) -> Span? {
+  claim if bare_year(text) is some(year) { result is some(days) and is_all_of(days, year) }
+  claim if result is some(days) and closing_year(text) is some(year) { ends_with(days, year) }
+
   if text == "undated" { return all_time }
 
   (from, to) = text.cut_text("..")
@@ -90,6 +109,18 @@ pub Period is FromText {
   misfit = "must be like 2019, 2019-03, 2019-03-14, spring 2019, winter 2018/2019, 2018-11..2019 or undated"
 
   fn read(text: Str) -> Period? {
+    // A bare year is accepted, and is all of its days and not January first.
+    claim if bare_year(text) is some(year) {
+      result is some(period) and is_all_of(period.days, year)
+    }
+
+    // Nor is it cut short when it ends a range, as in "2018-11..2019".
+    claim if result is some(period) and closing_year(text.lower_ascii()) is some(year) {
+      ends_with(period.days, year)
+    }
+
+    claim if result is some(period) { period.words == text }
+
     Period { words: text, days: try parse_days(text.lower_ascii()) }
   }
 }

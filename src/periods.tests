@@ -17,6 +17,15 @@ test "a month is all of its days, and a day is itself" {
   expect days_of("2019-03-14") == "2019-03-14 2019-03-14"
 }
 
+test "any month runs from its first day to its last" (year: Year, month: Month) {
+  is_leap = year % 4 == 0 and (year % 100 != 0 or year % 400 == 0)
+  last = [31, if is_leap { 29 } else { 28 }, 31, 30, 31, 30, 31, 31, 30, 31, 30, 31][month - 1]
+  words = "{year.zero_pad(4)}-{month.zero_pad(2)}"
+  expect days_of(words) == "{words}-01 {words}-{last}"
+  expect days_of("{words}-{last}") == "{words}-{last} {words}-{last}"
+  expect days_of("{words}-{last + 1}") == "refused"
+}
+
 test "a season covers both of its usual meanings" {
   expect days_of("Spring 2019") == "2019-03-01 2019-06-22"
   expect days_of("summer 2019") == "2019-06-01 2019-09-24"
@@ -36,6 +45,15 @@ test "a period that's ambiguous or doesn't exist is refused" {
     "", "19", "+019", "20190", "0000", "9999", "9999-12-31", "2019-", "2019-3", "2019-13",
     "2019-02-29", "spring", "winter 2019", "winter 2018/2020", "spring 2018/2019", "2020..2019",
     "2019..", "..2019", "2018..2019..2020", "undated..2019", " 2019",
+  ] {
+    expect days_of(text) == "refused"
+  }
+}
+
+test "no period reaches the days that stand for unknown" {
+  for text in [
+    "0000-01", "0000-01-01", "spring 0000", "winter 0000/0001", "0000..2019", "9999-12",
+    "fall 9999", "winter 9998/9999", "2019..9999",
   ] {
     expect days_of(text) == "refused"
   }
