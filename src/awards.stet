@@ -11,7 +11,7 @@ import server/verbs { Verbs }
 import ./access { Awards, Member }
 import ./entities
 import ./fields { Label, Paging }
-import ./narrowing { Statement, disputed, narrow, record_ids }
+import ./narrowing { Statement, disputed, record_ids }
 import ./records
 import ./windows { Window }
 
@@ -53,10 +53,11 @@ pub data DatedAward is Json {
 }
 
 pub fn Award.dated_by(self, statements: [Statement]) -> DatedAward {
+  claim windows.is_right(result.date, :award, statements)
+
   DatedAward {
     award: Flat(self),
-    // What's said of an award limits its start and its end alike.
-    date: narrow(statements).map(known => Window.of(known, statements, each => each.start)),
+    date: Window.of(:award, statements),
     record_ids: record_ids(statements),
     conflicting_record_ids: record_ids(disputed(statements)),
   }

@@ -1,5 +1,5 @@
 // Runs and sets of whole days.
-import time
+import time { Date }
 
 pub type Day = time.DayNumber
 
@@ -13,6 +13,25 @@ pub data Span { first: Day, last: Day } where first <= last
 pub const all_time = Span { first: long_ago, last: far_future }
 
 pub spec fn Span.has(self, day: Int) -> Bool { @first <= day <= @last }
+
+// These are the span's ends as a reader sees them, with none for a bound that isn't known.
+pub spec fn Span.is_shown_by(self, earliest: Date?, latest: Date?) -> Bool {
+  (if earliest is some(date) { long_ago < @first == date.day_number() } else { @first == long_ago })
+    and (if latest is some(date) {
+      far_future > @last == date.day_number()
+    } else {
+      @last == far_future
+    })
+}
+
+pub fn Span.dates(self) -> (Date?, Date?) {
+  claim @is_shown_by(result.0, result.1)
+
+  (
+    if @first == long_ago { none } else { Date.from_day_number(@first) },
+    if @last == far_future { none } else { Date.from_day_number(@last) },
+  )
+}
 
 pub fn Span.shared_with(self, other: Span) -> Span? {
   (first, last) = (max(@first, other.first), min(@last, other.last))

@@ -2,7 +2,7 @@
 import json { Json }
 import ./days { Span }
 import ./narrowing {
-  Limits, Statement, Tenure, all_allow, disputed, narrow, narrow_award, record_ids,
+  Event, Limits, Statement, Tenure, all_allow, cites, disputed, narrow, narrow_award, record_ids,
 }
 import ./overlap { History, OpenEnds, Question }
 
@@ -75,10 +75,6 @@ pub fn Evidence.verdict(self) -> Verdict {
   }
 }
 
-spec fn cites(statements: [Statement], id: Int) -> Bool {
-  any statement in statements { statement.record_id == id }
-}
-
 pub fn Evidence.used_records(self) -> List<Int> {
   claim every id: Int {
     result.has(id)
@@ -94,9 +90,6 @@ pub fn Evidence.conflicting_records(self) -> List<Int> {
   terms = @appointments + @directorships
   record_ids(disputed(@award) + terms.flat_map(term => disputed(term.statements)))
 }
-
-pub type Event = award | start | end
-pub Event is Json
 
 // A start or an end has the id of its term.
 pub data OpenDate { event: Event, term_id: Int?, days: Span }

@@ -14,10 +14,10 @@ import server/verbs { Verbs }
 import ./access { Member, Terms }
 import ./awards { Award, DatedAward }
 import ./entities { Entity }
-import ./evidence { Event, Evidence, TermEvidence, Verdict }
+import ./evidence { Evidence, TermEvidence, Verdict }
+import ./narrowing { Event }
 import ./records { Record }
 import ./terms { DatedTerm, Term }
-import ./windows { known_date }
 
 pub fn add_routes(edit router: http.Router<Text>) {
   router.query("GET /findings", list_findings)
@@ -103,8 +103,8 @@ fn investigate(member: Member, edit tx: Tx, lead: Lead) -> Finding {
     to_confirm: known.dates_to_confirm().map(open => DateToConfirm {
       event: open.event,
       term_id: open.term_id,
-      earliest: known_date(open.days.first),
-      latest: known_date(open.days.last),
+      earliest: open.days.dates().0,
+      latest: open.days.dates().1,
     }),
     record_ids: known.used_records(),
     conflicting_record_ids: known.conflicting_records(),

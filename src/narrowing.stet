@@ -22,7 +22,14 @@ pub Says is Row
 
 pub data Statement { record_id: Int, says: Says, days: Span }
 
+pub spec fn cites(statements: [Statement], id: Int) -> Bool {
+  any statement in statements { statement.record_id == id }
+}
+
 pub fn record_ids(statements: [Statement]) -> List<Int> {
+  claim every id: Int { result.has(id) == cites(statements, id) }
+  claim result.size == statements.size
+
   statements.map(statement => statement.record_id).sorted()
 }
 
@@ -77,6 +84,15 @@ fn Limits.shared_with(self, other: Limits) -> Limits? {
   Limits { start: try @start.shared_with(other.start), end: try @end.shared_with(other.end) }
 }
 
+// Each bound that's known is that of one of the statements.
+spec fn Limits.is_set_by(self, statements: [Statement]) -> Bool {
+  (@start.first == long_ago or any one in statements { one.limits().start.first == @start.first })
+    and (@start.last == far_future
+      or any one in statements { one.limits().start.last == @start.last })
+    and (@end.first == long_ago or any one in statements { one.limits().end.first == @end.first })
+    and (@end.last == far_future or any one in statements { one.limits().end.last == @end.last })
+}
+
 // Returns none if the statements contradict each other.
 pub fn narrow(statements: [Statement]) -> Limits? {
   claim every tenure: Tenure {
@@ -89,20 +105,15 @@ pub fn narrow(statements: [Statement]) -> Limits? {
     }
   }
 
+  claim if result is some(limits) { limits.is_set_by(statements) }
+
   var limits = Limits { start: all_time, end: all_time }
   for at, statement in statements {
     // The limits allow exactly what the statements so far do.
     invariant every tenure: Tenure { all_allow(statements[..at], tenure) == limits.allows(tenure) }
 
     // Each bound comes from one statement, so a statement that crosses it contradicts that one.
-    invariant limits.start.first == long_ago
-      or any earlier in statements { earlier.limits().start.first == limits.start.first }
-    invariant limits.start.last == far_future
-      or any earlier in statements { earlier.limits().start.last == limits.start.last }
-    invariant limits.end.first == long_ago
-      or any earlier in statements { earlier.limits().end.first == limits.end.first }
-    invariant limits.end.last == far_future
-      or any earlier in statements { earlier.limits().end.last == limits.end.last }
+    invariant limits.is_set_by(statements)
 
     limits = try limits.shared_with(statement.limits())
   }
@@ -119,6 +130,61 @@ pub fn narrow_award(statements: [Statement]) -> Span? {
 
   limits = try narrow(statements)
   limits.start.shared_with(limits.end)
+}
+
+pub type Event = award | start | end
+pub Event is Json
+
+pub spec fn could_be_on(statements: [Statement], event: Event, day: Day) -> Bool {
+  match event {
+    :award => all_allow(statements, Tenure { start: day, end: day })
+    :start => any end: Day { all_allow(statements, Tenure { start: day, end }) }
+    :end => any start: Day { all_allow(statements, Tenure { start, end: day }) }
+  }
+}
+
+// The days on which the event could have happened, going by this statement alone.
+pub fn Statement.days_for(self, event: Event) -> Span {
+  claim every day: Day { result.has(day) == could_be_on([self], event, day) }
+  claim never panics
+
+  Limits { start, end } = @limits()
+  prove every day: Day {
+    start.has(day) == all_allow([self], Tenure { start: day, end: end.last })
+      and end.has(day) == all_allow([self], Tenure { start: start.first, end: day })
+  }
+
+  match event {
+    :award => Span { first: end.first, last: start.last }
+    :start => start
+    :end => end
+  }
+}
+
+// The days on which the event could have happened, or none if the statements contradict each other.
+pub fn narrow_event(statements: [Statement], event: Event) -> Span? {
+  claim every day: Day {
+    could_be_on(statements, event, day) == (result is some(span) and span.has(day))
+  }
+
+  // Each bound that's known comes from one statement.
+  claim if result is some(span) and span.first != long_ago {
+    any one in statements { one.days_for(event).first == span.first }
+  }
+
+  claim if result is some(span) and span.last != far_future {
+    any one in statements { one.days_for(event).last == span.last }
+  }
+
+  if event is :award { return narrow_award(statements) }
+
+  Limits { start, end } = try narrow(statements)
+  prove every day: Day {
+    start.has(day) == all_allow(statements, Tenure { start: day, end: end.last })
+      and end.has(day) == all_allow(statements, Tenure { start: start.first, end: day })
+  }
+
+  if event is :start { start } else { end }
 }
 
 fn Statement.contradicts(self, other: Statement) -> Bool {

@@ -12,7 +12,7 @@ import server/verbs { Verbs }
 import ./access { Member, Terms }
 import ./entities
 import ./fields { Label, Paging }
-import ./narrowing { Statement, disputed, narrow, record_ids }
+import ./narrowing { Statement, disputed, record_ids }
 import ./records
 import ./windows { Window }
 
@@ -69,11 +69,13 @@ pub data DatedTerm is Json {
 }
 
 pub fn Term.dated_by(self, statements: [Statement]) -> DatedTerm {
-  limits = narrow(statements)
+  claim windows.is_right(result.start, :start, statements)
+  claim windows.is_right(result.end, :end, statements)
+
   DatedTerm {
     term: Flat(self),
-    start: limits.map(known => Window.of(known, statements, each => each.start)),
-    end: limits.map(known => Window.of(known, statements, each => each.end)),
+    start: Window.of(:start, statements),
+    end: Window.of(:end, statements),
     record_ids: record_ids(statements),
     conflicting_record_ids: record_ids(disputed(statements)),
   }
