@@ -11,7 +11,7 @@ import server/verbs { Verbs }
 import ./access { Awards, Member }
 import ./entities
 import ./fields { Label, Paging }
-import ./narrowing { Statement, disputed, record_ids }
+import ./narrowing { AwardStatements, cites, is_disputed, disputed, record_ids }
 import ./records
 import ./windows { Window }
 
@@ -52,8 +52,14 @@ pub data DatedAward is Json {
   conflicting_record_ids: List<Int>,
 }
 
-pub fn Award.dated_by(self, statements: [Statement]) -> DatedAward {
+pub fn Award.dated_by(self, statements: AwardStatements) -> DatedAward {
   claim windows.is_right(result.date, :award, statements)
+  claim every id: Int { result.record_ids.has(id) == cites(statements, id) }
+  claim every id: Int {
+    result.conflicting_record_ids.has(id) == is_disputed(statements, id)
+  }
+
+  claim result.conflicting_record_ids.is_empty() == (result.date is not none)
 
   DatedAward {
     award: Flat(self),

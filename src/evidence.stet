@@ -2,14 +2,15 @@
 import json { Json }
 import ./days { Span }
 import ./narrowing {
-  Event, Limits, Statement, Tenure, all_allow, cites, disputed, narrow, narrow_award, record_ids,
+  AwardStatements, Event, is_disputed, Limits, Statement, Tenure, all_allow, cites, disputed,
+  narrow, narrow_award, record_ids,
 }
 import ./overlap { History, OpenEnds, Question }
 
 pub data TermEvidence { term_id: Int, statements: List<Statement> }
 
 pub data Evidence {
-  award: List<Statement>,
+  award: AwardStatements,
   appointments: List<TermEvidence>,
   directorships: List<TermEvidence>,
 }
@@ -27,6 +28,7 @@ spec fn Evidence.allows(self, history: History) -> Bool {
 
 fn narrow_each(terms: [TermEvidence]) -> List<Limits>? {
   claim if result is some(all) { all.size == terms.size }
+  claim (result is none) == any term in terms { narrow(term.statements) is none }
   claim every tenures: List<Tenure> {
     sources_allow(terms, tenures) == (result is some(all) and overlap.each_allows(all, tenures))
   }
@@ -46,6 +48,11 @@ fn Evidence.question(self) -> Question? {
   claim every history: History {
     @allows(history) == (result is some(question) and question.allows(history))
   }
+
+  claim (result is none)
+    == (narrow(@award) is none
+      or any term in @appointments { narrow(term.statements) is none }
+      or any term in @directorships { narrow(term.statements) is none })
 
   Question {
     award: try narrow_award(@award),
@@ -67,6 +74,8 @@ pub fn Evidence.verdict(self) -> Verdict {
     :blocked => not may_overlap and not may_miss
   }
 
+  claim (result is :blocked) == (@question() is none)
+
   question = @question() else return :blocked
   match question.answer() {
     :certain => :certain
@@ -87,6 +96,15 @@ pub fn Evidence.used_records(self) -> List<Int> {
 }
 
 pub fn Evidence.conflicting_records(self) -> List<Int> {
+  claim every id: Int {
+    result.has(id)
+      == (is_disputed(@award, id)
+        or any term in @appointments { is_disputed(term.statements, id) }
+        or any term in @directorships { is_disputed(term.statements, id) })
+  }
+
+  claim result.is_empty() == (@verdict() is not :blocked)
+
   terms = @appointments + @directorships
   record_ids(disputed(@award) + terms.flat_map(term => disputed(term.statements)))
 }

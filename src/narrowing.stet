@@ -22,6 +22,9 @@ pub Says is Row
 
 pub data Statement { record_id: Int, says: Says, days: Span }
 
+// The database refuses any other record about an award.
+pub type AwardStatements = List<Statement> where it.all(statement => statement.says.is_about_award)
+
 pub spec fn cites(statements: [Statement], id: Int) -> Bool {
   any statement in statements { statement.record_id == id }
 }
@@ -128,6 +131,10 @@ pub fn narrow_award(statements: [Statement]) -> Span? {
       == (result is some(span) and span.has(day))
   }
 
+  claim if statements.all(statement => statement.says.is_about_award) {
+    (result is none) == (narrow(statements) is none)
+  }
+
   limits = try narrow(statements)
   limits.start.shared_with(limits.end)
 }
@@ -198,6 +205,13 @@ fn Statement.contradicts(self, other: Statement) -> Bool {
   false
 }
 
+// The record says something that can't be true together with another of the statements.
+pub spec fn is_disputed(statements: [Statement], id: Int) -> Bool {
+  any one in statements {
+    one.record_id == id and any other in statements { one.contradicts(other) }
+  }
+}
+
 // The statements that contradict another.
 pub fn disputed(statements: [Statement]) -> List<Statement> {
   claim every one in result { statements.has(one) }
@@ -205,7 +219,12 @@ pub fn disputed(statements: [Statement]) -> List<Statement> {
     result.has(one) == any other in statements { one.contradicts(other) }
   }
 
-  claim if narrow(statements) is none { not result.is_empty() }
+  claim every id: Int { cites(result, id) == is_disputed(statements, id) }
+  claim result.is_empty() == (narrow(statements) is not none)
+
+  prove if narrow(statements) is some(limits) {
+    all_allow(statements, Tenure { start: limits.start.first, end: limits.end.last })
+  }
 
   statements.filter(statement => statements.any(other => statement.contradicts(other)))
 }

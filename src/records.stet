@@ -9,7 +9,7 @@ import server/row_ids { Id }
 import server/verbs { Verbs }
 import ./access { Member, Records }
 import ./fields { Paging, Passage }
-import ./narrowing { Says, Statement }
+import ./narrowing { AwardStatements, Says, Statement }
 import ./periods { Period }
 
 pub fn add_routes(edit router: http.Router<Text>) {
@@ -97,7 +97,7 @@ fn Said.statement(self) -> Statement {
   Statement { record_id: @id, says: @says, days: @period.days }
 }
 
-pub fn about_award(member: Member, edit tx: Tx, award_id: Int) -> List<Statement> {
+pub fn about_award(member: Member, edit tx: Tx, award_id: Int) -> AwardStatements {
   tx.all<Said>(
     "select id, says, period from {access.accepted_records(member)} where award_id = {award_id}"
   ).map(said => said.statement())

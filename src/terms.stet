@@ -12,7 +12,7 @@ import server/verbs { Verbs }
 import ./access { Member, Terms }
 import ./entities
 import ./fields { Label, Paging }
-import ./narrowing { Statement, disputed, record_ids }
+import ./narrowing { Statement, cites, is_disputed, disputed, record_ids }
 import ./records
 import ./windows { Window }
 
@@ -71,6 +71,13 @@ pub data DatedTerm is Json {
 pub fn Term.dated_by(self, statements: [Statement]) -> DatedTerm {
   claim windows.is_right(result.start, :start, statements)
   claim windows.is_right(result.end, :end, statements)
+  claim every id: Int { result.record_ids.has(id) == cites(statements, id) }
+  claim every id: Int {
+    result.conflicting_record_ids.has(id) == is_disputed(statements, id)
+  }
+
+  claim result.conflicting_record_ids.is_empty()
+    == (result.start is not none and result.end is not none)
 
   DatedTerm {
     term: Flat(self),
