@@ -62,6 +62,14 @@ pub fn DaySet.has_any(self, first: Int, last: Int) -> Bool {
     if first <= day <= last and @has(day) { result }
   }
 
+  claim if result {
+    any day: Day { first <= day <= last and @has(day) }
+  }
+
+  prove every span in @spans {
+    if max(span.first, first) <= min(span.last, last) { @has(max(span.first, first)) }
+  }
+
   @spans.any(span => max(span.first, first) <= min(span.last, last))
 }
 

@@ -104,6 +104,40 @@ pub spec fn ToConfirm.agree(self, one: History, other: History) -> Bool {
     and ends_agree(@directorships, one.directorships, other.directorships)
 }
 
+pub type Place = agency | company
+
+// One of a history's dates. A term is known by where it was held, and its position there.
+pub type Unknown = award | start(Place, Int) | end(Place, Int)
+
+pub spec fn same_except(date: Unknown, place: Place, one: [Tenure], other: [Tenure]) -> Bool {
+  one.size == other.size and every at, tenure in one {
+    (tenure.start == other[at].start or (date is :start(p, i) and p == place and i == at))
+      and (tenure.end == other[at].end or (date is :end(p, i) and p == place and i == at))
+  }
+}
+
+pub spec fn Question.shows_need_of(self, date: Unknown, one: History, other: History) -> Bool {
+  @allows(one)
+    and @allows(other)
+    and one.overlaps() != other.overlaps()
+    and (date is :award or one.awarded == other.awarded)
+    and same_except(date, :agency, one.appointments, other.appointments)
+    and same_except(date, :company, one.directorships, other.directorships)
+}
+
+pub spec fn Question.turns_on(self, date: Unknown) -> Bool {
+  any one: History {
+    any other: History { @shows_need_of(date, one, other) }
+  }
+}
+
+pub spec fn Question.turns_on_each(self, place: Place, open: [OpenEnds]) -> Bool {
+  every at, ends in open {
+    (not ends.start or @turns_on(:start(place, at)))
+      and (not ends.end or @turns_on(:end(place, at)))
+  }
+}
+
 // A start or an end matters if it could fall on either side of a day that may be an overlap, unless
 // another term in the same seat surely covers that day.
 fn open_ends(terms: [Limits], possible_days: DaySet) -> List<OpenEnds> {
@@ -111,6 +145,8 @@ fn open_ends(terms: [Limits], possible_days: DaySet) -> List<OpenEnds> {
   claim every day: Day {
     if possible_days.has(day) and not is_sure(terms, day) { names_all_around(result, terms, day) }
   }
+
+  claim names_only_around(result, terms, possible_days)
 
   undecided = possible_days.without(surely_serving(terms))
   terms.map(term => OpenEnds {
@@ -132,10 +168,20 @@ pub fn Question.to_confirm(self) -> ToConfirm {
     }
   }
 
+  // None of them is needless.
+  claim if result.award { @turns_on(:award) }
+  claim @turns_on_each(:agency, result.appointments)
+  claim @turns_on_each(:company, result.directorships)
+
   possible_days = @possible_days()
-  ToConfirm {
+  open = ToConfirm {
     award: @award.first < @award.last and @answer() is :possible,
     appointments: open_ends(@appointments, possible_days),
     directorships: open_ends(@directorships, possible_days),
   }
+
+  proof if open.award { award_matters(self) }
+  proof ends_matter(self, :agency, open.appointments, possible_days)
+  proof ends_matter(self, :company, open.directorships, possible_days)
+  open
 }
