@@ -150,17 +150,29 @@ pub spec fn could_be_on(statements: [Statement], event: Event, day: Day) -> Bool
   }
 }
 
+// Any one day of the start, or of the end, is part of some tenure that the statements allow.
+pub proof fn each_day_is_possible(statements: [Statement], limits: Limits) {
+  require every tenure: Tenure { all_allow(statements, tenure) == limits.allows(tenure) }
+  claim every day: Day {
+    limits.start.has(day) == could_be_on(statements, :start, day)
+  }
+
+  claim every day: Day { limits.end.has(day) == could_be_on(statements, :end, day) }
+
+  Limits { start, end } = limits
+  prove every day: Day {
+    start.has(day) == all_allow(statements, Tenure { start: day, end: end.last })
+      and end.has(day) == all_allow(statements, Tenure { start: start.first, end: day })
+  }
+}
+
 // The days on which the event could have happened, going by this statement alone.
 pub fn Statement.days_for(self, event: Event) -> Span {
   claim every day: Day { result.has(day) == could_be_on([self], event, day) }
   claim never panics
 
   Limits { start, end } = @limits()
-  prove every day: Day {
-    start.has(day) == all_allow([self], Tenure { start: day, end: end.last })
-      and end.has(day) == all_allow([self], Tenure { start: start.first, end: day })
-  }
-
+  proof each_day_is_possible([self], @limits())
   match event {
     :award => Span { first: end.first, last: start.last }
     :start => start
@@ -185,13 +197,9 @@ pub fn narrow_event(statements: [Statement], event: Event) -> Span? {
 
   if event is :award { return narrow_award(statements) }
 
-  Limits { start, end } = try narrow(statements)
-  prove every day: Day {
-    start.has(day) == all_allow(statements, Tenure { start: day, end: end.last })
-      and end.has(day) == all_allow(statements, Tenure { start: start.first, end: day })
-  }
-
-  if event is :start { start } else { end }
+  limits = try narrow(statements)
+  proof each_day_is_possible(statements, limits)
+  if event is :start { limits.start } else { limits.end }
 }
 
 fn Statement.contradicts(self, other: Statement) -> Bool {
