@@ -5,7 +5,6 @@ import error
 import format { Flat }
 import json { Json }
 import sql { Row }
-import time { Date }
 import server/db { Page, Tx }
 import server/http
 import server/owned
@@ -13,9 +12,9 @@ import server/row
 import server/verbs { Verbs }
 import ./access { Member, Terms }
 import ./awards { Award, DatedAward }
+import ./conclusions { Conclusion }
 import ./entities { Entity }
 import ./evidence { Evidence, TermEvidence, Verdict }
-import ./narrowing { Event }
 import ./records { Record }
 import ./terms { DatedTerm, Term }
 
@@ -50,14 +49,8 @@ fn leads(member: Member) -> sql.Rows<Lead> {
 
 // ## One finding
 
-data DateToConfirm { event: Event, term_id: Int?, earliest: Date?, latest: Date? }
-DateToConfirm is Json { writes_null = true }
-
 data Finding is Json {
-  verdict: Verdict,
-  to_confirm: List<DateToConfirm>,
-  record_ids: List<Int>,
-  conflicting_record_ids: List<Int>,
+  conclusion: Flat<Conclusion>,
   person: Entity,
   agency: Entity,
   company: Entity,
@@ -99,15 +92,7 @@ fn investigate(member: Member, edit tx: Tx, lead: Lead) -> Finding {
   }
 
   Finding {
-    verdict: known.verdict(),
-    to_confirm: known.dates_to_confirm().map(open => DateToConfirm {
-      event: open.event,
-      term_id: open.term_id,
-      earliest: open.days.dates().0,
-      latest: open.days.dates().1,
-    }),
-    record_ids: known.used_records(),
-    conflicting_record_ids: known.conflicting_records(),
+    conclusion: Flat(Conclusion.of(known)),
     person: entity(member, edit tx, lead.person_id),
     agency: entity(member, edit tx, lead.agency_id),
     company: entity(member, edit tx, lead.company_id),
@@ -143,7 +128,10 @@ fn list_findings(
 
   page = tx.page<Lead>(rows, "award_id, person_id", paging.page())
   var items = page.items.map(lead => investigate(member, edit tx, lead))
-  if filter.verdict is some(verdict) { items.retain(finding => finding.verdict == verdict) }
+  if filter.verdict is some(verdict) {
+    items.retain(finding => finding.conclusion.value.verdict == verdict)
+  }
+
   Page { items, next: page.next }
 }
 
@@ -156,8 +144,9 @@ fn show_finding(member: Member, edit tx: Tx, award_id: Int, person_id: Int) -> C
     )
   )
   finding = investigate(member, edit tx, lead)
+  ids = finding.conclusion.value.record_ids
   cited = tx.all<Record>(
-    "select * from {access.accepted_records(member)} where id = any({finding.record_ids}) order by id"
+    "select * from {access.accepted_records(member)} where id = any({ids}) order by id"
   )
   CitedFinding { finding: Flat(finding), records: cited }
 }
