@@ -1,5 +1,5 @@
 // These tests run the real server beside an empty database, on a simulated network and clock.
-import json
+import json { Json }
 import keys { FakeKeys }
 import sql
 import tasks
@@ -565,6 +565,83 @@ test "findings are filtered and paged" {
     expect rae.get("/findings?person_id=1&agency_id=2&company_id=3").int_at("items.size") == 3
     for field in ["award_id", "person_id", "agency_id", "company_id"] {
       expect rae.get("/findings?{field}=99").int_at("items.size") == 0
+    }
+  })
+}
+
+// Follows `next` to the end of a list, whose path already has a query.
+fn all_pages<T: Json + Owned + Copy>(client: TestClient, path: Str, limit: Int) -> List<T> {
+  var items = List<T>(), after = ""
+  loop {
+    page = json.decode<db.Page<T>>(client.get("{path}&limit={limit}&after={after}").body)
+    expect page.items.size <= limit
+    items += page.items
+    after = page.next else return items
+  }
+}
+
+data Named is Json { id: Int }
+data Listed is Json { award: Named, person: Named }
+
+test "findings about several people, agencies and companies are each listed once" {
+  set_time_limit(120s)
+  with_server(() => {
+    desk = open_desk()
+    (bo, cy, roads_office, gravel_company) = (
+      add_entity(desk.reporter, "person", "Bo Lund").int_at("id"),
+      add_entity(desk.reporter, "person", "Cy Moss").int_at("id"),
+      add_entity(desk.reporter, "agency", "Roads Office").int_at("id"),
+      add_entity(desk.reporter, "company", "Lund Gravel").int_at("id"),
+    )
+
+    // The terms aren't in the order of their people, and Bo has two in one seat.
+    terms: List<(Text, Int, Int, Text)> = [
+      ("appointment", cy, harbor_authority, "2019"),
+      ("appointment", bo, harbor_authority, "2019-05-02"),
+      ("appointment", bo, harbor_authority, "2001"),
+      ("appointment", bo, roads_office, "2019"),
+      ("appointment", ada, harbor_authority, "2019-05-02"),
+      ("directorship", cy, dredging_company, "2019"),
+      ("directorship", bo, gravel_company, "2019-05-02"),
+      ("directorship", bo, dredging_company, "2019"),
+      ("directorship", ada, dredging_company, "2019-05-02"),
+      ("directorship", ada, gravel_company, "2019"),
+    ]
+    for (kind, person, organization, period) in terms {
+      _ = desk.establish(
+        desk.add_term(kind, person, organization).int_at("id"),
+        "serving_in",
+        period,
+      )
+    }
+
+    // These are awards 2 to 4. Nothing is accepted about the desk's first.
+    for (agency, company) in [
+      (harbor_authority, gravel_company),
+      (roads_office, dredging_company),
+      (harbor_authority, dredging_company),
+    ] {
+      _ = desk.establish(desk.add_award(agency, company).int_at("id"), "awarded_in", "2019-05-02")
+    }
+
+    // Each finding is its award and its person.
+    lists: List<(Text, List<(Int, Int)>)> = [
+      ("", [(2, ada), (2, bo), (3, bo), (4, ada), (4, bo), (4, cy)]),
+      ("award_id=4", [(4, ada), (4, bo), (4, cy)]),
+      ("person_id={bo}", [(2, bo), (3, bo), (4, bo)]),
+      ("agency_id={harbor_authority}", [(2, ada), (2, bo), (4, ada), (4, bo), (4, cy)]),
+      ("agency_id={roads_office}", [(3, bo)]),
+      ("company_id={dredging_company}", [(3, bo), (4, ada), (4, bo), (4, cy)]),
+      ("company_id={gravel_company}&person_id={ada}", [(2, ada)]),
+      ("agency_id={roads_office}&company_id={gravel_company}", []),
+      ("verdict=certain", [(2, bo), (4, ada)]),
+      ("verdict=possible&award_id=4", [(4, bo), (4, cy)]),
+    ]
+    for (filter, expected) in lists {
+      for limit in [1, 2, 50] {
+        listed = all_pages<Listed>(desk.reporter, "/findings?{filter}", limit)
+        expect listed.map(finding => (finding.award.id, finding.person.id)) == expected
+      }
     }
   })
 }
