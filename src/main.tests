@@ -1,6 +1,7 @@
 // These tests run the real server beside an empty database, on a simulated network and clock.
 import json { Json }
 import keys { FakeKeys }
+import random
 import sql
 import tasks
 import server/access_test { Customer }
@@ -9,7 +10,10 @@ import server/scenarios {
   Reply, TestClient, anonymous, as_user, becomes_true, day, kill, start, wait,
 }
 import server/test_db
-import ./narrowing
+import ./days { Span }
+import ./model { Model, Named }
+import ./narrowing { Says, Statement, Tenure }
+import ./samples { tenures_allowed_by }
 
 with scenarios
 
@@ -367,7 +371,7 @@ test "the database refuses a term, an award or a record that names the wrong kin
       )
     }
 
-    for says in narrowing.Says.all {
+    for says in Says.all {
       (term, award): (Int?, Int?) = if says.is_about_award {
         (appointment, none)
       } else {
@@ -580,7 +584,6 @@ fn all_pages<T: Json + Owned + Copy>(client: TestClient, path: Str, limit: Int) 
   }
 }
 
-data Named is Json { id: Int }
 data Listed is Json { award: Named, person: Named }
 
 test "findings about several people, agencies and companies are each listed once" {
@@ -661,6 +664,156 @@ test "a finding that's read during a retraction agrees with the records that it 
       used = if finding.text_at("verdict") == "certain" { 6 } else { 5 }
       expect finding.int_at("record_ids.size") == used and finding.int_at("records.size") == used
     }
+  })
+}
+
+// ## The server against a model
+
+// A desk that does drawn work, and a model that's told of it.
+data Trial {
+  desk: Desk,
+  rng: random.Rng,
+  people: List<Int>,
+  agencies: List<Int>,
+  companies: List<Int>,
+  truths: Map<(Int, Bool), Tenure> = Map(),  // By a subject's id, and whether it's an award.
+  model: Model = Model {},
+}
+
+fn add_entities(desk: Desk, kind: Str, count: Size) -> List<Int> {
+  List.filled_by(count, at => add_entity(desk.reporter, kind, "Number {at}").int_at("id"))
+}
+
+fn Trial.new(seed: u64) -> Trial {
+  desk = Desk { reporter: add_account("rae", "reporter"), editor: add_account("ed", "editor") }
+  Trial {
+    desk,
+    rng: random.new(seed),
+    people: add_entities(desk, "person", 3),
+    agencies: add_entities(desk, "agency", 2),
+    companies: add_entities(desk, "company", 2),
+  }
+}
+
+fn draw<T: Copy>(edit rng: random.Rng, choices: [T]) -> T { choices[rng.below(choices.size)] }
+
+fn Trial.add_term(edit self) {
+  person_id = draw(edit @rng, @people)
+  organization_id = draw(edit @rng, @agencies + @companies)
+  kind = if @agencies.has(organization_id) { "appointment" } else { "directorship" }
+  id = @desk.add_term(kind, person_id, organization_id).int_at("id")
+  @model.terms.push(model.Term { id, person_id, organization_id })
+  @enter_record(id, :started_in)
+  if @rng.chance(0.8) { @enter_record(id, :ended_in) }
+}
+
+fn Trial.add_award(edit self) {
+  (agency_id, company_id) = (draw(edit @rng, @agencies), draw(edit @rng, @companies))
+  id = @desk.add_award(agency_id, company_id).int_at("id")
+  @model.awards.push(model.Award { id, agency_id, company_id })
+  @enter_record(id, :awarded_in)
+}
+
+fn Trial.draw_statement(edit self, says: Says) -> Statement {
+  first = @rng.between(2, 6)
+  Statement { record_id: 0, says, days: Span { first, last: min(first + @rng.below(3), 6) } }
+}
+
+// Most records are true of what really happened, or nearly every finding would be blocked. Most are
+// accepted at once, so that there are findings to compare.
+fn Trial.enter_record(edit self, subject_id: Int, says: Says) {
+  start = if says.is_about_award { @rng.between(2, 6) } else { @rng.between(2, 3) }
+  end = if says.is_about_award { start } else { @rng.between(4, 6) }
+  truth = @truths.get_or_insert((subject_id, says.is_about_award), Tenure { start, end })
+  var statement = @draw_statement(says)
+  if @rng.chance(0.85) {
+    while not tenures_allowed_by([statement]).has(truth) { statement = @draw_statement(says) }
+  }
+
+  period = "2019-03-0{statement.days.first}..2019-03-0{statement.days.last}"
+  statement.record_id = @desk.enter(subject_id, says.name, period)
+  @model.records.push(model.Record { subject_id, statement, status: "pending" })
+  if @rng.chance(0.75) { @review(@model.records.size - 1, "accept") }
+}
+
+fn Trial.review(edit self, at: Int, action: Str) {
+  edit record = @model.records[at]
+  is_allowed = record.status == if action == "retract" { "accepted" } else { "pending" }
+  expect review(@desk.editor, record.statement.record_id, action).status()
+    == if is_allowed { 200 } else { 409 }
+  if is_allowed { record.status = "{action}ed" }
+}
+
+fn Trial.step(edit self) {
+  match @rng.below(12) {
+    0 => @add_term()
+    1 => if @model.awards.size < 6 { @add_award() }
+    2..=7 => {
+      says = draw(edit @rng, Says.all)
+      ids = if says.is_about_award {
+        @model.awards.map(award => award.id)
+      } else {
+        @model.terms.map(term => term.id)
+      }
+
+      @enter_record(draw(edit @rng, ids), says)
+    }
+    else =>
+      @review(@rng.below(@model.records.size), draw(edit @rng, ["accept", "reject", "retract"]))
+  }
+}
+
+data Cited is Json { records: List<Named> }
+
+// Compares all the findings, and then one finding, term and award as their own routes show them.
+fn Trial.compare(edit self) -> List<model.Finding> {
+  rae = @desk.reporter
+  findings = all_pages<model.Finding>(rae, "/findings?", @rng.between(1, 9))
+  expect findings == @model.findings()
+
+  (award, person) = (draw(edit @rng, @model.awards), draw(edit @rng, @people))
+  reply = rae.get("/awards/{award.id}/findings/{person}")
+  if @model.finding(award, person) is some(finding) {
+    expect json.decode<model.Finding>(reply.body) == finding
+    expect json.decode<Cited>(reply.body).records.map(record => record.id) == finding.record_ids
+  } else {
+    expect reply.status() == 404
+  }
+
+  term = draw(edit @rng, @model.terms)
+  expect json.decode<model.Dated>(rae.get("/terms/{term.id}").body) == @model.dated_term(term.id)
+  expect json.decode<model.Dated>(rae.get("/awards/{award.id}").body)
+    == @model.dated_award(award.id)
+  findings
+}
+
+// Returns every finding that it compared.
+fn run_trial(seed: u64, rounds: Int) -> List<model.Finding> {
+  var trial = Trial(seed), seen = List<model.Finding>()
+  for _ in 0..12 { trial.add_term() }
+  for _ in 0..3 { trial.add_award() }
+  for _ in 0..rounds {
+    for _ in 0..8 { trial.step() }
+    seen += trial.compare()
+  }
+
+  seen
+}
+
+test "findings agree with a model after drawn entries and reviews" (seed: u64) {
+  set_time_limit(120s)
+  with_server(() => _ = run_trial(seed, rounds: 5))
+}
+
+// If this fails after a change to the draws, the test above may have stopped seeing much.
+test "the drawn work reaches every verdict, every kind of date and a seat with several terms" {
+  set_time_limit(120s)
+  with_server(() => {
+    seen = run_trial(1, rounds: 15)
+    expect Set.of(seen.map(finding => finding.verdict)).size == 4
+    expect Set.of(seen.flat_map(finding => finding.to_confirm.map(date => date.event))).size == 3
+    expect seen.any(finding => finding.appointments.size > 1)
+    expect seen.any(finding => finding.directorships.size > 1)
   })
 }
 

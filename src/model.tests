@@ -1,0 +1,212 @@
+// A slow model of the whole desk, for main.tests to compare the server with. It's written from
+// NOTES.md and README.md, and calls none of the server's reasoning. Its days are those of the small
+// world in samples.tests, where day 2 is 2 March 2019.
+import json { Json }
+import ./narrowing { Statement, Tenure }
+import ./samples { last_day, tenures_allowed_by }
+
+pub data Term { id: Int, person_id: Int, organization_id: Int }
+pub data Award { id: Int, agency_id: Int, company_id: Int }
+pub data Record { subject_id: Int, statement: Statement, status: Text }
+pub data Model { terms: List<Term> = [], awards: List<Award> = [], records: List<Record> = [] }
+
+// ## Replies, as a client reads them
+
+pub data Named is Json { id: Int }
+
+pub data Window is Json {
+  earliest: Text?,
+  earliest_set_by: List<Int>,
+  latest: Text?,
+  latest_set_by: List<Int>,
+}
+
+// A term has a start and an end, and an award has a date.
+pub data Dated is Json {
+  id: Int,
+  start: Window? = none,
+  end: Window? = none,
+  date: Window? = none,
+  record_ids: List<Int>,
+  conflicting_record_ids: List<Int>,
+}
+
+pub data OpenDate is Json { event: Text, term_id: Int?, earliest: Text?, latest: Text? }
+
+pub data Finding is Json {
+  verdict: Text,
+  to_confirm: List<OpenDate>,
+  record_ids: List<Int>,
+  conflicting_record_ids: List<Int>,
+  person: Named,
+  agency: Named,
+  company: Named,
+  award: Dated,
+  appointments: List<Dated>,
+  directorships: List<Dated>,
+}
+
+// No source names the small world's first or last day, so a bound that reaches one is unknown.
+fn date_of(day: Int) -> Text? {
+  if 0 < day < last_day { "2019-03-0{day}" } else { none }
+}
+
+// ## One term or award
+
+// `tenures` has every start and end that the accepted records allow.
+data Subject { id: Int, is_award: Bool, statements: List<Statement>, tenures: List<Tenure> }
+
+fn Subject.new(id: Int, is_award: Bool, statements: [Statement]) -> Subject {
+  tenures = tenures_allowed_by(statements).filter(one => not is_award or one.start == one.end)
+  Subject { id, is_award, statements: copy statements, tenures }
+}
+
+fn Model.subject(self, id: Int, is_award: Bool) -> Subject {
+  accepted = @records.filter(
+    record => record.status == "accepted"
+      and record.subject_id == id
+      and record.statement.says.is_about_award == is_award
+  )
+  Subject(id, is_award, accepted.map(record => record.statement))
+}
+
+fn Subject.ids_where(self, test: fn(Statement) -> Bool) -> List<Int> {
+  @statements.filter(test).map(statement => statement.record_id)
+}
+
+fn Subject.window(self, pick: fn(Tenure) -> Int) -> Window? {
+  (first, last) = (try @tenures.map(pick).min(), try @tenures.map(pick).max())
+  Window {
+    earliest: date_of(first),
+    earliest_set_by: @ids_where(
+      one => first > 0 and Subject(@id, @is_award, [one]).tenures.map(pick).min() == first
+    ),
+    latest: date_of(last),
+    latest_set_by: @ids_where(
+      one => last < last_day and Subject(@id, @is_award, [one]).tenures.map(pick).max() == last
+    ),
+  }
+}
+
+fn Subject.dated(self) -> Dated {
+  (start, end) = (@window(tenure => tenure.start), @window(tenure => tenure.end))
+  dated = Dated {
+    id: @id,
+    record_ids: @ids_where(_ => true),
+    conflicting_record_ids: @ids_where(
+      one => @statements.any(other => Subject(@id, @is_award, [one, other]).tenures.is_empty())
+    ),
+  }
+
+  if @is_award { Dated { ..dated, date: start } } else { Dated { ..dated, start, end } }
+}
+
+pub fn Model.dated_term(self, id: Int) -> Dated { @subject(id, false).dated() }
+pub fn Model.dated_award(self, id: Int) -> Dated { @subject(id, true).dated() }
+
+// ## One finding
+// Records about one term say nothing of another, so each term's tenure can be chosen by itself.
+
+fn covers(tenure: Tenure, day: Int) -> Bool { tenure.start <= day <= tenure.end }
+
+fn may_hold(seat: [Subject], day: Int) -> Bool {
+  seat.any(term => term.tenures.any(tenure => covers(tenure, day)))
+}
+
+fn may_lack(seat: [Subject], day: Int) -> Bool {
+  seat.all(term => term.tenures.any(tenure => not covers(tenure, day)))
+}
+
+// The seat may have been held on one day and not on the other.
+fn may_hold_only(seat: [Subject], day: Int, other: Int) -> Bool {
+  may_lack(seat, other)
+    and seat.any(term => term.tenures.any(one => covers(one, day) and not covers(one, other)))
+}
+
+fn open_date(event: Str, term_id: Int?, window: Window?) -> OpenDate {
+  OpenDate {
+    event,
+    term_id,
+    earliest: window?.earliest else none,
+    latest: window?.latest else none,
+  }
+}
+
+// The starts and ends that, moved alone, can turn an overlap on one of the days into a miss.
+fn open_ends(seat: [Subject], other_seat: [Subject], days: [Int]) -> List<OpenDate> {
+  var open = List<OpenDate>()
+  for term in seat {
+    others = seat.filter(other => other.id != term.id)
+    var start_matters = false, end_matters = false
+    for day in days.filter(each => may_hold(other_seat, each) and may_lack(others, each)) {
+      for held in term.tenures.filter(tenure => covers(tenure, day)) {
+        for missed in term.tenures.filter(tenure => not covers(tenure, day)) {
+          if held.end == missed.end { start_matters = true }
+          if held.start == missed.start { end_matters = true }
+        }
+      }
+    }
+
+    if start_matters { open.push(open_date("start", term.id, term.dated().start)) }
+    if end_matters { open.push(open_date("end", term.id, term.dated().end)) }
+  }
+
+  open
+}
+
+// Returns the verdict, and the dates to confirm.
+fn weigh(award: Subject, office: [Subject], board: [Subject]) -> (Text, List<OpenDate>) {
+  if ([award] + office + board).any(subject => subject.tenures.is_empty()) {
+    return ("blocked", [])
+  }
+
+  days = award.tenures.map(tenure => Int(tenure.start))
+  may_overlap = days.any(day => may_hold(office, day) and may_hold(board, day))
+  may_miss = days.any(day => may_lack(office, day) or may_lack(board, day))
+  award_matters = days.any(
+    day => days.any(
+      other => (may_hold_only(office, day, other) and may_hold(board, day))
+        or (may_hold_only(board, day, other) and may_hold(office, day))
+    )
+  )
+
+  var open = List<OpenDate>()
+  if award_matters { open.push(open_date("award", none, award.dated().date)) }
+  (
+    if not may_overlap { "ruled_out" } else if may_miss { "possible" } else { "certain" },
+    open + open_ends(office, board, days) + open_ends(board, office, days),
+  )
+}
+
+fn Model.seat(self, person_id: Int, organization_id: Int) -> List<Subject> {
+  @terms
+    .filter(term => term.person_id == person_id and term.organization_id == organization_id)
+    .map(term => @subject(term.id, false))
+    .filter(term => not term.statements.is_empty())
+}
+
+pub fn Model.finding(self, award: Award, person_id: Int) -> Finding? {
+  contract = @subject(award.id, true)
+  (office, board) = (@seat(person_id, award.agency_id), @seat(person_id, award.company_id))
+  if contract.statements.is_empty() or office.is_empty() or board.is_empty() { return none }
+
+  (verdict, to_confirm) = weigh(contract, office, board)
+  dated = ([contract] + office + board).map(subject => subject.dated())
+  Finding {
+    verdict,
+    to_confirm,
+    record_ids: dated.flat_map(each => each.record_ids).sorted(),
+    conflicting_record_ids: dated.flat_map(each => each.conflicting_record_ids).sorted(),
+    person: Named { id: person_id },
+    agency: Named { id: award.agency_id },
+    company: Named { id: award.company_id },
+    award: dated[0],
+    appointments: dated[1..][..office.size],
+    directorships: dated[1..][office.size..],
+  }
+}
+
+pub fn Model.findings(self) -> List<Finding> {
+  people = Set.of(@terms.map(term => term.person_id)).keys().sorted()
+  @awards.flat_map(award => people.filter_map(person => @finding(award, person)))
+}
