@@ -474,6 +474,19 @@ test "a finding follows the evidence as it's accepted and retracted" {
   })
 }
 
+test "a finding cites a record in the words that it was entered in" {
+  with_server(() => {
+    desk = open_story()
+    body = `{"term_id":2,"says":"serving_by","period":"Spring 2019","source":"Port Herald","quote":"“Ms Vale, a director”"}`
+    _ = review(desk.editor, desk.reporter.post("/records", body).int_at("id"), "accept")
+
+    finding = desk.finding()
+    for field in ["says", "period", "source", "quote"] {
+      expect finding.text_at("records.5.{field}") == json.parse(body).at(field).text()
+    }
+  })
+}
+
 test "a finding ignores what isn't accepted, and what's about something else" {
   with_server(() => {
     desk = open_story()
@@ -787,6 +800,32 @@ fn Trial.compare(edit self) -> List<model.Finding> {
   findings
 }
 
+fn Trial.ids_listed(self, path: Str) -> List<Int> {
+  all_pages<Named>(@desk.reporter, path, 10).map(item => item.id)
+}
+
+fn Trial.compare_lists(edit self) {
+  (term, award) = (draw(edit @rng, @model.terms), draw(edit @rng, @model.awards))
+  expect @ids_listed("/terms?person_id={term.person_id}")
+    == @model.terms.filter(each => each.person_id == term.person_id).map(each => each.id)
+  expect @ids_listed("/terms?organization_id={term.organization_id}")
+    == @model.terms
+      .filter(each => each.organization_id == term.organization_id)
+      .map(each => each.id)
+  expect @ids_listed("/awards?agency_id={award.agency_id}")
+    == @model.awards.filter(each => each.agency_id == award.agency_id).map(each => each.id)
+  expect @ids_listed("/awards?company_id={award.company_id}")
+    == @model.awards.filter(each => each.company_id == award.company_id).map(each => each.id)
+  expect @ids_listed("/records?status=accepted&term_id={term.id}")
+    == @model.dated_term(term.id).record_ids
+  expect @ids_listed("/records?status=accepted&award_id={award.id}")
+    == @model.dated_award(award.id).record_ids
+  for status in ["pending", "accepted", "rejected", "retracted"] {
+    expect @ids_listed("/records?status={status}")
+      == @model.records.filter(each => each.status == status).map(each => each.statement.record_id)
+  }
+}
+
 // Returns every finding that it compared.
 fn run_trial(seed: u64, rounds: Int) -> List<model.Finding> {
   var trial = Trial(seed), seen = List<model.Finding>()
@@ -797,6 +836,7 @@ fn run_trial(seed: u64, rounds: Int) -> List<model.Finding> {
     seen += trial.compare()
   }
 
+  trial.compare_lists()
   seen
 }
 

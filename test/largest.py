@@ -50,10 +50,16 @@ def accept(record):
 
 
 def accept_all_but_one(records):
-    """The last two race for the last place."""
+    """The last two race for the last place. The loser gets one when a record is retracted."""
     assert all(accept(record) == 200 for record in records[:-2])
     with ThreadPoolExecutor(2) as pool:
-        assert sorted(pool.map(accept, records[-2:])) == [200, 409]
+        statuses = list(pool.map(accept, records[-2:]))
+    assert sorted(statuses) == [200, 409]
+
+    # The first record stays, since a term is only sure to cover 1 January because of it.
+    loser = records[-2:][statuses.index(409)]
+    assert call("POST", f"/records/{records[1]}/retract", {"reason": PASSAGE})[0] == 200
+    assert accept(loser) == 200
 
 
 def fill_seat(kind, person, organization, term_count):
