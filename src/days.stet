@@ -66,10 +66,6 @@ pub fn DaySet.has_any(self, first: Int, last: Int) -> Bool {
     any day: Day { first <= day <= last and @has(day) }
   }
 
-  prove every span in @spans {
-    if max(span.first, first) <= min(span.last, last) { @has(max(span.first, first)) }
-  }
-
   @spans.any(span => max(span.first, first) <= min(span.last, last))
 }
 

@@ -36,11 +36,7 @@ fn narrow_each(terms: [TermEvidence]) -> List<Limits>? {
   }
 
   var narrowed = List<Limits>()
-  for term in terms {
-    invariant every done, limits in narrowed { narrow(terms[done].statements) == limits }
-
-    narrowed.push(try narrow(term.statements))
-  }
+  for term in terms { narrowed.push(try narrow(term.statements)) }
 
   narrowed
 }

@@ -172,7 +172,6 @@ pub fn Statement.days_for(self, event: Event) -> Span {
   claim never panics
 
   Limits { start, end } = @limits()
-  proof each_day_is_possible([self], @limits())
   match event {
     :award => Span { first: end.first, last: start.last }
     :start => start

@@ -41,14 +41,6 @@ proof fn is_needed(known: Evidence, question: Question, unknown: Unknown, date: 
   require every history: History { known.allows(history) == question.allows(history) }
   require question.turns_on(unknown), known.is_named(unknown, date)
   claim known.turns_on(date)
-
-  prove every one: History {
-    every other: History {
-      if question.shows_need_of(unknown, one, other) {
-        known.leaves_open(one, other) and known.differ_only_on(date, one, other)
-      }
-    }
-  }
 }
 
 proof fn every_end_is_needed(
@@ -83,7 +75,6 @@ proof fn every_end_is_needed(
       date,
     )
     narrowing.each_day_is_possible(term.statements, limits[at])
-    prove date.spans(term.statements)
   }
 }
 
@@ -108,6 +99,4 @@ proof fn only_possible_is_open(known: Evidence, dates: [OpenDate]) {
   claim dates.is_empty()
     == not ((any history: History { known.allows(history) and history.overlaps() })
       and any history: History { known.allows(history) and not history.overlaps() })
-
-  if dates.first() is some(date) { prove known.turns_on(date) }
 }

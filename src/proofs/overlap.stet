@@ -143,10 +143,6 @@ proof fn term_matters(
 
   without = avoiding(terms, day).with_item_at(at, missing)
   within = avoiding(terms, day).with_item_at(at, covering)
-  prove each_allows(terms, without) and each_allows(terms, within)
-  prove not is_serving(without, day)
-  prove within[at] == covering and is_serving(within, day)
-  prove same_except(date, place, without, within)
   prove question.shows_need_of(
     date,
     question.history(day, place, without),
