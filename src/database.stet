@@ -124,9 +124,9 @@ pub Migrations is db.Schema {
       "record_is_reviewed_by_editor",
       "record",
       """
-        exists (select 1 from account where id = new.reviewed_by and role in ('editor', 'admin'))
-        and not exists (
-          select 1 from account where id = new.retracted_by and role not in ('editor', 'admin'))
+        exists (
+          select 1 from account
+          where id = coalesce(new.retracted_by, new.reviewed_by) and role in ('editor', 'admin'))
         """,
     ),
 

@@ -333,6 +333,14 @@ test "the database keeps who accepted a record and when, and makes a retraction 
   })
 }
 
+test "a record can be retracted after the editor who accepted it has lost that role" {
+  with_server(() => {
+    id = open_desk().establish(appointment, "started_in", "2019")
+    expect run_sql("update account set role = 'reporter' where id = 3") == 1
+    expect review(admin(), id, "retract").status() == 200
+  })
+}
+
 test "the database keeps entities, terms and awards as they were entered" {
   with_server(() => {
     desk = open_desk()
