@@ -83,18 +83,28 @@ A finding is about one award and one person, and weighs all of their terms at it
 | `blocked` | No dates fit the sources. `conflicting_record_ids` has those that disagree |
 
 ## What's proved, and what's tested
-These are proved, for any records that the reasoning is given:
+### Proved
+These hold for any records that the reasoning is given, in every call that returns.
+- A bare year from 0001 to 9998, as a reporter writes it, is accepted and runs from 1 January to 31 December. A range that ends in one runs to its 31 December. A period keeps the words that it was entered in.
 - Each verdict is given exactly when the table above says.
-- A term's narrowed start and end, and an award's narrowed day, allow exactly the dates that its records do.
-- Once a period has been read as a bare year, it runs from 1 January to 31 December.
-- The records that are called conflicting on a term or an award are just those that contradict another of its records, and a term that no dates fit always has some.
-- The dates that are picked for confirming are enough: knowing them would settle the overlap.
+- The dates to confirm are enough: knowing them would settle the overlap. None is needless: changing it alone can change the answer. Each has just the days that its own term's or award's records allow.
+- A possible finding always has a date to confirm, and no other finding has one.
+- A blocked finding always names records that disagree, and no other finding does. On a finding, a term or an award, those are just the records that contradict another about the same term or award.
 - A finding's `record_ids` has every record that its verdict was worked out from, and no other.
+- The start and end shown for a term, and the date shown for an award, have exactly the days that its records allow, and are left out just when those contradict each other. Each known bound names at least one record, and just those that would each set it alone.
 
-These are only tested:
-- Reading a period's words, and the days of a month, a season or a range.
-- That no needless date is picked for confirming. A slow model tries every history of small cases.
-- Everything between the database and the reasoning: that a finding gets all the accepted records about its award and terms and no others, and that the reply shows the right dates, terms and records.
-- Roles, retries, reviews that race, and the largest findings on the built server.
+The proofs begin with records that have been read from the database, and end with the values that are then written as JSON. They take each kind of record to mean what `Statement.is_true_of` in src/narrowing.stet says.
 
-The database checks on every write that a record isn't reworded, deleted or reviewed out of order.
+### Checked at run time
+The database checks these on every write, whoever makes it, and tests try to break each.
+- A new record is pending. It can only go on to be accepted or rejected, and from accepted to retracted. Each review has its time, and the account of an editor or an admin.
+- A record is never reworded or deleted, and a retraction keeps who accepted it and when.
+- Entities, terms and awards are never changed or deleted, and a term or an award names the right kinds of entity.
+- A record about an award says something that can be said of an award. The proof about blocked findings relies on that, so the server checks it again as it reads them.
+
+### Only tested
+- The days of a month, a day or a season, the rest of a range, and which words are refused.
+- Everything between the database and the reasoning: who has a finding, that it gets all the accepted records about its award and terms and no others, and the JSON of the reply, with its lists in order and without repeats. The server is compared with a slow model (src/model.tests) after drawn entries, acceptances, rejections and retractions among several people, agencies and companies. The model's sources name only five days, so years and seasons go through the routes in fixed stories alone.
+- Paging and filters.
+- Roles, retries, and reviews that race.
+- The limit of 200 accepted records, and the largest findings, on the built server.
