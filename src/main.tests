@@ -64,6 +64,16 @@ test "a name is entered once for each kind, however it's capitalized or spaced" 
   })
 }
 
+test "a name that's pasted with a no-break space or a soft hyphen is the same name" {
+  with_server(() => {
+    rae = add_account("rae", "reporter")
+    expect add_entity(rae, "person", "Ada\u{a0}Vale").text_at("name") == "Ada\u{a0}Vale"
+    expect add_entity(rae, "person", "Ada Vale").status() == 409
+    expect add_entity(rae, "person", "Ada Va\u{ad}le").status() == 409
+    expect rae.get("/entities?name=ada%20vale").int_at("items.size") == 1
+  })
+}
+
 // ## Terms and awards
 
 // A desk that has entered one official, with an appointment, a directorship and an award to ask
