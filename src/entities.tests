@@ -1,0 +1,40 @@
+// Every character that has a Unicode property.
+fn all_with(property: Str) -> List<Char> {
+  bounds = unicode.property_ranges(property) else panic("it's one of Unicode's properties")
+  var found = List<Char>()
+  for pair in bounds.chunks(2) {
+    for code in pair[0]..=pair[1] {
+      found.push(Char.of(u32(code)) else panic("no surrogate has it"))
+    }
+  }
+
+  found
+}
+
+const spaces = all_with("White_Space")
+const invisibles = all_with("Default_Ignorable_Code_Point")
+
+test "no kind of space makes a name another name" {
+  for space in spaces {
+    expect name_key("{space}Ada{space}Vale{space}") == "ada vale"
+    expect name_key("Ada {space}{space}Vale") == "ada vale"
+  }
+}
+
+test "nothing invisible makes a name another name, wherever it is" {
+  name = " Zoe\u{308}  Vale "
+  for invisible in invisibles {
+    for at in [0, 1, 2, 4, 6, 7, name.size] {
+      expect name_key("{name[..at]}{invisible}{name[at..]}") == "zoë vale"
+    }
+  }
+}
+
+test "a name or a source has to have something that can be seen" {
+  for unseen in spaces + invisibles {
+    expect Label.of(" {unseen}") is none and fields.Passage.of(" {unseen}") is none
+    expect Label.of("A{unseen}") is not none and fields.Passage.of("A{unseen}") is not none
+  }
+}
+
+expect name_key("Zoe Vale") != name_key(each("Zoë Vale", "Zo Evale", "Zoe Vale (born 1961)"))
