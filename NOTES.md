@@ -27,6 +27,7 @@
 - An editor may accept a record that contradicts another. Retracting either lifts the block.
 - Only a pending record can be accepted or rejected, and only an accepted one retracted. Anything else gets 409. To bring a record back, enter it again.
 - Entities, terms and awards can't be changed or deleted. To drop a mistaken term or award from findings, retract its records.
-- Two entities of one kind can't have the same name, ignoring case and spacing. Tell namesakes apart in the name, as in "Ada Vale (born 1961)".
+- Two entities of one kind can't have the same name, ignoring case, invisible characters such as a soft hyphen, and the kind and number of spaces between words. A search ignores the same. Tell namesakes apart in the name, as in "Ada Vale (born 1961)".
+- A name, a title, a source, a quote or a reason can't be only spaces and invisible characters.
 - At most 200 records can be accepted at once about one award, or about one person's terms at one organization. Accepting another gets 409.
 - An account's name has up to 100 characters, another name or a title 200, and a source, a quote or a reason 2,000. A page has up to 50 findings, or 100 of anything else.

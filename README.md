@@ -5,7 +5,7 @@ An HTTP service on Postgres that tells a newsroom whether an official sat on a c
 Reporters enter records with their sources, and editors accept them. The service narrows each term's start and end, labels each overlap, and names the dates that need confirming. NOTES.md has the rules, and the readings that we chose.
 
 ## Running it
-It needs an empty Postgres database (14 or later), whose URL is in DATABASE_URL. It listens on HOST and PORT, or else on 127.0.0.1:8080.
+It needs an empty Postgres database (14 or later, with the encoding UTF8), whose URL is in DATABASE_URL. It listens on HOST and PORT, or else on 127.0.0.1:8080.
 
     stet build
     export ADMIN_TOKEN=$(openssl rand -hex 16)

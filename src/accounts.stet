@@ -7,6 +7,7 @@ import server/http { Created }
 import server/row
 import server/verbs { Verbs }
 import ./access { Admin, Role }
+import ./fields
 
 pub fn add_routes(edit router: http.Router<Text>) {
   router.change("POST /accounts", add_account)
@@ -15,7 +16,9 @@ pub fn add_routes(edit router: http.Router<Text>) {
   router.change("POST /accounts/:id/token", replace_token, key: :ignored)
 }
 
-type Name = Text where 1 <= it.char_count() <= 100
+type Name = Text
+  where it.char_count() <= 100 and not fields.as_seen(it).is_empty(),
+    "must have 1 to 100 characters"
 
 data NewAccount is Json { name: Name, role: Role }
 data Added is Json, Row { id: Int }

@@ -158,5 +158,33 @@ pub Migrations is db.Schema {
         and exists (select 1 from entity where id = new.company_id and kind = 'company')
         """,
     ),
+
+    // This gives stored keys the form that `fields.as_seen` does. Where several entities then have
+    // one key, all but one add a tab and their id, so that a search still finds each.
+    db_rules.drop("entity_is_fixed"),
+    db.step(
+      "rekey_names",
+      """
+        with seen as (
+          select id, name_key as old_key, normalize(btrim(regexp_replace(
+            regexp_replace(
+              name_key,
+              '[\\xad\\x34f\\x61c\\x115f\\x1160\\x17b4\\x17b5\\x180b-\\x180f\\x200b-\\x200f'
+                || '\\x202a-\\x202e\\x2060-\\x206f\\x3164\\xfe00-\\xfe0f\\xfeff\\xffa0'
+                || '\\xfff0-\\xfff8\\x1bca0-\\x1bca3\\x1d173-\\x1d17a\\xe0000-\\xe0fff]',
+              '', 'g'),
+            '[\\x9-\\xd \\x85\\xa0\\x1680\\x2000-\\x200a\\x2028\\x2029\\x202f\\x205f\\x3000]+',
+            ' ', 'g'))) as new_key
+          from entity
+        ), ranked as (
+          select *, row_number() over (partition by new_key order by old_key <> new_key, id) as place
+          from seen
+        )
+        update entity
+        set name_key = case when place = 1 then new_key else new_key || chr(9) || entity.id end
+        from ranked where ranked.id = entity.id and old_key <> new_key
+        """,
+    ),
+    db_rules.on_update("entity_stays_fixed", "entity", "false"),
   ]
 }

@@ -29,7 +29,8 @@ pub fn check_kind(member: Member, edit tx: Tx, field: Str, id: Int, kind: Kind) 
   }
 }
 
-fn name_key(name: Str) -> Text { unicode.name_key(name).words().list().join(" ") }
+// Keys are stored, so a change to this needs a migration.
+fn name_key(name: Str) -> Text { unicode.name_key(fields.as_seen(name)) }
 
 data NewEntity is Json { kind: Kind, name: Label }
 

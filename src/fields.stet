@@ -2,14 +2,23 @@
 import unicode
 import server/owned
 
+// Text that's pasted from a page or a PDF often has no-break spaces, soft hyphens and the like.
+pub fn as_seen(text: Str) -> Text {
+  var visible = ""
+  for char in text.chars {
+    if not unicode.is_default_ignorable(char) { visible.push_char(char) }
+  }
+
+  unicode.words(visible).join(" ")
+}
+
 // A name or a title.
 pub type Label = Text
-  where it.char_count() <= 200 and not unicode.trim(it).is_empty(), "must have 1 to 200 characters"
+  where it.char_count() <= 200 and not as_seen(it).is_empty(), "must have 1 to 200 characters"
 
 // A citation, a quotation or a reason.
 pub type Passage = Text
-  where it.char_count() <= 2000 and not unicode.trim(it).is_empty(),
-    "must have 1 to 2000 characters"
+  where it.char_count() <= 2000 and not as_seen(it).is_empty(), "must have 1 to 2000 characters"
 
 // Reads a list's `after` and `limit` from the query string.
 pub type Paging = owned.Wanted<100>

@@ -25,6 +25,11 @@ with Keys, KeyChecks =
 
 fn with_server(scene: fn()) { test_db.run(main, database.Migrations.steps, scene) }
 
+// Starts on a database in which the first release, with its 21 migrations, left these rows.
+fn with_upgraded_server(rows: Sql, scene: fn()) {
+  test_db.run(main, database.Migrations.steps[..21], inserts: [rows], scene)
+}
+
 fn with_token(name: Str, token: Str) -> TestClient {
   as_user(name).with_header("authorization", "Bearer {token}")
 }
@@ -71,6 +76,26 @@ test "a name that's pasted with a no-break space or a soft hyphen is the same na
     expect add_entity(rae, "person", "Ada Vale").status() == 409
     expect add_entity(rae, "person", "Ada Va\u{ad}le").status() == 409
     expect rae.get("/entities?name=ada%20vale").int_at("items.size") == 1
+  })
+}
+
+test "pasted names that the first release stored are found, and can't be entered again" {
+  rows: Sql = """
+    insert into entity (kind, name, name_key)
+    select 'person', name, lower(name) from unnest(array[
+      'Ada\u{a0}Vale', 'Ada Vale', '\u{200e} Ada Va\u{ad}le',
+      'Bo\u{202f}Lund', 'Bo \u{3000}Lund\u{e0001}', 'Zoe\u{200b}\u{308} Moss']) name
+    """
+  with_upgraded_server(rows, () => {
+    for (part, count) in [("ada%20vale", 3), ("bo%C2%A0lund", 2), ("zo%C3%AB", 1)] {
+      expect admin().get("/entities?name={part}").int_at("items.size") == count
+    }
+
+    for name in ["Ada\u{a0}Vale", "Bo Lund", "Bo\u{202f}Lund", "Zoë Moss"] {
+      expect add_entity(admin(), "person", name).status() == 409
+    }
+
+    expect admin().get("/entities").text_at("items.0.name") == "Ada\u{a0}Vale"
   })
 }
 
@@ -355,7 +380,7 @@ test "the database keeps entities, terms and awards as they were entered" {
   with_server(() => {
     desk = open_desk()
     other = add_entity(desk.reporter, "person", "Bo Lund").int_at("id")
-    expect breaks("entity_is_fixed", "update entity set name = 'Cy Moss' where id = {ada}")
+    expect breaks("entity_stays_fixed", "update entity set name = 'Cy Moss' where id = {ada}")
     expect breaks("entity_is_kept", "delete from entity where id = {other}")
     expect breaks("term_is_fixed", "update term set person_id = {other}")
     expect breaks("term_is_kept", "delete from term")
