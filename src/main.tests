@@ -517,6 +517,43 @@ test "a finding follows the evidence as it's accepted and retracted" {
   })
 }
 
+test "a range that runs backward is refused, even if its ends share some days" {
+  with_server(() => {
+    rae = open_desk().reporter
+    for period in ["summer 2019..spring 2019", "2019-06..spring 2019", "winter 2019/2020..2019"] {
+      refusal = rae.post("/records", record_body("award_id", contract, "awarded_in", period))
+      expect refusal.status() == 400 and refusal.text_at("field") == "period"
+    }
+
+    for period in ["spring 2019..summer 2019", "2019-06..2019", "2019..spring 2019"] {
+      _ = rae.post("/records", record_body("award_id", contract, "awarded_in", period))
+    }
+
+    expect rae.get("/records").int_at("items.size") == 3
+  })
+}
+
+test "a backward range that the first release stored doesn't make an overlap certain" {
+  rows: Sql = """
+    insert into entity (kind, name, name_key)
+      values ('person', 'x', 'x'), ('agency', 'x', 'x'), ('company', 'x', 'x');
+    insert into term (kind, person_id, organization_id, title)
+      values ('appointment', 1, 2, 'x'), ('directorship', 1, 3, 'x');
+    insert into award (agency_id, company_id, title) values (2, 3, 'x');
+    insert into record (term_id, award_id, says, period, source, entered_by) values
+      (1, null, 'serving_in', '2015', 'x', 1),
+      (1, null, 'serving_in', '2022', 'x', 1),
+      (2, null, 'serving_in', '2015', 'x', 1),
+      (2, null, 'ended_in', '2019-06-30', 'x', 1),
+      (null, 1, 'awarded_in', 'summer 2019..spring 2019', 'x', 1);
+    update record set status = 'accepted', reviewed_by = 1, reviewed_at = now()
+    """
+  with_upgraded_server(rows, () => {
+    expect admin().get("/awards/1/findings/1").text_at("verdict") == "possible"
+    expect review(admin(), 5, "retract").text_at("period") == "summer 2019..spring 2019"
+  })
+}
+
 test "a finding cites a record in the words that it was entered in" {
   with_server(() => {
     desk = open_story()
