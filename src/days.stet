@@ -14,6 +14,8 @@ pub const all_time = Span { first: long_ago, last: far_future }
 
 pub spec fn Span.has(self, day: Int) -> Bool { @first <= day <= @last }
 
+pub spec fn Span.covers(self, other: Span) -> Bool { @has(other.first) and @has(other.last) }
+
 // These are the span's ends as a reader sees them, with none for a bound that isn't known.
 pub spec fn Span.is_shown_by(self, earliest: Date?, latest: Date?) -> Bool {
   (if earliest is some(date) { long_ago < @first == date.day_number() } else { @first == long_ago })

@@ -85,6 +85,12 @@ fn parse_unit(text: Str) -> Unit? {
   }
 }
 
+// The days that each end of a range would stand for by itself.
+spec fn ends_of(range: Str) -> (Span, Span)? {
+  (from, to) = range.cut_text("..")
+  ((try parse_unit(from)).days(), (try parse_unit(try to)).days())
+}
+
 fn parse_days(text: Str) -> Span? {
   claim if bare_year(text) is some(year) { result is some(days) and is_all_of(days, year) }
   claim if result is some(days) and closing_year(text) is some(year) { ends_with(days, year) }
@@ -117,6 +123,12 @@ pub Period is FromText {
     // Nor is it cut short when it ends a range, as in "2018-11..2019".
     claim if result is some(period) and closing_year(text.lower_ascii()) is some(year) {
       ends_with(period.days, year)
+    }
+
+    // A range is never more exact than both of its ends, as it would be with just the days that
+    // they share.
+    claim if result is some(period) and ends_of(text.lower_ascii()) is some((from, to)) {
+      period.days.covers(from) or period.days.covers(to)
     }
 
     claim if result is some(period) { period.words == text }
