@@ -22,6 +22,7 @@
 - A verdict is about the terms that have been entered. "Ruled out" doesn't say that there was no other term.
 - A term is one unbroken spell, so someone who left and came back has two. Terms may overlap, and records about different terms never contradict each other.
 - A term with no known end isn't assumed to go on. Today's date limits nothing, and a source may name any year from 0001 to 9998.
+- A range is refused if its second end both begins and ends before its first does, as in "summer 2019..spring 2019". One that's already stored stands for all of both ends. One end may be inside the other, so "2019-06..2019" is June to December.
 - A record can't date one event by another, as in "left before the award".
 - A contradiction about any of a person's terms at the agency or the company blocks the finding, even if both versions would give the same answer.
 - An editor may accept a record that contradicts another. Retracting either lifts the block.

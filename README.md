@@ -69,7 +69,7 @@ Every route but `GET /healthz` needs a bearer token. An `editor` can do all that
 | `2019`, `2019-03`, `2019-03-14` | That year, month or day |
 | `spring 2019`, `summer 2019` | 1 March to 22 June, and 1 June to 24 September |
 | `autumn 2019` or `fall 2019`, `winter 2019/2020` | 1 September to 23 December, and 1 December to 21 March |
-| `2018-07..2019-06` | The range, with all of both ends. Use it for a quarter, a fiscal year or a southern season |
+| `2018-07..2019-06` | The range from the first day of one to the last of the other, with the earlier one first. Use it for a quarter, a fiscal year or a southern season |
 | `undated` | Any time, as for "a former director" |
 
 ### Verdicts
@@ -85,7 +85,8 @@ A finding is about one award and one person, and weighs all of their terms at it
 ## What's proved, and what's tested
 ### Proved
 These hold for any records that the reasoning is given, in every call that returns.
-- A bare year from 0001 to 9998, as a reporter writes it, is accepted and runs from 1 January to 31 December. A range that ends in one runs to its 31 December. A period keeps the words that it was entered in.
+- A bare year from 0001 to 9998, as a reporter writes it, is accepted and runs from 1 January to 31 December. A range that can be entered and ends in one runs to its 31 December. A period keeps the words that it was entered in.
+- A range has all of at least one of its ends. If the second end begins no earlier than the first, it's accepted, and runs from the first day of one to the last of the other.
 - Each verdict is given exactly when the table above says.
 - The dates to confirm are enough: knowing them would settle the overlap. None is needless: changing it alone can change the answer. Each has just the days that its own term's or award's records allow.
 - A possible finding always has a date to confirm, and no other finding has one.
@@ -103,7 +104,7 @@ The database checks these on every write, whoever makes it, and tests try to bre
 - A record about an award says something that can be said of an award. The proof about blocked findings relies on that, so the server checks it again as it reads them.
 
 ### Only tested
-- The days of a month, a day or a season, the rest of a range, and which words are refused.
+- The days of a month, a day or a season, the rest of a range whose second end begins first, and which words are refused, such as a backward range.
 - Everything between the database and the reasoning: who has a finding, that it gets all the accepted records about its award and terms and no others, and the JSON of the reply, with its lists in order and without repeats. The server is compared with a slow model (src/model.tests) after drawn entries, acceptances, rejections and retractions among several people, agencies and companies. The model's sources name only five days, so years and seasons go through the routes in fixed stories alone.
 - Paging and filters.
 - Roles, retries, and reviews that race.

@@ -91,21 +91,21 @@ spec fn ends_of(range: Str) -> (Span, Span)? {
   ((try parse_unit(from)).days(), (try parse_unit(try to)).days())
 }
 
-fn parse_days(text: Str) -> Span? {
-  claim if bare_year(text) is some(year) { result is some(days) and is_all_of(days, year) }
-  claim if result is some(days) and closing_year(text) is some(year) { ends_with(days, year) }
-
-  if text == "undated" { return all_time }
-
-  (from, to) = text.cut_text("..")
-  first = (try parse_unit(from)).days().first
-  last = (try parse_unit(to else from)).days().last
-  if first > last { return none }
-  Span { first, last }
-}
-
 // A period is saved and shown in the words that it was entered in, so "2019" never becomes a date.
-pub type Period { words: Text, pub readonly days: Span }
+pub type Period { words: Text, pub readonly days: Span, is_backward: Bool = false }
+
+// "summer 2019..spring 2019" is a slip, though the two share some days. A stored record may have
+// such a range, and can't be reworded, so only a new one is refused.
+pub type NewPeriod = Period where not it.is_backward, "must have its earlier end first"
+
+fn Period.between(words: Str, from: Span, to: Span) -> Period? {
+  if from.first > to.last { return none }
+  if from.first > to.first and from.last > to.last {
+    return Period { words, days: Span { first: to.first, last: from.last }, is_backward: true }
+  }
+
+  Period { words, days: Span { first: from.first, last: to.last } }
+}
 
 pub Period is Shown {
   fn text(self) -> Text { @words }
@@ -117,12 +117,12 @@ pub Period is FromText {
   fn read(text: Str) -> Period? {
     // A bare year is accepted, and is all of its days and not January first.
     claim if bare_year(text) is some(year) {
-      result is some(period) and is_all_of(period.days, year)
+      result is some(period) and not period.is_backward and is_all_of(period.days, year)
     }
 
     // Nor is it cut short when it ends a range, as in "2018-11..2019".
     claim if result is some(period) and closing_year(text.lower_ascii()) is some(year) {
-      ends_with(period.days, year)
+      period.is_backward or ends_with(period.days, year)
     }
 
     // A range is never more exact than both of its ends, as it would be with just the days that
@@ -131,8 +131,24 @@ pub Period is FromText {
       period.days.covers(from) or period.days.covers(to)
     }
 
+    // One whose ends are in order is accepted, and runs from the start of one to the end of the
+    // other.
+    claim if ends_of(text.lower_ascii()) is some((from, to)) and from.first <= to.first {
+      result is some(period)
+        and not period.is_backward
+        and period.days == Span { first: from.first, last: to.last }
+    }
+
     claim if result is some(period) { period.words == text }
 
-    Period { words: text, days: try parse_days(text.lower_ascii()) }
+    lowered = text.lower_ascii()
+    if lowered == "undated" { return Period { words: text, days: all_time } }
+
+    (opening, closing) = lowered.cut_text("..")
+    Period.between(
+      text,
+      (try parse_unit(opening)).days(),
+      (try parse_unit(closing else opening)).days(),
+    )
   }
 }

@@ -1,5 +1,6 @@
 fn days_of(text: Str) -> Text {
   period = Period.read(text) else return "refused"
+  if NewPeriod.of(period) is none { return "refused" }
   "{Date.from_day_number(period.days.first)} {Date.from_day_number(period.days.last)}"
 }
 
@@ -36,6 +37,19 @@ test "a season covers both of its usual meanings" {
 test "a range includes all of both its ends" {
   expect days_of("2018-11..2019") == "2018-11-01 2019-12-31"
   expect days_of("spring 2019..2019-07-04") == "2019-03-01 2019-07-04"
+}
+
+test "a range with one end inside the other stops at that end" {
+  expect days_of("2019-06..2019") == "2019-06-01 2019-12-31"
+  expect days_of("2019..spring 2019") == "2019-01-01 2019-06-22"
+  expect days_of("2019-12..2019") == "2019-12-01 2019-12-31"
+  expect days_of("2019..2019-01") == "2019-01-01 2019-01-31"
+}
+
+test "a backward range that's already stored has all of both its ends" {
+  expect days_of("summer 2019..spring 2019") == "refused"
+  expect Period.read("summer 2019..spring 2019")?.days == Period.read("2019-03..2019-09-24")?.days
+  expect Period.read("winter 2019/2020..2019")?.days == Period.read("2019..2020-03-21")?.days
 }
 
 expect Period.read("undated")?.days == all_time

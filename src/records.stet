@@ -10,7 +10,7 @@ import server/verbs { Verbs }
 import ./access { Member, Records }
 import ./fields { Paging, Passage }
 import ./narrowing { AwardStatements, Says, Statement }
-import ./periods { Period }
+import ./periods { NewPeriod, Period }
 
 pub fn add_routes(edit router: http.Router<Text>) {
   router.change("POST /records", add_record)
@@ -44,7 +44,7 @@ data NewRecord is Json {
   term_id: Int?,
   award_id: Int?,
   says: Says,
-  period: Period,
+  period: NewPeriod,
   source: Passage,
   quote: Passage?,
 }
