@@ -56,6 +56,24 @@ test "only an admin hands out tokens, and a new token ends the last one" {
   })
 }
 
+test "the first admin's token can't be replaced through the API" {
+  with_server(() => {
+    expect admin().post("/accounts/1/token", "").status() == 409
+    expect admin().get("/entities").status() == 200
+  })
+}
+
+test "a second token that the first release gave the first admin stops working" {
+  rows: Sql = """
+    update account set token_hash = sha256('a second token for the admin');
+    insert into account (name, role, token_hash) values ('al', 'admin', sha256('the token of another'))
+    """
+  with_upgraded_server(rows, () => {
+    expect with_token("admin", "a second token for the admin").get("/entities").status() == 401
+    expect with_token("al", "the token of another").get("/entities").status() == 200
+  })
+}
+
 test "a name is entered once for each kind, however it's capitalized or spaced" {
   with_server(() => {
     rae = add_account("rae", "reporter")
