@@ -186,5 +186,15 @@ pub Migrations is db.Schema {
         """,
     ),
     db_rules.on_update("entity_stays_fixed", "entity", "false"),
+
+    // The first admin's only token is ADMIN_TOKEN, so that changing it locks out whoever had it.
+    db.step(
+      "end_first_admins_stored_token",
+      """
+        update account set token_hash = null where id = 1;
+        alter table account
+          add constraint first_admin_has_no_stored_token check (id <> 1 or token_hash is null)
+        """,
+    ),
   ]
 }

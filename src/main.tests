@@ -394,6 +394,12 @@ test "a record can be retracted after the editor who accepted it has lost that r
   })
 }
 
+test "the database stores no token for the first admin" {
+  with_server(() => {
+    expect breaks("first_admin_has_no_stored_token", "update account set token_hash = sha256('x')")
+  })
+}
+
 test "the database keeps entities, terms and awards as they were entered" {
   with_server(() => {
     desk = open_desk()
