@@ -41,7 +41,7 @@ Every route but `GET /healthz` needs a bearer token. An `editor` can do all that
 | Route | Who | Takes |
 |-|-|-|
 | `POST /accounts` | admin | `name`, `role` |
-| `POST /accounts/:id/token` | admin | Nothing. The account's last token stops working |
+| `POST /accounts/:id/token` | admin | Nothing. The account's last token stops working, even on a retry, which gets another. Account 1 gets 409, since its token is ADMIN_TOKEN |
 | `POST /entities` | reporter | `kind` (`person`, `agency` or `company`), `name` |
 | `POST /terms` | reporter | `kind` (`appointment` or `directorship`), `person_id`, `organization_id`, `title` |
 | `POST /awards` | reporter | `agency_id`, `company_id`, `title` |
