@@ -963,6 +963,26 @@ test "the drawn work reaches every verdict, every kind of date and a seat with s
 
 // ## Roles
 
+// The request is signed in, and then its account's token is replaced before its body has arrived.
+fn post_while_replaced(client: TestClient, account_id: Int, path: Str, body: Str) -> Reply {
+  replies = tasks.map_index(2, at => if at == 0 {
+    client.with_slow_body(500ms).post(path, body)
+  } else {
+    wait(100ms)
+    admin().post("/accounts/{account_id}/token", "")
+  })
+
+  expect replies[1].status() == 201
+  replies[0]
+}
+
+test "a replaced token can't take its account back with a request that it had begun" {
+  with_server(() => {
+    thief = add_account("al", "admin")
+    expect post_while_replaced(thief, 2, "/accounts/2/token", `{      }`).status() == 401
+  })
+}
+
 fn set_up_colleagues(name: Str) -> Customer {
   desk = Desk {
     reporter: add_account("{name} reporter", "reporter"),
