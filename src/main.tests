@@ -983,6 +983,32 @@ test "a replaced token can't take its account back with a request that it had be
   })
 }
 
+test "no write is saved once its token has been replaced" {
+  with_server(() => {
+    desk = open_story()
+    pending = desk.enter(appointment, "serving_in", "2019")
+    writes: List<(Text, Text)> = [
+      ("/accounts", `{"name":"x","role":"admin"}`),
+      ("/accounts/3/token", `{      }`),
+      ("/entities", `{"kind":"person","name":"x"}`),
+      ("/terms", `{"kind":"appointment","person_id":1,"organization_id":2,"title":"x"}`),
+      ("/awards", `{"agency_id":2,"company_id":3,"title":"x"}`),
+      ("/records", record_body("term_id", appointment, "started_in", "2019")),
+      ("/records/{pending}/accept", `{      }`),
+      ("/records/{pending}/reject", `{"reason":"x"}`),
+      ("/records/1/retract", `{"reason":"x"}`),
+    ]
+    lists = ["/entities", "/terms", "/awards", "/records"]
+    before = lists.map(path => desk.editor.get(path).body)
+    for at, write in writes {
+      thief = add_account("al", "admin")  // The desk has accounts 1 to 3.
+      expect post_while_replaced(thief, 4 + at, write.0, write.1).status() == 401
+    }
+
+    expect lists.map(path => desk.editor.get(path).body) == before
+  })
+}
+
 fn set_up_colleagues(name: Str) -> Customer {
   desk = Desk {
     reporter: add_account("{name} reporter", "reporter"),
