@@ -18,6 +18,7 @@
 
 ## Other rules
 - The whole desk shares its research. Anyone who's signed in can read all of it.
+- Once a token is replaced, a request that it was still sending gets 401. One whose transaction had already begun may finish.
 - A term or an award is left out of findings while no record about it is accepted.
 - A verdict is about the terms that have been entered. "Ruled out" doesn't say that there was no other term.
 - A term is one unbroken spell, so someone who left and came back has two. Terms may overlap, and records about different terms never contradict each other.

@@ -1,10 +1,12 @@
 // Who is calling, and which rows they may reach. The whole desk shares its research, so everyone
 // who is signed in reads all of it, and roles only differ in what they may write.
 
+import error
 import json { Json }
 import keys
 import sql { Row }
 import server/auth
+import server/db { Tx }
 import server/http { SignedIn, Staff }
 import server/row_ids { Id }
 import server/tables
@@ -17,52 +19,85 @@ pub type Role = reporter | editor | admin
 pub Role is Json
 pub Role is Row
 
-// Anyone on the desk, whatever their role.
-pub type Member = SignedIn<Text>
-
-const editor_rank = 1
-claim editor_rank == Int(Role.editor)
-
-pub type Editor = verbs.HasRole<Text, editor_rank>
-pub type Admin = Staff<Text>
-
 // The first migration adds this account.
 pub const first_admin_id = 1
 
+// Who sent a request. The hash is none for the first admin, whose token isn't stored.
+pub type Bearer { account_id: Int, token_hash: [u8; 32]? }
+
+fn Bearer.account(self) -> Text { "{@account_id}" }
+
+pub type Router = http.Router<Bearer>
+
 data TokenOwner is Row { id: Int, role: Role }
 
+fn find_bearer(take hash: [u8; 32]) -> auth.LookupResult<Bearer> {
+  owner = Accounts.whole().find_by_token<TokenOwner>("token_hash", hash) else return :unknown
+  :found(Bearer { account_id: owner.id, token_hash: hash }, Int(owner.role))
+}
+
 // The admin's token is a setting. Every other is stored, as its hash.
-pub fn sign_in(request: http.SignInRequest, admin_token: keys.Key) -> auth.SignIn<Text> {
+pub fn sign_in(request: http.SignInRequest, admin_token: keys.Key) -> auth.SignIn<Bearer> {
   proof = auth.verify_key("ADMIN_TOKEN", request.bearer(), admin_token) catch e {
     return auth.key_unavailable(e)
   }
 
   if proof is not none {
-    return auth.by_proof_lookup(proof, _ => :found("{first_admin_id}", Int(Role.admin)))
+    return auth.by_proof_lookup_with_id(
+      proof,
+      _ => :found(Bearer { account_id: first_admin_id, token_hash: none }, Int(Role.admin)),
+      Bearer.account,
+    )
   }
 
-  auth.by_hash(request.bearer(), hash => {
-    owner = Accounts.whole().find_by_token<TokenOwner>("token_hash", hash) else return :unknown
-    :found("{owner.id}", Int(owner.role))
-  })
+  auth.by_hash_with_id(request.bearer(), find_bearer, Bearer.account)
 }
 
-pub fn account_id(member: Member) -> Int {
-  member.id.to_int() else panic("sign_in only returns the ids of accounts")
+// Anyone on the desk, whatever their role.
+pub check Member { pub account_id: Int }
+
+// A token can be replaced while its request's body is arriving, so each kind of caller checks it
+// again in the request's transaction.
+fn admit_member(bearer: Bearer, edit tx: Tx) -> Member {
+  Bearer { account_id, token_hash } = bearer
+  if token_hash is some(hash) {
+    _ = tx.one<Int>("select id from {Accounts.rows()} where token_hash = {hash}")
+      else fail error.new(401, "That token has been replaced.", code: "token_replaced")
+  }
+
+  Member { account_id }
+}
+
+pub Member is verbs.Caller<Bearer> {
+  checks = ["token"]
+  fn admit(take by: SignedIn<Bearer>, _: (), edit tx: Tx) -> Member { admit_member(by.id, edit tx) }
+}
+
+pub check Editor { pub member: Member }
+
+pub Editor is verbs.Caller<Bearer> {
+  checks = ["token"]
+  role = Int(Role.editor)
+  fn admit(take by: SignedIn<Bearer>, _: (), edit tx: Tx) -> Editor {
+    Editor { member: admit_member(by.id, edit tx) }
+  }
+}
+
+pub check Admin { member: Member }
+
+pub Admin is verbs.Caller<Bearer> {
+  checks = ["token"]
+  fn admit(take by: Staff<Bearer>, _: (), edit tx: Tx) -> Admin {
+    Admin { member: admit_member(by.id, edit tx) }
+  }
 }
 
 // ## Tables
 
 pub type Accounts {}
+Accounts is tables.Shared { name = "account" }
 
-Accounts is tables.OfMember {
-  name = "account"
-  member_column = "id"
-}
-
-pub fn accounts(admin: Admin) -> sql.Writable<Accounts, sql.Everyone> {
-  Accounts.whole().for_staff(admin)
-}
+pub fn accounts(_: Admin) -> sql.Writable<Accounts, sql.Everyone> { Accounts.rows() }
 
 pub type Entities {}
 

@@ -15,7 +15,7 @@ import ./narrowing { AwardStatements, cites, is_disputed, disputed, record_ids }
 import ./records
 import ./windows { Window }
 
-pub fn add_routes(edit router: http.Router<Text>) {
+pub fn add_routes(edit router: access.Router) {
   router.change("POST /awards", add_award)
   router.read("GET /awards", list_awards)
   router.query("GET /awards/:id", show_award)

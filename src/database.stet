@@ -8,6 +8,9 @@ pub type Migrations {}
 // At startup the server runs any of these that it hasn't run before. To change a table, add a step
 // at the end, and never edit one that has run.
 pub Migrations is db.Schema {
+  // A statement may name no table, view or function directly (stet doc plain-tables).
+  plain = []
+
   steps = [
     // Another app has another id, so neither starts on the other's database. Only change it if you
     // copy this project to begin a new app.

@@ -10,7 +10,7 @@ import server/verbs { Verbs }
 import ./access { Entities, Member }
 import ./fields { Label, Paging }
 
-pub fn add_routes(edit router: http.Router<Text>) {
+pub fn add_routes(edit router: access.Router) {
   router.change("POST /entities", add_entity)
   router.read("GET /entities", list_entities)
 }

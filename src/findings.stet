@@ -18,7 +18,7 @@ import ./evidence { Evidence, TermEvidence, Verdict }
 import ./records { Record }
 import ./terms { DatedTerm, Term }
 
-pub fn add_routes(edit router: http.Router<Text>) {
+pub fn add_routes(edit router: access.Router) {
   router.query("GET /findings", list_findings)
   router.query("GET /awards/:award_id/findings/:person_id", show_finding)
 }

@@ -12,7 +12,7 @@ import ./fields { Paging, Passage }
 import ./narrowing { AwardStatements, Says, Statement }
 import ./periods { NewPeriod, Period }
 
-pub fn add_routes(edit router: http.Router<Text>) {
+pub fn add_routes(edit router: access.Router) {
   router.change("POST /records", add_record)
   router.read("GET /records", list_records)
   router.read("GET /records/:id", show_record)
@@ -70,7 +70,7 @@ fn add_record(member: Member, edit tx: Tx, new: NewRecord) -> Created<Record> {
   Created(row.required(tx.execute_one<Record>("""
     insert into {access.records(member)} (term_id, award_id, says, period, source, quote, entered_by)
     values ({new.term_id}, {new.award_id}, {new.says}, {new.period}, {new.source}, {new.quote},
-      {access.account_id(member)})
+      {member.account_id})
     returning *
     """)))
 }

@@ -4,14 +4,13 @@ import error
 import json { Json }
 import sql
 import server/db { Tx }
-import server/http
 import server/row
 import server/verbs { Verbs }
 import ./access { Editor, Member, Records }
 import ./fields { Passage }
 import ./records { Record, Status }
 
-pub fn add_routes(edit router: http.Router<Text>) {
+pub fn add_routes(edit router: access.Router) {
   router.change("POST /records/:id/accept", accept)
   router.change("POST /records/:id/reject", reject)
   router.change("POST /records/:id/retract", retract)
@@ -24,7 +23,7 @@ fn review(
   from: Status,
   changes: sql.Assign<Records, sql.Everyone>,
 ) -> Record {
-  rows = access.records(editor.caller)
+  rows = access.records(editor.member)
   record = error.found(tx.find<Record>(rows, id))
   if record.status != from {
     fail error.conflict("That record is {record.status}, and not {from}.", code: "wrong_status")
@@ -53,7 +52,7 @@ fn count_accepted_beside(member: Member, edit tx: Tx, record: Record) -> Int {
 }
 
 fn accept(editor: Editor, edit tx: Tx, id: Int) -> Record {
-  by = access.account_id(editor.caller)
+  by = editor.member.account_id
   record = review(
     editor,
     edit tx,
@@ -61,7 +60,7 @@ fn accept(editor: Editor, edit tx: Tx, id: Int) -> Record {
     :pending,
     "status = 'accepted', reviewed_by = {by}, reviewed_at = now()",
   )
-  if count_accepted_beside(editor.caller, edit tx, record) > max_accepted {
+  if count_accepted_beside(editor.member, edit tx, record) > max_accepted {
     fail error.conflict(
       "{max_accepted} records are already accepted about that. Retract one first.",
       code: "too_many_records",
@@ -74,7 +73,7 @@ fn accept(editor: Editor, edit tx: Tx, id: Int) -> Record {
 data Why is Json { reason: Passage }
 
 fn reject(editor: Editor, edit tx: Tx, id: Int, why: Why) -> Record {
-  by = access.account_id(editor.caller)
+  by = editor.member.account_id
   review(
     editor,
     edit tx,
@@ -85,7 +84,7 @@ fn reject(editor: Editor, edit tx: Tx, id: Int, why: Why) -> Record {
 }
 
 fn retract(editor: Editor, edit tx: Tx, id: Int, why: Why) -> Record {
-  by = access.account_id(editor.caller)
+  by = editor.member.account_id
   review(
     editor,
     edit tx,

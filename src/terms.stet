@@ -16,7 +16,7 @@ import ./narrowing { Statement, cites, is_disputed, disputed, record_ids }
 import ./records
 import ./windows { Window }
 
-pub fn add_routes(edit router: http.Router<Text>) {
+pub fn add_routes(edit router: access.Router) {
   router.change("POST /terms", add_term)
   router.read("GET /terms", list_terms)
   router.query("GET /terms/:id", show_term)
