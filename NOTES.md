@@ -6,6 +6,10 @@
 - **Does a term include its last day?** We say yes, and its first too. Someone who left a board on the day of an award overlaps with it.
 - **Which records has a finding "used"?** We say every accepted record about its award and its terms, since any of them could have blocked it. Each earliest and latest date also names the records that set it.
 - **May an editor accept a record that they entered?** The spec doesn't forbid it, so they may. The record shows who did each.
+- **What if one spell is entered as two terms?** Their records never meet, so "2015 to 2022" on one and "2015 to 2017" on the other make a 2019 overlap certain, where on one term they'd block it. We leave that to the editor. The service could instead refuse a second term with the same person, organization and title.
+- **Is "2011-12" a month or a fiscal year?** We read it as December 2011, so a source's fiscal year has to be entered as a range. Copied as it stands, it can make an overlap certain that isn't. The service could instead refuse "2000-01" to "2011-12" where they could be either.
+- **Which spellings are one name?** Accents and punctuation count, so O'Neil and O’Neil are two people, and terms that are split between them give no finding. The service could ignore more, or let an editor merge two entities.
+- **Should accounts be listed?** A record shows who entered and reviewed it by id, and no route gives an account's name, or shows an admin which accounts there are.
 
 ## Rules that must always hold
 1. An overlap is called certain only if it holds for every date that the accepted sources allow, and ruled out only if it holds for none.

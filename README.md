@@ -101,11 +101,16 @@ The database checks these on every write, whoever makes it, and tests try to bre
 - A new record is pending. It can only go on to be accepted or rejected, and from accepted to retracted. Each review has its time, and the account of an editor or an admin.
 - A record is never reworded or deleted, and a retraction keeps who accepted it and when.
 - Entities, terms and awards are never changed or deleted, and a term or an award names the right kinds of entity.
-- A record about an award says something that can be said of an award. The proof about blocked findings relies on that, so the server checks it again as it reads them.
+- A record's `says` begins with `awarded` just when it's about an award. The proof about blocked findings relies on that, so the server checks it again as it reads them.
+- No token is stored for account 1.
+
+Only the server checks the rest of `says`, and `period`. So enter records through the API: one that's added by plain SQL with other words makes each page that has it fail with 500, and can't be deleted.
 
 ### Only tested
 - The days of a month, a day or a season, the rest of a range whose second end begins first, and which words are refused, such as a backward range.
 - Everything between the database and the reasoning: who has a finding, that it gets all the accepted records about its award and terms and no others, and the JSON of the reply, with its lists in order and without repeats. The server is compared with a slow model (src/model.tests) after drawn entries, acceptances, rejections and retractions among several people, agencies and companies. The model's sources name only five days, so years and seasons go through the routes in fixed stories alone.
 - Paging and filters.
-- Roles, retries, and reviews that race.
+- Which names count as the same.
+- Roles, retries, reviews that race, and a token that's replaced during a request.
+- Upgrading a database that has pasted names, a backward range or a token for account 1.
 - The limit of 200 accepted records, and the largest findings, on the built server.

@@ -25,7 +25,7 @@ with Keys, KeyChecks =
 
 fn with_server(scene: fn()) { test_db.run(main, database.Migrations.steps, scene) }
 
-// Starts on a database in which the first release, with its 21 migrations, left these rows.
+// Starts on a database in which an earlier release, which had 21 migrations, left these rows.
 fn with_upgraded_server(rows: Sql, scene: fn()) {
   test_db.run(main, database.Migrations.steps[..21], inserts: [rows], scene)
 }
@@ -63,7 +63,7 @@ test "the first admin's token can't be replaced through the API" {
   })
 }
 
-test "a second token that the first release gave the first admin stops working" {
+test "a second token that an earlier release gave the first admin stops working" {
   rows: Sql = """
     update account set token_hash = sha256('a second token for the admin');
     insert into account (name, role, token_hash) values ('al', 'admin', sha256('the token of another'))
@@ -97,7 +97,7 @@ test "a name that's pasted with a no-break space or a soft hyphen is the same na
   })
 }
 
-test "pasted names that the first release stored are found, and can't be entered again" {
+test "pasted names that an earlier release stored are found, and can't be entered again" {
   rows: Sql = """
     insert into entity (kind, name, name_key)
     select 'person', name, lower(name) from unnest(array[
@@ -557,7 +557,7 @@ test "a range that runs backward is refused, even if its ends share some days" {
   })
 }
 
-test "a backward range that the first release stored doesn't make an overlap certain" {
+test "a backward range that an earlier release stored doesn't make an overlap certain" {
   rows: Sql = """
     insert into entity (kind, name, name_key)
       values ('person', 'x', 'x'), ('agency', 'x', 'x'), ('company', 'x', 'x');
