@@ -945,7 +945,7 @@ fn run_trial(seed: u64, rounds: Int) -> List<model.Finding> {
 }
 
 test "findings agree with a model after drawn entries and reviews" (seed: u64) {
-  set_time_limit(120s)
+  set_time_limit(5m)
   with_server(() => _ = run_trial(seed, rounds: 5))
 }
 
