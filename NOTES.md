@@ -1,11 +1,6 @@
 # Notes
 
 ## Open questions
-- **What does "was serving by spring" say?** We take it to mean that the person was in office on at least one day of that spring, so it contradicts a source that has them leave the year before. If a source only says that they had joined by then, enter it as `started_by`.
-- **When is spring?** Sources may mean the weather's seasons or the sun's, so a season covers both, in the northern hemisphere. A narrower reading could make an overlap certain that isn't.
-- **Does a term include its last day?** We say yes, and its first too. Someone who left a board on the day of an award overlaps with it.
-- **Which records has a finding "used"?** We say every accepted record about its award and its terms, since any of them could have blocked it. Each earliest and latest date also names the records that set it.
-- **May an editor accept a record that they entered?** The spec doesn't forbid it, so they may. The record shows who did each.
 - **What if one spell is entered as two terms?** Their records never meet, so "2015 to 2022" on one and "2015 to 2017" on the other make a 2019 overlap certain, where on one term they'd block it. We leave that to the editor. The service could instead refuse a second term with the same person, organization and title.
 - **Is "2011-12" a month or a fiscal year?** We read it as December 2011, so a source's fiscal year has to be entered as a range. Copied as it stands, it can make an overlap certain that isn't. The service could instead refuse "2000-01" to "2011-12" where they could be either.
 - **Which spellings are one name?** Accents and punctuation count, so O'Neil and O’Neil are two people, and terms that are split between them give no finding. The service could ignore more, or let an editor merge two entities.
@@ -15,7 +10,7 @@
 1. An overlap is called certain only if it holds for every date that the accepted sources allow, and ruled out only if it holds for none.
 2. A bare year is never treated as January first. It stands for any of its days, and so does a month or a season.
 3. If the sources contradict each other, we get no conclusion, and we're told which records disagree.
-4. A finding lists exactly the records that it used.
+4. A finding lists exactly the records that it used, which are all the accepted records about its award and its terms.
 5. Only evidence that an editor has accepted, and hasn't retracted, counts.
 6. A possible overlap names the dates that could change the answer, and no others.
 7. Nobody can reword or delete a record once it's entered.
@@ -26,10 +21,14 @@
 - A term or an award is left out of findings while no record about it is accepted.
 - A verdict is about the terms that have been entered. "Ruled out" doesn't say that there was no other term.
 - A term is one unbroken spell, so someone who left and came back has two. Terms may overlap, and records about different terms never contradict each other.
+- A term includes its first and last days. Someone who left a board on the day of an award overlaps with it.
+- "Was serving by spring" means in office on at least one day of that spring, so it contradicts a source that has them leave the year before. If a source only says that they had joined by then, enter it as `started_by`.
+- Seasons are those of the northern hemisphere, and each covers both the weather's season and the sun's.
 - A term with no known end isn't assumed to go on. Today's date limits nothing, and a source may name any year from 0001 to 9998.
 - A range is refused if its second end both begins and ends before its first does, as in "summer 2019..spring 2019". One that's already stored stands for all of both ends. One end may be inside the other, so "2019-06..2019" is June to December.
 - A record can't date one event by another, as in "left before the award".
 - A contradiction about any of a person's terms at the agency or the company blocks the finding, even if both versions would give the same answer.
+- An editor may accept a record that they entered. The record shows who did each.
 - An editor may accept a record that contradicts another. Retracting either lifts the block.
 - Only a pending record can be accepted or rejected, and only an accepted one retracted. Anything else gets 409. To bring a record back, enter it again.
 - Entities, terms and awards can't be changed or deleted. To drop a mistaken term or award from findings, retract its records.
