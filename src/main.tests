@@ -130,9 +130,24 @@ const appointment = 1
 const directorship = 2
 const contract = 1
 
-fn Desk.add_term(self, kind: Str, person_id: Int, organization_id: Int) -> Reply {
-  body = json.object().put("kind", kind).put("person_id", person_id).put("title", "Member")
-  @reporter.post("/terms", body.put("organization_id", organization_id).finish())
+data TermBody is Json {
+  kind: Text,
+  person_id: Int,
+  organization_id: Int,
+  title: Text,
+  separate: Bool?,
+}
+
+fn Desk.add_term(
+  self,
+  kind: Str,
+  person_id: Int,
+  organization_id: Int,
+  title: Str = "Member",
+  separate: Bool? = none,
+) -> Reply {
+  body = TermBody { kind, person_id, organization_id, title, separate }
+  @reporter.post("/terms", json.encode(body))
 }
 
 fn Desk.add_award(self, agency_id: Int, company_id: Int) -> Reply {
@@ -781,6 +796,44 @@ test "a finding that's read during a retraction agrees with the records that it 
       used = if finding.text_at("verdict") == "certain" { 6 } else { 5 }
       expect finding.int_at("record_ids.size") == used and finding.int_at("records.size") == used
     }
+  })
+}
+
+// ## A second term at one organization
+
+// Ada was in office from 2005 to 2024. Nothing is known of her directorship yet.
+fn open_long_career(awarded_in: Str) -> Desk {
+  desk = open_desk()
+  _ = desk.establish(appointment, "started_in", "2005")
+  _ = desk.establish(appointment, "ended_in", "2024")
+  _ = desk.establish(contract, "awarded_in", awarded_in)
+  desk
+}
+
+// The ids in the message of a reply that refuses a second term.
+fn terms_in_the_way(refusal: Reply) -> List<Int> {
+  expect refusal.status() == 409 and refusal.text_at("code") == "term_exists"
+  refusal.text_at("error")
+    .words()
+    .filter_map(word => word.trim_suffix(",").trim_suffix(".").to_int())
+}
+
+test "a spell can't be entered again under another title, so its sources meet" {
+  with_server(() => {
+    desk = open_long_career(awarded_in: "2019-09-12")
+    _ = desk.establish(directorship, "started_in", "2015")
+    late_end = desk.establish(directorship, "ended_in", "2022")
+    expect desk.finding().text_at("verdict") == "certain"
+
+    for separate in [none, some(false)] {
+      refusal = desk.add_term("directorship", ada, dredging_company, "Board member", separate)
+      expect terms_in_the_way(refusal) == [directorship]
+    }
+
+    expect desk.reporter.get("/terms?organization_id={dredging_company}").int_at("items.size") == 1
+    early_end = desk.establish(directorship, "ended_in", "2017")
+    expect desk.finding().text_at("verdict") == "blocked"
+    expect desk.finding().json_at("conflicting_record_ids") == "[{late_end},{early_end}]"
   })
 }
 
