@@ -199,5 +199,19 @@ pub Migrations is db.Schema {
           add constraint first_admin_has_no_stored_token check (id <> 1 or token_hash is null)
         """,
     ),
+
+    // A copy of a term would keep its sources from being checked against each other. The rule is
+    // about new terms, so one that was stored before it may be a second without being marked.
+    db.step("add_is_separate", "alter table term add is_separate boolean not null default false"),
+    db_rules.on_insert(
+      "second_term_is_separate",
+      "term",
+      """
+        new.is_separate or not exists (
+          select 1 from term other
+          where other.organization_id = new.organization_id and other.person_id = new.person_id
+            and other.id <> new.id)
+        """,
+    ),
   ]
 }

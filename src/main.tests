@@ -471,6 +471,24 @@ test "the database refuses a term, an award or a record that names the wrong kin
   })
 }
 
+test "the database refuses a second term at an organization unless it's marked as separate" {
+  with_server(() => {
+    _ = open_desk()
+    expect breaks(
+      "second_term_is_separate",
+      """
+        insert into term (kind, person_id, organization_id, title)
+        select kind, person_id, organization_id, 'Chair' from term where id = {directorship}
+        """,
+    )
+    expect run_sql("""
+      insert into term (kind, person_id, organization_id, title, is_separate)
+      select kind, person_id, organization_id, 'Chair', true from term where id = {directorship}
+      """)
+      == 1
+  })
+}
+
 // ## Narrowed dates
 
 fn Desk.establish(self, id: Int, says: Str, period: Str) -> Int {
