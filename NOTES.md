@@ -1,7 +1,6 @@
 # Notes
 
 ## Open questions
-- **What if one spell is entered as two terms?** Their records never meet, so "2015 to 2022" on one and "2015 to 2017" on the other make a 2019 overlap certain, where on one term they'd block it. We leave that to the editor. The service could instead refuse a second term with the same person, organization and title.
 - **Is "2011-12" a month or a fiscal year?** We read it as December 2011, so a source's fiscal year has to be entered as a range. Copied as it stands, it can make an overlap certain that isn't. The service could instead refuse "2000-01" to "2011-12" where they could be either.
 - **Which spellings are one name?** Accents and punctuation count, so O'Neil and O’Neil are two people, and terms that are split between them give no finding. The service could ignore more, or let an editor merge two entities.
 - **Should accounts be listed?** A record shows who entered and reviewed it by id, and no route gives an account's name, or shows an admin which accounts there are.
@@ -14,13 +13,14 @@
 5. Only evidence that an editor has accepted, and hasn't retracted, counts.
 6. A possible overlap names the dates that could change the answer, and no others.
 7. Nobody can reword or delete a record once it's entered.
+8. A person never gets a second term at an organization unless the request says that it's separate, even when requests come at once.
 
 ## Other rules
 - The whole desk shares its research. Anyone who's signed in can read all of it.
 - Once a token is replaced, a request that it was still sending gets 401. One whose transaction had already begun may finish.
 - A term or an award is left out of findings while no record about it is accepted.
 - A verdict is about the terms that have been entered. "Ruled out" doesn't say that there was no other term.
-- A term is one unbroken spell, so someone who left and came back has two. Terms may overlap, and records about different terms never contradict each other.
+- A term is one unbroken spell, so someone who left and came back has two. Terms may overlap, and records about different terms never contradict each other. That includes two that were stored before a second had to be called separate.
 - A term includes its first and last days. Someone who left a board on the day of an award overlaps with it.
 - "Was serving by spring" means in office on at least one day of that spring, so it contradicts a source that has them leave the year before. If a source only says that they had joined by then, enter it as `started_by`.
 - Seasons are those of the northern hemisphere, and each covers both the weather's season and the sun's.

@@ -43,7 +43,7 @@ Every route but `GET /healthz` needs a bearer token. An `editor` can do all that
 | `POST /accounts` | admin | `name`, `role` |
 | `POST /accounts/:id/token` | admin | Nothing. The account's last token stops working, even on a retry, which gets another. Account 1 gets 409, since its token is ADMIN_TOKEN |
 | `POST /entities` | reporter | `kind` (`person`, `agency` or `company`), `name` |
-| `POST /terms` | reporter | `kind` (`appointment` or `directorship`), `person_id`, `organization_id`, `title` |
+| `POST /terms` | reporter | `kind` (`appointment` or `directorship`), `person_id`, `organization_id`, `title`, and optionally `separate` |
 | `POST /awards` | reporter | `agency_id`, `company_id`, `title` |
 | `POST /records` | reporter | `term_id` or `award_id`, `says`, `period`, `source`, and optionally `quote` |
 | `POST /records/:id/accept` | editor | Nothing |
@@ -55,6 +55,9 @@ Every route but `GET /healthz` needs a bearer token. An `editor` can do all that
 | `GET /terms/:id`, `/awards/:id`, `/records/:id` | reporter | Nothing. A term or an award has its narrowed dates, with null for a bound that isn't known |
 | `GET /findings` | reporter | Filters: `award_id`, `person_id`, `agency_id`, `company_id`, `verdict`. With `verdict` a page may be empty and still have a `next` |
 | `GET /awards/:award_id/findings/:person_id` | reporter | Nothing. It has the finding, and its `records` in full |
+
+### A second term
+If the person already has a term at that organization, whatever its title, `POST /terms` gets 409 `term_exists` with the ids of those terms, or of the first ten. If it's the same spell, enter your records about the term that's there. If it's a different one, send `"separate": true`. **Terms that are entered as separate are never checked against each other,** so a copy that's entered that way can hide a contradiction.
 
 ### What a record says
 | `says` | Means that it |
@@ -101,6 +104,7 @@ The database checks these on every write, whoever makes it, and tests try to bre
 - A new record is pending. It can only go on to be accepted or rejected, and from accepted to retracted. Each review has its time, and the account of an editor or an admin.
 - A record is never reworded or deleted, and a retraction keeps who accepted it and when.
 - Entities, terms and awards are never changed or deleted, and a term or an award names the right kinds of entity.
+- A person gets another term at an organization only if it's marked as separate.
 - A record's `says` begins with `awarded` just when it's about an award. The proof about blocked findings relies on that, so the server checks it again as it reads them.
 - No token is stored for account 1.
 
@@ -111,6 +115,7 @@ Only the server checks the rest of `says`, and `period`. So enter records throug
 - Everything between the database and the reasoning: who has a finding, that it gets all the accepted records about its award and terms and no others, and the JSON of the reply, with its lists in order and without repeats. The server is compared with a slow model (src/model.tests) after drawn entries, acceptances, rejections and retractions among several people, agencies and companies. The model's sources name only five days, so years and seasons go through the routes in fixed stories alone.
 - Paging and filters.
 - Which names count as the same.
+- That a term is marked as separate only when its request says so, and which terms a refusal names.
 - Roles, retries, reviews that race, and a token that's replaced during a request.
 - Upgrading a database that has pasted names, a backward range or a token for account 1.
 - The limit of 200 accepted records, and the largest findings, on the built server.

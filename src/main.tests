@@ -633,7 +633,7 @@ test "a finding ignores what isn't accepted, and what's about something else" {
     _ = review(desk.editor, desk.enter(contract, "awarded_in", "1990"), "reject")
     _ = review(desk.editor, desk.establish(appointment, "ended_in", "1990"), "retract")
     _ = desk.enter(
-      desk.add_term("directorship", ada, dredging_company).int_at("id"),
+      desk.add_term("directorship", ada, dredging_company, separate: true).int_at("id"),
       "serving_in",
       "2019-09-12",
     )
@@ -688,7 +688,7 @@ test "a reappointment is weighed together with the first term" {
     _ = desk.establish(award, "awarded_in", "2022")
     expect desk.reporter.get("/awards/{award}/findings/{ada}").text_at("verdict") == "possible"
 
-    second = desk.add_term("appointment", ada, harbor_authority).int_at("id")
+    second = desk.add_term("appointment", ada, harbor_authority, separate: true).int_at("id")
     _ = desk.establish(second, "started_in", "2022-07-01")
     _ = desk.establish(second, "ended_no_earlier_than", "2023")
     page = desk.reporter.get("/findings?award_id={award}")
@@ -762,7 +762,7 @@ test "findings about several people, agencies and companies are each listed once
     ]
     for (kind, person, organization, period) in terms {
       _ = desk.establish(
-        desk.add_term(kind, person, organization).int_at("id"),
+        desk.add_term(kind, person, organization, separate: true).int_at("id"),
         "serving_in",
         period,
       )
@@ -855,6 +855,74 @@ test "a spell can't be entered again under another title, so its sources meet" {
   })
 }
 
+test "a term that's said to be separate is added, and a first term needn't say" {
+  with_server(() => {
+    desk = open_long_career(awarded_in: "2019-09-12")
+    _ = desk.establish(directorship, "started_in", "2010")
+    _ = desk.establish(directorship, "ended_in", "2012")
+    expect desk.finding().text_at("verdict") == "ruled_out"
+
+    added = desk.add_term("directorship", ada, dredging_company, separate: true)
+    expect added.status() == 201 and not added.contains("separate")
+    second = added.int_at("id")
+    _ = desk.establish(second, "started_in", "2018")
+    _ = desk.establish(second, "ended_in", "2022")
+    expect desk.finding().text_at("verdict") == "certain"
+    expect not ["/terms", "/terms/{second}", "/findings"].any(
+      path => desk.reporter.get(path).contains("separate")
+    )
+
+    expect terms_in_the_way(desk.add_term("directorship", ada, dredging_company))
+      == [directorship, second]
+    expect terms_in_the_way(desk.add_term("appointment", ada, harbor_authority)) == [appointment]
+
+    for at, separate in [none, some(true)] {
+      company = add_entity(desk.reporter, "company", "Company {at}").int_at("id")
+      person = add_entity(desk.reporter, "person", "Person {at}").int_at("id")
+      expect desk.add_term("directorship", ada, company, separate: separate).status() == 201
+      expect desk.add_term("directorship", person, dredging_company, separate: separate).status()
+        == 201
+      expect desk.add_term("directorship", ada, company).status() == 409
+    }
+  })
+}
+
+test "a refusal names the first ten terms, even if they have no records" {
+  with_server(() => {
+    desk = open_desk()
+    more = List.filled_by(
+      10,
+      _ => desk.add_term("directorship", ada, dredging_company, separate: true).int_at("id"),
+    )
+    expect terms_in_the_way(desk.add_term("directorship", ada, dredging_company))
+      == [directorship] + more[..9]
+  })
+}
+
+test "when sixteen requests for a first term come at once, one is added" {
+  with_server(() => {
+    desk = open_desk()
+    company = add_entity(desk.reporter, "company", "Lund Gravel").int_at("id")
+    desks = List.filled_by(16, at => Desk {
+      ..desk,
+      reporter: desk.reporter.with_header("idempotency-key", "key {at}"),
+    })
+
+    replies =
+      tasks.map_index(16, at => desks[at].add_term("directorship", ada, company, "No. {at}"))
+    winner = replies.find_where(reply => reply.status() == 201) else panic("none was added")
+    for at, reply in replies {
+      if at != winner {
+        expect terms_in_the_way(reply) == [replies[winner].int_at("id")]
+      }
+    }
+
+    repeat = desks[winner].add_term("directorship", ada, company, "No. {winner}")
+    expect repeat.status() == 201 and repeat.body == replies[winner].body
+    expect desk.reporter.get("/terms?organization_id={company}").int_at("items.size") == 1
+  })
+}
+
 // ## The server against a model
 
 // A desk that does drawn work, and a model that's told of it.
@@ -889,7 +957,16 @@ fn Trial.add_term(edit self) {
   person_id = draw(edit @rng, @people)
   organization_id = draw(edit @rng, @agencies + @companies)
   kind = if @agencies.has(organization_id) { "appointment" } else { "directorship" }
-  id = @desk.add_term(kind, person_id, organization_id).int_at("id")
+  title = draw(edit @rng, ["Member", "Chair"])
+  separate = draw(edit @rng, [none, some(false), some(true)])
+  var reply = @desk.add_term(kind, person_id, organization_id, title, separate)
+  in_the_way = @model.terms_in_the_way(person_id, organization_id, separate)
+  if not in_the_way.is_empty() {
+    expect terms_in_the_way(reply) == in_the_way
+    reply = @desk.add_term(kind, person_id, organization_id, title, separate: true)
+  }
+
+  id = reply.int_at("id")
   @model.terms.push(model.Term { id, person_id, organization_id })
   @enter_record(id, :started_in)
   if @rng.chance(0.8) { @enter_record(id, :ended_in) }

@@ -51,6 +51,21 @@ fn date_of(day: Int) -> Text? {
   if 0 < day < last_day { "2019-03-0{day}" } else { none }
 }
 
+// ## Entering a term
+
+// The ids in the reply that refuses a term. There are none if it's added.
+pub fn Model.terms_in_the_way(
+  self,
+  person_id: Int,
+  organization_id: Int,
+  separate: Bool?,
+) -> List<Int> {
+  if separate == true { return [] }
+  held =
+    @terms.filter(term => term.person_id == person_id and term.organization_id == organization_id)
+  held.first_items(10).map(term => term.id)
+}
+
 // ## One term or award
 
 // `tenures` has every start and end that the accepted records allow.

@@ -38,14 +38,38 @@ pub data Term is Json, Row {
   title: Text,
 }
 
-data NewTerm is Json { kind: Kind, person_id: Int, organization_id: Int, title: Label }
+data NewTerm is Json {
+  kind: Kind,
+  person_id: Int,
+  organization_id: Int,
+  title: Label,
+  separate: Bool = false,
+}
+
+// Fails with 409 if the person has a term at the organization. The new one could be a copy of it,
+// and then their sources would never be checked against each other.
+fn check_is_first(member: Member, edit tx: Tx, new: NewTerm) {
+  ids = tx.all<Int>("""
+    select id from {access.terms(member)}
+    where organization_id = {new.organization_id} and person_id = {new.person_id}
+    order by id limit 10
+    """)
+  first = ids.first() else return
+  var listed: error.Sentence = "{first}"
+  for id in ids[1..] { listed = "{listed}, {id}" }
+  fail error.conflict(
+    "That person's terms there include {listed}. If this is a different term, send \"separate\": true.",
+    code: "term_exists",
+  )
+}
 
 fn add_term(member: Member, edit tx: Tx, new: NewTerm) -> Created<Term> {
   entities.check_kind(member, edit tx, "person_id", new.person_id, :person)
   entities.check_kind(member, edit tx, "organization_id", new.organization_id, new.kind.held_at)
+  if not new.separate { check_is_first(member, edit tx, new) }
   Created(row.required(tx.execute_one<Term>("""
-    insert into {access.terms(member)} (kind, person_id, organization_id, title)
-    values ({new.kind}, {new.person_id}, {new.organization_id}, {new.title})
+    insert into {access.terms(member)} (kind, person_id, organization_id, title, is_separate)
+    values ({new.kind}, {new.person_id}, {new.organization_id}, {new.title}, {new.separate})
     returning *
     """)))
 }

@@ -3,6 +3,7 @@
 import datetime
 import json
 import os
+import re
 import subprocess
 import time
 import urllib.error
@@ -63,10 +64,10 @@ def accept_all_but_one(records):
 
 
 def fill_seat(kind, person, organization, term_count):
-    terms = [
-        add("/terms", kind=kind, person_id=person, organization_id=organization, title=LABEL)
-        for _ in range(term_count)
-    ]
+    term = dict(kind=kind, person_id=person, organization_id=organization, title=LABEL)
+    terms = [add("/terms", **term, separate=True) for _ in range(term_count)]
+    status, refusal = call("POST", "/terms", term)
+    assert status == 409 and re.findall(r"\d+", refusal["error"]) == [str(id) for id in terms[:10]]
 
     # A mention on every other day leaves as many gaps as there can be.
     days = [datetime.date(2019, 1, 1) + datetime.timedelta(2 * n) for n in range(MAX_ACCEPTED + 1)]
