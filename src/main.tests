@@ -923,6 +923,42 @@ test "when sixteen requests for a first term come at once, one is added" {
   })
 }
 
+// ## Fiscal years
+
+test "a month that could be a fiscal year is refused, with a way to write each" {
+  with_server(() => {
+    rae = open_desk().reporter
+    for (subject, says) in [("term_id", "started_in"), ("award_id", "awarded_in")] {
+      for period in ["2011-12", "2000-01", "2006-07", "1905-06"] {
+        refusal = rae.post("/records", record_body(subject, 1, says, period))
+        expect refusal.status() == 400 and refusal.text_at("field") == "period"
+        expect refusal.contains("2011-12..2011-12") and refusal.contains("2011-07..2012-06")
+      }
+
+      for period in ["2012-12", "2011-11", "2011-12-05", "2011-12..2011-12", "2006-07..2007-06"] {
+        expect rae.post("/records", record_body(subject, 1, says, period)).status() == 201
+      }
+    }
+
+    expect rae.get("/records").int_at("items.size") == 10
+  })
+}
+
+test "joining in a fiscal year leaves an overlap open that joining in December settles" {
+  with_server(() => {
+    desk = open_long_career(awarded_in: "2012-03-15")
+    _ = desk.establish(directorship, "ended_in", "2020")
+    fiscal_year = desk.establish(directorship, "started_in", "2011-07..2012-06")
+    expect desk.finding().text_at("verdict") == "possible"
+    expect desk.finding().json_at("to_confirm")
+      == `[{"event":"start","term_id":2,"earliest":"2011-07-01","latest":"2012-06-30"}]`
+
+    expect review(desk.editor, fiscal_year, "retract").status() == 200
+    _ = desk.establish(directorship, "started_in", "2011-12..2011-12")
+    expect desk.finding().text_at("verdict") == "certain"
+  })
+}
+
 // ## The server against a model
 
 // A desk that does drawn work, and a model that's told of it.
