@@ -22,9 +22,30 @@ test "any month runs from its first day to its last" (year: Year, month: Month) 
   is_leap = year % 4 == 0 and (year % 100 != 0 or year % 400 == 0)
   last = [31, if is_leap { 29 } else { 28 }, 31, 30, 31, 30, 31, 31, 30, 31, 30, 31][month - 1]
   words = "{year.zero_pad(4)}-{month.zero_pad(2)}"
-  expect days_of(words) == "{words}-01 {words}-{last}"
+  expect days_of("{words}..{words}") == "{words}-01 {words}-{last}"
+  expect Period.read(words)?.days == Period.read("{words}..{words}")?.days
   expect days_of("{words}-{last}") == "{words}-{last} {words}-{last}"
   expect days_of("{words}-{last + 1}") == "refused"
+}
+
+test "no way of writing a fiscal year is taken for anything shorter" {
+  for year in 1..=9998 {
+    (first, second) = (year.zero_pad(4), (year + 1).zero_pad(4))
+    for mark in ["-", "/", "\u{2013}"] {
+      for ending in [second[2..], second[..]] {
+        expect days_of("{first}{mark}{ending}") == "refused"
+      }
+    }
+  }
+}
+
+test "every month that can't be a fiscal year is accepted" {
+  for year in 1..=9998 {
+    for month in 1..=12 {
+      if (year + 1).zero_pad(4).ends_with(month.zero_pad(2)) { continue }
+      expect days_of("{year.zero_pad(4)}-{month.zero_pad(2)}") != "refused"
+    }
+  }
 }
 
 test "a season covers both of its usual meanings" {
@@ -36,6 +57,7 @@ test "a season covers both of its usual meanings" {
 
 test "a range includes all of both its ends" {
   expect days_of("2018-11..2019") == "2018-11-01 2019-12-31"
+  expect days_of("2006-07..2007-06") == "2006-07-01 2007-06-30"
   expect days_of("spring 2019..2019-07-04") == "2019-03-01 2019-07-04"
 }
 
