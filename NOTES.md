@@ -1,7 +1,6 @@
 # Notes
 
 ## Open questions
-- **Is "2011-12" a month or a fiscal year?** We read it as December 2011, so a source's fiscal year has to be entered as a range. Copied as it stands, it can make an overlap certain that isn't. The service could instead refuse "2000-01" to "2011-12" where they could be either.
 - **Which spellings are one name?** Accents and punctuation count, so O'Neil and O’Neil are two people, and terms that are split between them give no finding. The service could ignore more, or let an editor merge two entities.
 - **Should accounts be listed?** A record shows who entered and reviewed it by id, and no route gives an account's name, or shows an admin which accounts there are.
 
@@ -26,6 +25,7 @@
 - Seasons are those of the northern hemisphere, and each covers both the weather's season and the sun's.
 - A term with no known end isn't assumed to go on. Today's date limits nothing, and a source may name any year from 0001 to 9998.
 - A range is refused if its second end both begins and ends before its first does, as in "summer 2019..spring 2019". One that's already stored stands for all of both ends. One end may be inside the other, so "2019-06..2019" is June to December.
+- A stored record whose period could be a fiscal year, such as "2011-12", means the month, and can still be reviewed.
 - A record can't date one event by another, as in "left before the award".
 - A contradiction about any of a person's terms at the agency or the company blocks the finding, even if both versions would give the same answer.
 - An editor may accept a record that they entered. The record shows who did each.

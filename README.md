@@ -75,6 +75,8 @@ If the person already has a term at that organization, whatever its title, `POST
 | `2018-07..2019-06` | The range from the first day of one to the last of the other, with the earlier one first. Use it for a quarter, a fiscal year or a southern season |
 | `undated` | Any time, as for "a former director" |
 
+A year and a month that could also be a fiscal year, such as `2011-12` or `1905-06`, gets 400. Write `2011-12..2011-12` for the month, or the fiscal year's own months, as in `2011-07..2012-06`. As an end of a range it's always a month, so `2010-11..2011-12` is November 2010 to December 2011, and not two fiscal years.
+
 ### Verdicts
 A finding is about one award and one person, and weighs all of their terms at its agency and its company.
 
@@ -111,7 +113,7 @@ The database checks these on every write, whoever makes it, and tests try to bre
 Only the server checks the rest of `says`, and `period`. So enter records through the API: one that's added by plain SQL with other words makes each page that has it fail with 500, and can't be deleted.
 
 ### Only tested
-- The days of a month, a day or a season, the rest of a range whose second end begins first, and which words are refused, such as a backward range.
+- The days of a month, a day or a season, the rest of a range whose second end begins first, and which words are refused, such as a backward range or a month that could be a fiscal year.
 - Everything between the database and the reasoning: who has a finding, that it gets all the accepted records about its award and terms and no others, and the JSON of the reply, with its lists in order and without repeats. The server is compared with a slow model (src/model.tests) after drawn entries, acceptances, rejections and retractions among several people, agencies and companies. The model's sources name only five days, so years and seasons go through the routes in fixed stories alone.
 - Paging and filters.
 - Which names count as the same.

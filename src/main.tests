@@ -25,9 +25,9 @@ with Keys, KeyChecks =
 
 fn with_server(scene: fn()) { test_db.run(main, database.Migrations.steps, scene) }
 
-// Starts on a database in which an earlier release, which had 21 migrations, left these rows.
-fn with_upgraded_server(rows: Sql, scene: fn()) {
-  test_db.run(main, database.Migrations.steps[..21], inserts: [rows], scene)
+// Starts on a database in which an earlier release, with that many migrations, left these rows.
+fn with_upgraded_server(rows: Sql, migrations: Size, scene: fn()) {
+  test_db.run(main, database.Migrations.steps[..migrations], inserts: [rows], scene)
 }
 
 fn with_token(name: Str, token: Str) -> TestClient {
@@ -68,7 +68,7 @@ test "a second token that an earlier release gave the first admin stops working"
     update account set token_hash = sha256('a second token for the admin');
     insert into account (name, role, token_hash) values ('al', 'admin', sha256('the token of another'))
     """
-  with_upgraded_server(rows, () => {
+  with_upgraded_server(rows, migrations: 21, () => {
     expect with_token("admin", "a second token for the admin").get("/entities").status() == 401
     expect with_token("al", "the token of another").get("/entities").status() == 200
   })
@@ -104,7 +104,7 @@ test "pasted names that an earlier release stored are found, and can't be entere
       'Ada\u{a0}Vale', 'Ada Vale', '\u{200e} Ada Va\u{ad}le',
       'Bo\u{202f}Lund', 'Bo \u{3000}Lund\u{e0001}', 'Zoe\u{200b}\u{308} Moss']) name
     """
-  with_upgraded_server(rows, () => {
+  with_upgraded_server(rows, migrations: 21, () => {
     for (part, count) in [("ada%20vale", 3), ("bo%C2%A0lund", 2), ("zo%C3%AB", 1)] {
       expect admin().get("/entities?name={part}").int_at("items.size") == count
     }
@@ -580,6 +580,7 @@ test "a range that runs backward is refused, even if its ends share some days" {
     for period in ["summer 2019..spring 2019", "2019-06..spring 2019", "winter 2019/2020..2019"] {
       refusal = rae.post("/records", record_body("award_id", contract, "awarded_in", period))
       expect refusal.status() == 400 and refusal.text_at("field") == "period"
+      expect refusal.contains("earlier end first")
     }
 
     for period in ["spring 2019..summer 2019", "2019-06..2019", "2019..spring 2019"] {
@@ -605,7 +606,7 @@ test "a backward range that an earlier release stored doesn't make an overlap ce
       (null, 1, 'awarded_in', 'summer 2019..spring 2019', 'x', 1);
     update record set status = 'accepted', reviewed_by = 1, reviewed_at = now()
     """
-  with_upgraded_server(rows, () => {
+  with_upgraded_server(rows, migrations: 21, () => {
     expect admin().get("/awards/1/findings/1").text_at("verdict") == "possible"
     expect review(admin(), 5, "retract").text_at("period") == "summer 2019..spring 2019"
   })
@@ -956,6 +957,38 @@ test "joining in a fiscal year leaves an overlap open that joining in December s
     expect review(desk.editor, fiscal_year, "retract").status() == 200
     _ = desk.establish(directorship, "started_in", "2011-12..2011-12")
     expect desk.finding().text_at("verdict") == "certain"
+  })
+}
+
+test "a doubled term and a fiscal year that an earlier release stored mean what they did" {
+  rows: Sql = """
+    insert into entity (kind, name, name_key)
+      values ('person', 'x', 'x'), ('agency', 'x', 'x'), ('company', 'x', 'x');
+    insert into term (kind, person_id, organization_id, title)
+      values ('appointment', 1, 2, 'x'), ('directorship', 1, 3, 'x'), ('directorship', 1, 3, 'x');
+    insert into award (agency_id, company_id, title) values (2, 3, 'x');
+    insert into record (term_id, award_id, says, period, source, entered_by) values
+      (1, null, 'started_in', '2005', 'x', 1),
+      (1, null, 'ended_in', '2024', 'x', 1),
+      (2, null, 'started_in', '2011-12', 'x', 1),
+      (2, null, 'ended_in', '2020', 'x', 1),
+      (3, null, 'ended_in', '2011', 'x', 1),
+      (null, 1, 'awarded_in', '2012-03-15', 'x', 1),
+      (2, null, 'started_in', '2011-12', 'x', 1);
+    update record set status = 'accepted', reviewed_by = 1, reviewed_at = now() where id < 7
+    """
+  with_upgraded_server(rows, migrations: 25, () => {
+    desk = Desk { reporter: admin(), editor: admin() }
+    finding = desk.finding()
+    expect finding.text_at("verdict") == "certain" and finding.int_at("directorships.size") == 2
+    expect finding.json_at("record_ids") == "[1,2,3,4,5,6]"
+    expect finding.json_at("directorships.0.start")
+      == `{"earliest":"2011-12-01","earliest_set_by":[3],"latest":"2011-12-31","latest_set_by":[3]}`
+
+    expect review(admin(), 7, "accept").text_at("period") == "2011-12"
+    expect review(admin(), 3, "retract").status() == 200
+    expect desk.finding().text_at("verdict") == "certain"
+    expect terms_in_the_way(desk.add_term("directorship", ada, dredging_company)) == [2, 3]
   })
 }
 

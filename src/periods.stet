@@ -94,9 +94,17 @@ spec fn ends_of(range: Str) -> (Span, Span)? {
 // A period is saved and shown in the words that it was entered in, so "2019" never becomes a date.
 pub type Period { words: Text, pub readonly days: Span, is_backward: Bool = false }
 
-// "summer 2019..spring 2019" is a slip, though the two share some days. A stored record may have
-// such a range, and can't be reworded, so only a new one is refused.
-pub type NewPeriod = Period where not it.is_backward, "must have its earlier end first"
+// "2011-12" is read as December, but a source may mean 2011 to 2012.
+fn could_be_fiscal_year(words: Str) -> Bool {
+  YearMonth.parse(words) is some(month) and month.month == (month.year + 1) % 100
+}
+
+// "summer 2019..spring 2019" is a slip, though the two share some days. A stored record can't be
+// reworded, so these rules are only for a new one.
+pub type NewPeriod = Period
+  where not it.is_backward, "must have its earlier end first",
+    not could_be_fiscal_year(it.words),
+    "could be a month or a fiscal year, so write a range, like 2011-12..2011-12 for the month or 2011-07..2012-06 for the fiscal year"
 
 fn Period.between(words: Str, from: Span, to: Span) -> Period? {
   if from.first > to.last { return none }
@@ -117,7 +125,7 @@ pub Period is FromText {
   fn read(text: Str) -> Period? {
     // A bare year is accepted, and is all of its days and not January first.
     claim if bare_year(text) is some(year) {
-      result is some(period) and not period.is_backward and is_all_of(period.days, year)
+      result is some(period) and NewPeriod.of(period) is not none and is_all_of(period.days, year)
     }
 
     // Nor is it cut short when it ends a range, as in "2018-11..2019".
@@ -135,7 +143,7 @@ pub Period is FromText {
     // other.
     claim if ends_of(text.lower_ascii()) is some((from, to)) and from.first <= to.first {
       result is some(period)
-        and not period.is_backward
+        and NewPeriod.of(period) is not none
         and period.days == Span { first: from.first, last: to.last }
     }
 
