@@ -117,6 +117,57 @@ test "pasted names that an earlier release stored are found, and can't be entere
   })
 }
 
+// The names that a search finds.
+fn search(part: Str) -> List<Text> {
+  page = admin().get("/entities?name={part.percent_encode()}")
+  json.parse(page.body).at("items").items().map(item => item.at("name").text())
+}
+
+test "a name that's pasted with curly quotes or dashes is the same name" {
+  with_server(() => {
+    rae = add_account("rae", "reporter")
+    expect add_entity(rae, "person", "Sam O'Neil").status() == 201
+    for name in ["Sam O’Neil", "sam oʼneil"] {
+      refusal = add_entity(rae, "person", name)
+      expect refusal.status() == 409 and refusal.text_at("code") == "name_taken"
+    }
+
+    expect search("o’neil") == ["Sam O'Neil"]
+    expect add_entity(rae, "person", "Sam ONeil").status() == 201
+
+    expect add_entity(rae, "company", "Lloyd–Hart “North”").text_at("name") == "Lloyd–Hart “North”"
+    expect add_entity(rae, "company", `Lloyd-Hart "North"`).status() == 409
+    expect add_entity(rae, "company", `Lloyd Hart "North"`).status() == 201
+  })
+}
+
+test "curly names that an earlier release stored are found, and can't be entered again" {
+  rows: Sql = """
+    insert into entity (kind, name, name_key)
+    select 'person', name, lower(name)
+    from unnest(array['Sam O''Neil', 'Sam O’Neil', 'Jo D’Arcy']) name
+    """
+  with_upgraded_server(rows, migrations: 25, () => {
+    for part in ["O'Neil", "O’Neil"] { expect search(part) == ["Sam O'Neil", "Sam O’Neil"] }
+    for name in ["Sam O'Neil", "Sam O’Neil", "Jo D'Arcy"] {
+      expect add_entity(admin(), "person", name).status() == 409
+    }
+  })
+}
+
+// The first Bo Lund is a person and the second a company, so they were never twins.
+test "an upgrade tells twins apart within each kind, and a search sees only their names" {
+  rows: Sql = """
+    insert into entity (kind, name, name_key)
+    select kind, name, lower(name) from (values
+      ('person', 'Bo Lund'), ('company', 'Bo\u{a0}Lund'), ('person', 'Bo\u{202f}Lund')) old (kind, name)
+    """
+  with_upgraded_server(rows, migrations: 21, () => {
+    expect add_entity(admin(), "company", "Bo Lund").status() == 409
+    expect search("bo lund").size == 3 and search("2").is_empty() and search("3").is_empty()
+  })
+}
+
 // ## Terms and awards
 
 // A desk that has entered one official, with an appointment, a directorship and an award to ask
