@@ -1,3 +1,5 @@
+import ./samples { mark_groups }
+
 // Every character that has a Unicode property.
 fn all_with(property: Str) -> List<Char> {
   bounds = unicode.property_ranges(property) else panic("it's one of Unicode's properties")
@@ -26,6 +28,18 @@ test "nothing invisible makes a name another name, wherever it is" {
   for invisible in invisibles {
     for at in [0, 1, 2, 4, 6, 7, name.size] {
       expect name_key("{name[..at]}{invisible}{name[at..]}") == "zoë vale"
+    }
+  }
+}
+
+test "a mark makes the same name as the others in its group, and as no other character" {
+  for group in mark_groups {
+    for mark in group.chars {
+      key = name_key("O{mark}Neil")
+      for code in 0..0x3100 {
+        other = Char.of(u32(code)) else panic("it's below the surrogates")
+        expect (name_key("O{other}Neil") == key) == group.contains("{other}")
+      }
     }
   }
 }

@@ -13,7 +13,7 @@ import server/test_db
 import ./days { Span }
 import ./model { Model, Named }
 import ./narrowing { Says, Statement, Tenure }
-import ./samples { tenures_allowed_by }
+import ./samples { mark_groups, tenures_allowed_by }
 
 with scenarios
 
@@ -151,6 +151,31 @@ test "curly names that an earlier release stored are found, and can't be entered
     for part in ["O'Neil", "O’Neil"] { expect search(part) == ["Sam O'Neil", "Sam O’Neil"] }
     for name in ["Sam O'Neil", "Sam O’Neil", "Jo D'Arcy"] {
       expect add_entity(admin(), "person", name).status() == 409
+    }
+  })
+}
+
+test "a stored name is found by each mark of its group, in every kind, and can't be entered again" {
+  // For each mark, these are three twins of each kind. Its place in the list keeps its name apart.
+  rows: Sql = """
+    insert into entity (kind, name, name_key)
+    select kind, name, name from
+      unnest(array['person', 'agency', 'company']) kind,
+      unnest(array[39, 8216, 8217, 700, 34, 8220, 8221, 45, 8208, 8209, 8210, 8211, 8212, 8213, 8722])
+        with ordinality marks (code, place),
+      unnest(array[' ', '\u{a0}', '\u{202f}']) space,
+      concat('no.', space, place, chr(code), 'x', chr(code)) name
+    """
+  with_upgraded_server(rows, migrations: 21, () => {
+    var place = 0
+    for group in mark_groups {
+      for stored in group.chars {
+        place += 1
+        for mark in group.chars { expect search("no. {place}{mark}x{stored}").size == 9 }
+        for kind in ["person", "agency", "company"] {
+          expect add_entity(admin(), kind, "No. {place}{stored}X{stored}").status() == 409
+        }
+      }
     }
   })
 }

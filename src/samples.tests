@@ -1,4 +1,4 @@
-// Statements for the other tests.
+// Statements and text for the other tests.
 import ./days { Span }
 import ./narrowing { Says, Statement, Tenure }
 import ./periods { Period }
@@ -8,6 +8,13 @@ pub fn span(period: Str) -> Span { (Period.read(period) else panic("not a period
 pub fn said(says: Says, period: Str, record_id: Int = 0) -> Statement {
   Statement { record_id, says, days: span(period) }
 }
+
+// The apostrophes, the quotation marks, and the hyphens and dashes.
+pub const mark_groups: List<Text> = [
+  "\u{27}\u{2018}\u{2019}\u{2bc}",
+  "\u{22}\u{201c}\u{201d}",
+  "\u{2d}\u{2010}\u{2011}\u{2012}\u{2013}\u{2014}\u{2015}\u{2212}",
+]
 
 // ## A small world
 // Sources only name days 2 to 6, so trying days 0 to 8 tries everything that could have happened.
