@@ -1,7 +1,6 @@
 # Notes
 
 ## Open questions
-- **Which spellings are one name?** Accents and punctuation count, so O'Neil and O’Neil are two people, and terms that are split between them give no finding. The service could ignore more, or let an editor merge two entities.
 - **Should accounts be listed?** A record shows who entered and reviewed it by id, and no route gives an account's name, or shows an admin which accounts there are.
 
 ## Rules that must always hold
@@ -33,6 +32,8 @@
 - Only a pending record can be accepted or rejected, and only an accepted one retracted. Anything else gets 409. To bring a record back, enter it again.
 - Entities, terms and awards can't be changed or deleted. To drop a mistaken term or award from findings, retract its records.
 - Two entities of one kind can't have the same name, ignoring case, invisible characters such as a soft hyphen, and the kind and number of spaces between words. A search ignores the same. Tell namesakes apart in the name, as in "Ada Vale (born 1961)".
+- In comparing and searching names, each of these groups is one character: the apostrophes U+0027, U+2018, U+2019 and U+02BC; the quotation marks U+0022, U+201C and U+201D; and the hyphens and dashes U+002D, U+2010 to U+2015 and U+2212. Accents and other punctuation count, and a name is shown as it was entered.
+- Two entities that were stored before their names counted as the same both stay, and a search finds both. Their terms aren't weighed together, and nothing corrects or merges names.
 - A name, a title, a source, a quote or a reason can't be only spaces and invisible characters.
 - At most 200 records can be accepted at once about one award, or about one person's terms at one organization. Accepting another gets 409.
 - An account's name has up to 100 characters, another name or a title 200, and a source, a quote or a reason 2,000. A page has up to 50 findings, or 100 of anything else.

@@ -119,5 +119,5 @@ Only the server checks the rest of `says`, and `period`. So enter records throug
 - Which names count as the same.
 - That a term is marked as separate only when its request says so, and which terms a refusal names.
 - Roles, retries, reviews that race, and a token that's replaced during a request.
-- Upgrading a database that has pasted names, a backward range or a token for account 1.
+- Upgrading a database that has pasted names, a doubled term, a fiscal year, a backward range or a token for account 1.
 - The limit of 200 accepted records, and the largest findings, on the built server.

@@ -213,5 +213,29 @@ pub Migrations is db.Schema {
             and other.id <> new.id)
         """,
     ),
+
+    // This gives stored keys the marks that `entities.as_typed` does, and drops the ids that twins'
+    // keys had. Twins of one kind now differ by tabs at the end, which no search can match.
+    db_rules.drop("entity_stays_fixed"),
+    db.step(
+      "rekey_marks",
+      """
+        with typed as (
+          select id, kind, name_key as old_key, translate(
+            split_part(name_key, chr(9), 1),
+            '\u{2018}\u{2019}\u{2bc}' || '\u{201c}\u{201d}'
+              || '\u{2010}\u{2011}\u{2012}\u{2013}\u{2014}\u{2015}\u{2212}',
+            repeat('''', 3) || repeat('"', 2) || repeat('-', 7)) as new_key
+          from entity
+        ), ranked as (
+          select *,
+            row_number() over (partition by kind, new_key order by old_key <> new_key, id) as place
+          from typed
+        )
+        update entity set name_key = new_key || repeat(chr(9), place::int - 1)
+        from ranked where ranked.id = entity.id and old_key <> new_key
+        """,
+    ),
+    db_rules.on_update("entity_remains_fixed", "entity", "false"),
   ]
 }

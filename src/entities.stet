@@ -29,8 +29,22 @@ pub fn check_kind(member: Member, edit tx: Tx, field: Str, id: Int, kind: Kind) 
   }
 }
 
+// The apostrophe, quotation mark or hyphen that a keyboard has for a typeset one.
+fn as_typed(char: Char) -> Char {
+  match char {
+    '\u{2018}' | '\u{2019}' | '\u{2bc}' => '\''
+    '\u{201c}' | '\u{201d}' => '"'
+    '\u{2010}'..='\u{2015}' | '\u{2212}' => '-'
+    else => char
+  }
+}
+
 // Keys are stored, so a change to this needs a migration.
-fn name_key(name: Str) -> Text { unicode.name_key(fields.as_seen(name)) }
+fn name_key(name: Str) -> Text {
+  var key = ""
+  for char in unicode.name_key(fields.as_seen(name)).chars { key.push_char(as_typed(char)) }
+  key
+}
 
 data NewEntity is Json { kind: Kind, name: Label }
 

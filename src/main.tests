@@ -495,7 +495,7 @@ test "the database keeps entities, terms and awards as they were entered" {
   with_server(() => {
     desk = open_desk()
     other = add_entity(desk.reporter, "person", "Bo Lund").int_at("id")
-    expect breaks("entity_stays_fixed", "update entity set name = 'Cy Moss' where id = {ada}")
+    expect breaks("entity_remains_fixed", "update entity set name = 'Cy Moss' where id = {ada}")
     expect breaks("entity_is_kept", "delete from entity where id = {other}")
     expect breaks("term_is_fixed", "update term set person_id = {other}")
     expect breaks("term_is_kept", "delete from term")
