@@ -1,7 +1,7 @@
 # Notes
 
 ## Open questions
-- **Should accounts be listed?** A record shows who entered and reviewed it by id, and no route gives an account's name, or shows an admin which accounts there are.
+None.
 
 ## Rules that must always hold
 1. An overlap is called certain only if it holds for every date that the accepted sources allow, and ruled out only if it holds for none.
@@ -12,6 +12,7 @@
 6. A possible overlap names the dates that could change the answer, and no others.
 7. Nobody can reword or delete a record once it's entered.
 8. A person never gets a second term at an organization unless the request says that it's separate, even when requests come at once.
+9. Only an admin can add an account or replace a token, and the list of accounts reveals no token or hash.
 
 ## Other rules
 - The whole desk shares its research. Anyone who's signed in can read all of it.

@@ -48,6 +48,7 @@ Every route but `GET /healthz` needs a bearer token. An `editor` can do all that
 | `POST /records` | reporter | `term_id` or `award_id`, `says`, `period`, `source`, and optionally `quote` |
 | `POST /records/:id/accept` | editor | Nothing |
 | `POST /records/:id/reject`, `…/retract` | editor | `reason` |
+| `GET /accounts` | reporter | Nothing. It has each account's `id`, `name` and `role`, by id |
 | `GET /entities` | reporter | Filters: `kind`, and part of a `name` |
 | `GET /terms` | reporter | Filters: `person_id`, `organization_id` |
 | `GET /awards` | reporter | Filters: `agency_id`, `company_id` |
@@ -118,6 +119,7 @@ Only the server checks the rest of `says`, and `period`. So enter records throug
 - Paging and filters.
 - Which names count as the same.
 - That a term is marked as separate only when its request says so, and which terms a refusal names.
+- That the list of accounts has no token or hash.
 - Roles, retries, reviews that race, and a token that's replaced during a request.
 - Upgrading a database that has pasted names, a doubled term, a fiscal year, a backward range or a token for account 1.
 - The limit of 200 accepted records, and the largest findings, on the built server.

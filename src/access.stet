@@ -99,6 +99,13 @@ Accounts is tables.Shared { name = "account" }
 
 pub fn accounts(_: Admin) -> sql.Writable<Accounts, sql.Everyone> { Accounts.rows() }
 
+// All that anyone but an admin can read of an account.
+pub data Colleague is Json, Row { id: Int, name: Text, role: Role }
+
+pub fn colleagues(_: Member) -> sql.Rows<Colleague> {
+  "select id, name, role from {Accounts.rows()}"
+}
+
 pub type Entities {}
 
 Entities is tables.Shared {

@@ -1,17 +1,18 @@
-// An admin adds accounts, and hands out their tokens.
+// An admin adds accounts, and hands out their tokens. Anyone on the desk can see whose they are.
 import error
 import json { Json }
 import sql { Row }
 import server/auth
-import server/db { Tx }
+import server/db { Page, Tx }
 import server/http { Created }
 import server/row
 import server/verbs { Verbs }
-import ./access { Admin, Role }
-import ./fields
+import ./access { Admin, Colleague, Member, Role }
+import ./fields { Paging }
 
 pub fn add_routes(edit router: access.Router) {
   router.change("POST /accounts", add_account)
+  router.read("GET /accounts", list_accounts)
 
   // A token is never stored, so a retry can't be sent the same one. It gets a new one.
   router.change("POST /accounts/:id/token", replace_token, key: :ignored)
@@ -29,6 +30,10 @@ fn add_account(admin: Admin, edit tx: Tx, new: NewAccount) -> Created<Added> {
     insert into {access.accounts(admin)} (name, role) values ({new.name}, {new.role})
     returning *
     """)))
+}
+
+fn list_accounts(member: Member, paging: Paging) -> Page<Colleague> {
+  db.page<Colleague>(access.colleagues(member), "id", paging.page())
 }
 
 // The account's last token stops working. `must_change` fails with 404 if no row matches.

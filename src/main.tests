@@ -56,6 +56,26 @@ test "only an admin hands out tokens, and a new token ends the last one" {
   })
 }
 
+test "anyone who's signed in can list the accounts, with just their ids, names and roles" {
+  with_server(() => {
+    rae = add_account("Rae", "reporter")
+    _ = add_account("Eli", "editor")
+    first_two = `{"id":1,"name":"admin","role":"admin"},{"id":2,"name":"Rae","role":"reporter"}`
+    eli = `{"id":3,"name":"Eli","role":"editor"}`
+    for client in [rae, admin()] {
+      expect client.get("/accounts").body == "\{\"items\":[{first_two},{eli}]}"
+    }
+
+    page = rae.get("/accounts?limit=2")
+    expect page.json_at("items") == "[{first_two}]"
+    expect rae.get("/accounts?after={page.text_at("next")}").json_at("items") == "[{eli}]"
+
+    expect anonymous().get("/accounts").status() == 401
+    expect rae.post("/accounts", `{"name":"x","role":"admin"}`).status() == 403
+    expect rae.post("/accounts/3/token", "").status() == 403
+  })
+}
+
 test "the first admin's token can't be replaced through the API" {
   with_server(() => {
     expect admin().post("/accounts/1/token", "").status() == 409
@@ -1330,8 +1350,17 @@ fn set_up_colleagues(name: Str) -> Customer {
   Customer {
     people: [desk.editor, desk.reporter],
     staff: [admin()],
-    staff_only: ["/accounts/*"],
+    staff_only: ["POST /accounts/*"],
     never_changes: [([desk.reporter], "select * from record where status <> 'pending'")],
+    never_sees: [
+      (
+        [desk.editor, desk.reporter],
+        """
+          select encode(token_hash, form) from account, unnest(array['hex', 'base64']) form
+          where token_hash is not null
+          """,
+      ),
+    ],
   }
 }
 

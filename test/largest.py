@@ -103,7 +103,10 @@ def check_largest_findings():
         assert len(finding["record_ids"]) == 3 * MAX_ACCEPTED
         assert [record["id"] for record in finding["records"]] == finding["record_ids"]
 
-    for path in ["/terms", "/records"]:
+    for _ in range(100):
+        add("/accounts", name=LABEL[:100], role="reporter")
+
+    for path in ["/accounts", "/terms", "/records"]:
         assert len(get(path)["items"]) == 100
 
 
