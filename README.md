@@ -11,6 +11,8 @@ It needs an empty Postgres database (14 or later, with the encoding UTF8), whose
     export ADMIN_TOKEN=$(openssl rand -hex 16)
     tmp/main &
 
+It migrates its database when it starts. Stop an older release first, since that would go on storing names by its own rules.
+
 ## An example
 Was Ada Vale on Brightwater's board when her agency gave it a contract? The admin can do everything, so this uses only that token.
 
