@@ -154,3 +154,20 @@ pub fn records(_: Member) -> sql.Writable<Records, sql.Everyone> { Records.rows(
 pub fn accepted_records(_: Member) -> sql.Rows<Records> {
   Records.rows().where("status = 'accepted'").read_only()
 }
+
+pub type Merges {}
+Merges is tables.Shared { name = "merger" }
+
+pub Merges is row_ids.Table {
+  Key = Int
+  fn column() -> row_ids.Column { Merges.whole().ids_in("id") }
+}
+
+pub fn merges(_: Member) -> sql.Rows<Merges> { Merges.rows().read_only() }
+pub fn edited_merges(_: Editor) -> sql.Writable<Merges, sql.Everyone> { Merges.rows() }
+
+pub type Duplicates {}
+Duplicates is tables.Shared { name = "duplicate" }
+
+pub fn duplicates(_: Member) -> sql.Rows<Duplicates> { Duplicates.rows().read_only() }
+pub fn edited_duplicates(_: Editor) -> sql.Writable<Duplicates, sql.Everyone> { Duplicates.rows() }

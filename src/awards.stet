@@ -9,6 +9,7 @@ import server/row
 import server/row_ids { Id }
 import server/verbs { Verbs }
 import ./access { Awards, Member }
+import ./duplicates
 import ./entities
 import ./fields { Label, Paging }
 import ./narrowing { AwardStatements, cites, is_disputed, disputed, record_ids }
@@ -22,6 +23,13 @@ pub fn add_routes(edit router: access.Router) {
 }
 
 pub data Award is Json, Row { id: Id<Awards>, agency_id: Int, company_id: Int, title: Text }
+
+fn kept_awards(member: Member) -> sql.Rows<Awards> {
+  merged = duplicates.of_kind(member, :award)
+  access.awards(member)
+    .read_only()
+    .where("not exists (select 1 from {merged} where duplicate.id = award.id)")
+}
 
 data NewAward is Json { agency_id: Int, company_id: Int, title: Label }
 
@@ -38,7 +46,7 @@ fn add_award(member: Member, edit tx: Tx, new: NewAward) -> Created<Award> {
 data Filter is http.Query { agency_id: Int? = none, company_id: Int? = none }
 
 fn list_awards(member: Member, filter: Filter, paging: Paging) -> Page<Award> {
-  var rows = access.awards(member)
+  var rows = kept_awards(member)
   if filter.agency_id is some(id) { rows = rows.where("agency_id = {id}") }
   if filter.company_id is some(id) { rows = rows.where("company_id = {id}") }
   db.page<Award>(rows, "id", paging.page())
@@ -70,6 +78,7 @@ pub fn Award.dated_by(self, statements: AwardStatements) -> DatedAward {
 }
 
 fn show_award(member: Member, edit tx: Tx, id: Int) -> DatedAward {
-  award = error.found(tx.find<Award>(access.awards(member), id))
-  award.dated_by(records.about_award(member, edit tx, id))
+  kept_id = duplicates.kept_id(member, edit tx, :award, id)
+  award = error.found(tx.find<Award>(access.awards(member), kept_id))
+  award.dated_by(records.about_award(member, edit tx, kept_id))
 }

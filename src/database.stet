@@ -237,5 +237,33 @@ pub Migrations is db.Schema {
         """,
     ),
     db_rules.on_update("entity_remains_fixed", "entity", "false"),
+
+    // `merger` has every merge, since "merge" is a word of SQL's. `duplicate` has what follows from
+    // those that stand.
+    db.step(
+      "create_merger_and_duplicate",
+      """
+        create table merger (
+          id bigserial primary key,
+          kind text not null check (kind in ('entity', 'term', 'award')),
+          duplicate_id bigint not null,
+          into_id bigint not null check (into_id <> duplicate_id),
+          reason text not null,
+          status text not null default 'standing',
+          merged_by bigint not null references account,
+          merged_at timestamptz not null default now());
+
+        create table duplicate (
+          kind text not null,
+          id bigint not null,
+          into_id bigint not null,
+          kept_id bigint not null,
+          merge_id bigint not null references merger,
+          primary key (id, kind));
+        create index duplicate_by_into on duplicate (into_id, kind);
+        create index duplicate_by_kept on duplicate (kept_id, kind);
+        create index duplicate_by_merge on duplicate (merge_id)
+        """,
+    ),
   ]
 }

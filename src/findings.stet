@@ -13,6 +13,7 @@ import server/verbs { Verbs }
 import ./access { Member, Terms }
 import ./awards { Award, DatedAward }
 import ./conclusions { Conclusion }
+import ./duplicates
 import ./entities { Entity }
 import ./evidence { Evidence, TermEvidence, Verdict }
 import ./records { Record }
@@ -35,10 +36,20 @@ fn sourced_terms(member: Member) -> sql.Rows<Terms> {
 
 data Lead is Row { award_id: Int, person_id: Int, agency_id: Int, company_id: Int }
 
-fn leads(member: Member) -> sql.Rows<Lead> {
+// Those for one award, or else for all. Merged terms or awards name the same entities, so a record
+// about any of them gives the same lead.
+fn leads(member: Member, edit tx: Tx, award_id: Int?) -> sql.Rows<Lead> {
+  var wanted = access.awards(member)
+  if award_id is some(id) {
+    wanted = wanted.where("id = any({duplicates.same_ids(member, edit tx, :award, id)})")
+  }
+
   """
-    select distinct award.id as award_id, office.person_id, award.agency_id, award.company_id
-    from {access.awards(member)}
+    select distinct
+      coalesce(duplicate.kept_id, award.id) as award_id,
+      office.person_id, award.agency_id, award.company_id
+    from {wanted}
+    left join {duplicates.of_kind(member, :award)} on duplicate.id = award.id
     join {sourced_terms(member)} office on office.organization_id = award.agency_id
     where exists (select 1 from {access.accepted_records(member)} where record.award_id = award.id)
       and exists (
@@ -49,7 +60,7 @@ fn leads(member: Member) -> sql.Rows<Lead> {
 
 // ## One finding
 
-data Finding is Json {
+data Finding {
   conclusion: Flat<Conclusion>,
   person: Entity,
   agency: Entity,
@@ -57,22 +68,31 @@ data Finding is Json {
   award: DatedAward,
   appointments: List<DatedTerm>,
   directorships: List<DatedTerm>,
+  merge_ids: List<Int> = [],
 }
+
+Finding is Json { omits_defaults = true }
 
 fn entity(member: Member, edit tx: Tx, id: Int) -> Entity {
   row.required(tx.find<Entity>(access.entities(member), id))
 }
 
 // One person's terms at one organization.
-data Seat { shown: List<DatedTerm>, evidence: List<TermEvidence> }
+data Seat { term_ids: List<Int>, shown: List<DatedTerm>, evidence: List<TermEvidence> }
 
 fn read_seat(member: Member, edit tx: Tx, person_id: Int, organization_id: Int) -> Seat {
   held = tx.all<Term>("""
-    select * from {sourced_terms(member)}
-    where organization_id = {organization_id} and person_id = {person_id} order by id
+    select * from {access.terms(member)}
+    where id in (
+      select coalesce(duplicate.kept_id, sourced.id) from {sourced_terms(member)} sourced
+      left join {duplicates.of_kind(member, :term)} on duplicate.id = sourced.id
+      where sourced.organization_id = {organization_id} and sourced.person_id = {person_id})
+    order by id
     """)
-  said = records.about_terms(member, edit tx, held.map(term => term.id.value))
+  term_ids = held.map(term => term.id.value)
+  said = records.about_terms(member, edit tx, term_ids)
   Seat {
+    term_ids,
     shown: held.map(term => term.dated_by(said[term.id.value])),
     evidence: held.map(term => TermEvidence {
       term_id: term.id.value,
@@ -91,6 +111,7 @@ fn investigate(member: Member, edit tx: Tx, lead: Lead) -> Finding {
     directorships: board.evidence,
   }
 
+  term_ids = office.term_ids + board.term_ids
   Finding {
     conclusion: Flat(Conclusion.of(known)),
     person: entity(member, edit tx, lead.person_id),
@@ -99,6 +120,7 @@ fn investigate(member: Member, edit tx: Tx, lead: Lead) -> Finding {
     award: award.dated_by(known.award),
     appointments: office.shown,
     directorships: board.shown,
+    merge_ids: duplicates.merge_ids(member, edit tx, lead.award_id, term_ids),
   }
 }
 
@@ -120,8 +142,7 @@ fn list_findings(
   filter: Filter,
   paging: owned.Wanted<50>,
 ) -> Page<Finding> {
-  var rows = leads(member)
-  if filter.award_id is some(id) { rows = rows.where("award_id = {id}") }
+  var rows = leads(member, edit tx, filter.award_id)
   if filter.person_id is some(id) { rows = rows.where("person_id = {id}") }
   if filter.agency_id is some(id) { rows = rows.where("agency_id = {id}") }
   if filter.company_id is some(id) { rows = rows.where("company_id = {id}") }
@@ -138,11 +159,8 @@ fn list_findings(
 data CitedFinding is Json { finding: Flat<Finding>, records: List<Record> }
 
 fn show_finding(member: Member, edit tx: Tx, award_id: Int, person_id: Int) -> CitedFinding {
-  lead = error.found(
-    tx.one<Lead>(
-      "select * from {leads(member)} lead where award_id = {award_id} and person_id = {person_id}"
-    )
-  )
+  rows = leads(member, edit tx, award_id)
+  lead = error.found(tx.one<Lead>("select * from {rows} lead where person_id = {person_id}"))
   finding = investigate(member, edit tx, lead)
   ids = finding.conclusion.value.record_ids
   cited = tx.all<Record>(

@@ -14,6 +14,7 @@ import ./awards
 import ./database
 import ./entities
 import ./findings
+import ./merges
 import ./records
 import ./reviews
 import ./terms
@@ -25,6 +26,7 @@ fn add_routes(edit router: access.Router) {
   awards.add_routes(edit router)
   records.add_routes(edit router)
   reviews.add_routes(edit router)
+  merges.add_routes(edit router)
   findings.add_routes(edit router)
   router.health("/healthz", () => true)
 }

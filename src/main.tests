@@ -1088,6 +1088,138 @@ test "a doubled term and a fiscal year that an earlier release stored mean what 
   })
 }
 
+// ## Merging terms and awards
+
+data MergeBody is Json {
+  kind: Text,
+  duplicate_id: Int,
+  into_id: Int,
+  reason: Text = "Entered twice",
+}
+
+fn Desk.merge(self, kind: Str, duplicate_id: Int, into_id: Int) -> Reply {
+  @editor.post("/merges", json.encode(MergeBody { kind, duplicate_id, into_id }))
+}
+
+// The code of a reply that has to be a 409.
+fn conflict(refusal: Reply) -> Text {
+  expect refusal.status() == 409
+  refusal.text_at("code")
+}
+
+// The ids in a list, whose path already has a query.
+fn Desk.ids_listed(self, path: Str) -> List<Int> {
+  all_pages<Named>(@reporter, path, 10).map(item => item.id)
+}
+
+// Returns the id of the record about the end.
+fn Desk.date_term(self, id: Int, started_in: Str, ended_in: Str) -> Int {
+  _ = @establish(id, "started_in", started_in)
+  @establish(id, "ended_in", ended_in)
+}
+
+fn Desk.add_directorship(self, person_id: Int, company_id: Int = dredging_company) -> Int {
+  @add_term("directorship", person_id, company_id, "Director", separate: true).int_at("id")
+}
+
+test "merged terms are one spell, which either id names" {
+  with_server(() => {
+    desk = open_long_career(awarded_in: "2019-09-12")
+    second = desk.add_directorship(ada)
+    _ = desk.date_term(second, "2019", "2022")
+    expect not desk.finding().contains("merge_ids")
+
+    merge = desk.merge("term", second, directorship)
+    expect merge.status() == 201
+    expect merge.body.replace(merge.text_at("merged_at"), "")
+      == `{"id":1,"kind":"term","duplicate_id":3,"into_id":2,"reason":"Entered twice","status":"standing","merged_by":3,"merged_at":""}`
+    expect desk.reporter.get("/merges").json_at("items") == "[{merge.body}]"
+
+    finding = desk.finding()
+    expect finding.text_at("verdict") == "possible" and finding.json_at("merge_ids") == "[1]"
+    expect finding.json_at("to_confirm")
+      == `[{"event":"start","term_id":2,"earliest":"2019-01-01","latest":"2019-12-31"}]`
+
+    mention = desk.establish(second, "serving_by", "spring 2019")
+    expect desk.reporter.get("/records/{mention}").int_at("term_id") == second
+    expect desk.finding().text_at("verdict") == "certain"
+    for id in [directorship, second] {
+      term = desk.reporter.get("/terms/{id}")
+      expect term.int_at("id") == directorship and term.text_at("title") == "Member"
+      expect term.json_at("record_ids") == "[4,5,6]"
+      expect desk.ids_listed("/records?term_id={id}") == [4, 5, 6]
+    }
+
+    expect desk.ids_listed("/terms?") == [appointment, directorship]
+    expect terms_in_the_way(desk.add_term("directorship", ada, dredging_company)) == [directorship]
+  })
+}
+
+test "merged awards are one award, whose records may contradict each other" {
+  with_server(() => {
+    desk = open_long_career(awarded_in: "2019-09-12")
+    _ = desk.date_term(directorship, "2015", "2022")
+    second = desk.add_award(harbor_authority, dredging_company).int_at("id")
+    third = desk.add_award(harbor_authority, dredging_company).int_at("id")
+    _ = desk.establish(second, "awarded_in", "2018")
+    expect desk.merge("award", second, contract).status() == 201
+    expect desk.merge("award", contract, third).status() == 201
+
+    expect desk.ids_listed("/awards?") == [third]
+    page = desk.reporter.get("/findings")
+    expect page.int_at("items.size") == 1 and page.int_at("items.0.award.id") == third
+    expect page.json_at("items.0.conflicting_record_ids") == "[3,6]"
+    expect page.json_at("items.0.merge_ids") == "[1,2]"
+    for id in [contract, second, third] {
+      expect desk.reporter.get("/findings?award_id={id}").body == page.body
+      expect desk.reporter.get("/awards/{id}/findings/{ada}").text_at("verdict") == "blocked"
+      expect desk.reporter.get("/awards/{id}").body == page.json_at("items.0.award")
+      expect desk.ids_listed("/records?award_id={id}") == [3, 6]
+    }
+  })
+}
+
+test "a merge of terms or awards needs two that are alike, and aren't duplicates" {
+  with_server(() => {
+    desk = open_desk()
+    company = add_entity(desk.reporter, "company", "Lund Gravel").int_at("id")
+    agency = add_entity(desk.reporter, "agency", "Roads Office").int_at("id")
+    bo = add_entity(desk.reporter, "person", "Bo Lund").int_at("id")
+
+    // Each has a kind, two ids that are alike, and some that aren't like those.
+    cases: List<(Text, Int, Int, List<Int>)> = [
+      (
+        "term",
+        directorship,
+        desk.add_directorship(ada),
+        [desk.add_directorship(bo), desk.add_directorship(ada, company)],
+      ),
+      (
+        "award",
+        contract,
+        desk.add_award(harbor_authority, dredging_company).int_at("id"),
+        [
+          desk.add_award(agency, dredging_company).int_at("id"),
+          desk.add_award(harbor_authority, company).int_at("id"),
+        ],
+      ),
+    ]
+    for (kind, kept, twin, unlike) in cases {
+      expect desk.merge(kind, twin, kept).status() == 201
+      expect conflict(desk.merge(kind, twin, kept)) == "already_merged"
+      expect conflict(desk.merge(kind, kept, twin)) == "already_merged"
+      for id in [kept, twin] {
+        for other in unlike + [id, 99] {
+          expect desk.merge(kind, id, other).status() == 400
+          expect desk.merge(kind, other, id).status() == 400
+        }
+      }
+    }
+
+    expect all_pages<Named>(desk.reporter, "/merges?", 1).map(merge => merge.id) == [1, 2]
+  })
+}
+
 // ## The server against a model
 
 // A desk that does drawn work, and a model that's told of it.
@@ -1217,28 +1349,24 @@ fn Trial.compare(edit self) -> List<model.Finding> {
   findings
 }
 
-fn Trial.ids_listed(self, path: Str) -> List<Int> {
-  all_pages<Named>(@desk.reporter, path, 10).map(item => item.id)
-}
-
 fn Trial.compare_lists(edit self) {
   (term, award) = (draw(edit @rng, @model.terms), draw(edit @rng, @model.awards))
-  expect @ids_listed("/terms?person_id={term.person_id}")
+  expect @desk.ids_listed("/terms?person_id={term.person_id}")
     == @model.terms.filter(each => each.person_id == term.person_id).map(each => each.id)
-  expect @ids_listed("/terms?organization_id={term.organization_id}")
+  expect @desk.ids_listed("/terms?organization_id={term.organization_id}")
     == @model.terms
       .filter(each => each.organization_id == term.organization_id)
       .map(each => each.id)
-  expect @ids_listed("/awards?agency_id={award.agency_id}")
+  expect @desk.ids_listed("/awards?agency_id={award.agency_id}")
     == @model.awards.filter(each => each.agency_id == award.agency_id).map(each => each.id)
-  expect @ids_listed("/awards?company_id={award.company_id}")
+  expect @desk.ids_listed("/awards?company_id={award.company_id}")
     == @model.awards.filter(each => each.company_id == award.company_id).map(each => each.id)
-  expect @ids_listed("/records?status=accepted&term_id={term.id}")
+  expect @desk.ids_listed("/records?status=accepted&term_id={term.id}")
     == @model.dated_term(term.id).record_ids
-  expect @ids_listed("/records?status=accepted&award_id={award.id}")
+  expect @desk.ids_listed("/records?status=accepted&award_id={award.id}")
     == @model.dated_award(award.id).record_ids
   for status in ["pending", "accepted", "rejected", "retracted"] {
-    expect @ids_listed("/records?status={status}")
+    expect @desk.ids_listed("/records?status={status}")
       == @model.records.filter(each => each.status == status).map(each => each.statement.record_id)
   }
 }
@@ -1346,12 +1474,18 @@ fn set_up_colleagues(name: Str) -> Customer {
   _ = review(desk.editor, desk.establish(award, "awarded_in", "2018"), "retract")
   _ = review(desk.editor, desk.enter(award, "awarded_in", "2017"), "reject")
   for says in ["awarded_by", "awarded_no_earlier_than"] { _ = desk.enter(award, says, "2019-05") }
+  _ = desk.merge("award", desk.add_award(agency, company).int_at("id"), award)
+  _ = desk.add_award(agency, company)  // This one is left for the test to merge.
   _ = desk.editor.get("/awards/{award}/findings/{person}")
   Customer {
     people: [desk.editor, desk.reporter],
     staff: [admin()],
     staff_only: ["POST /accounts/*"],
-    never_changes: [([desk.reporter], "select * from record where status <> 'pending'")],
+    never_changes: [
+      ([desk.reporter], "select * from record where status <> 'pending'"),
+      ([desk.reporter], "select * from merger"),
+      ([desk.reporter], "select * from duplicate"),
+    ],
     never_sees: [
       (
         [desk.editor, desk.reporter],

@@ -8,13 +8,14 @@ import server/row
 import server/row_ids { Id }
 import server/verbs { Verbs }
 import ./access { Member, Records }
+import ./duplicates
 import ./fields { Paging, Passage }
 import ./narrowing { AwardStatements, Says, Statement }
 import ./periods { NewPeriod, Period }
 
 pub fn add_routes(edit router: access.Router) {
   router.change("POST /records", add_record)
-  router.read("GET /records", list_records)
+  router.query("GET /records", list_records)
   router.read("GET /records/:id", show_record)
 }
 
@@ -77,12 +78,18 @@ fn add_record(member: Member, edit tx: Tx, new: NewRecord) -> Created<Record> {
 
 data Filter is http.Query { status: Status? = none, term_id: Int? = none, award_id: Int? = none }
 
-fn list_records(member: Member, filter: Filter, paging: Paging) -> Page<Record> {
+fn list_records(member: Member, edit tx: Tx, filter: Filter, paging: Paging) -> Page<Record> {
   var rows = access.records(member)
   if filter.status is some(status) { rows = rows.where("status = {status}") }
-  if filter.term_id is some(id) { rows = rows.where("term_id = {id}") }
-  if filter.award_id is some(id) { rows = rows.where("award_id = {id}") }
-  db.page<Record>(rows, "id", paging.page())
+  if filter.term_id is some(id) {
+    rows = rows.where("term_id = any({duplicates.same_ids(member, edit tx, :term, id)})")
+  }
+
+  if filter.award_id is some(id) {
+    rows = rows.where("award_id = any({duplicates.same_ids(member, edit tx, :award, id)})")
+  }
+
+  tx.page<Record>(rows, "id", paging.page())
 }
 
 fn show_record(member: Member, id: Int) -> Record {
@@ -90,6 +97,7 @@ fn show_record(member: Member, id: Int) -> Record {
 }
 
 // ## What the accepted records say
+// These take kept ids, and include the records about their duplicates.
 
 data Said is Row { id: Int, says: Says, period: Period }
 
@@ -98,9 +106,12 @@ fn Said.statement(self) -> Statement {
 }
 
 pub fn about_award(member: Member, edit tx: Tx, award_id: Int) -> AwardStatements {
-  tx.all<Said>(
-    "select id, says, period from {access.accepted_records(member)} where award_id = {award_id}"
-  ).map(said => said.statement())
+  same = duplicates.ids_meaning(member, :award, [award_id])
+  tx.all<Said>("""
+    select id, says, period from {access.accepted_records(member)}
+    where award_id = any(array(select id from {same} same))
+    """)
+    .map(said => said.statement())
 }
 
 data SaidOfTerm is Row { term_id: Int, said: Said }
@@ -108,9 +119,12 @@ data SaidOfTerm is Row { term_id: Int, said: Said }
 // Each of the terms is in the result, even if nothing has been accepted about it.
 pub fn about_terms(member: Member, edit tx: Tx, term_ids: [Int]) -> Map<Int, List<Statement>> {
   var by_term = Map.of(term_ids, id => (id, List<Statement>()))
+  same = duplicates.ids_meaning(member, :term, term_ids)
   found = tx.all<SaidOfTerm>("""
-    select term_id, id, says, period from {access.accepted_records(member)}
-    where term_id = any({term_ids})
+    select coalesce(kept_id, term_id) as term_id, record.id, says, period
+    from {access.accepted_records(member)}
+    left join {duplicates.of_kind(member, :term)} on duplicate.id = record.term_id
+    where term_id = any(array(select id from {same} same))
     """)
   for one in found { by_term[one.term_id].push(one.said.statement()) }
   by_term

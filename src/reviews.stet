@@ -7,6 +7,7 @@ import server/db { Tx }
 import server/row
 import server/verbs { Verbs }
 import ./access { Editor, Member, Records }
+import ./duplicates
 import ./fields { Passage }
 import ./records { Record, Status }
 
@@ -38,16 +39,17 @@ const max_accepted = 200
 // Counts those about the record's award, or else about its person's terms at that organization.
 fn count_accepted_beside(member: Member, edit tx: Tx, record: Record) -> Int {
   accepted = access.accepted_records(member)
-  term_id = record.term_id else return row.required(
-    tx.one<Int>("select count(*) from {accepted} where award_id = {record.award_id}")
-  )
+  if record.award_id is some(id) {
+    same = duplicates.same_ids(member, edit tx, :award, id)
+    return row.required(tx.one<Int>("select count(*) from {accepted} where award_id = any({same})"))
+  }
 
   terms = access.terms(member)
   row.required(tx.one<Int>("""
     select count(*) from {terms} own
     join {terms} other using (organization_id, person_id)
     join {accepted} on record.term_id = other.id
-    where own.id = {term_id}
+    where own.id = {record.term_id}
     """))
 }
 

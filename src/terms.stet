@@ -10,6 +10,7 @@ import server/row
 import server/row_ids { Id }
 import server/verbs { Verbs }
 import ./access { Member, Terms }
+import ./duplicates
 import ./entities
 import ./fields { Label, Paging }
 import ./narrowing { Statement, cites, is_disputed, disputed, record_ids }
@@ -38,6 +39,13 @@ pub data Term is Json, Row {
   title: Text,
 }
 
+fn kept_terms(member: Member) -> sql.Rows<Terms> {
+  merged = duplicates.of_kind(member, :term)
+  access.terms(member)
+    .read_only()
+    .where("not exists (select 1 from {merged} where duplicate.id = term.id)")
+}
+
 data NewTerm is Json {
   kind: Kind,
   person_id: Int,
@@ -50,7 +58,7 @@ data NewTerm is Json {
 // and then their sources would never be checked against each other.
 fn check_is_first(member: Member, edit tx: Tx, new: NewTerm) {
   ids = tx.all<Int>("""
-    select id from {access.terms(member)}
+    select id from {kept_terms(member)}
     where organization_id = {new.organization_id} and person_id = {new.person_id}
     order by id limit 10
     """)
@@ -77,7 +85,7 @@ fn add_term(member: Member, edit tx: Tx, new: NewTerm) -> Created<Term> {
 data Filter is http.Query { person_id: Int? = none, organization_id: Int? = none }
 
 fn list_terms(member: Member, filter: Filter, paging: Paging) -> Page<Term> {
-  var rows = access.terms(member)
+  var rows = kept_terms(member)
   if filter.person_id is some(id) { rows = rows.where("person_id = {id}") }
   if filter.organization_id is some(id) { rows = rows.where("organization_id = {id}") }
   db.page<Term>(rows, "id", paging.page())
@@ -113,6 +121,7 @@ pub fn Term.dated_by(self, statements: [Statement]) -> DatedTerm {
 }
 
 fn show_term(member: Member, edit tx: Tx, id: Int) -> DatedTerm {
-  term = error.found(tx.find<Term>(access.terms(member), id))
-  term.dated_by(records.about_terms(member, edit tx, [id])[id])
+  kept_id = duplicates.kept_id(member, edit tx, :term, id)
+  term = error.found(tx.find<Term>(access.terms(member), kept_id))
+  term.dated_by(records.about_terms(member, edit tx, [kept_id])[kept_id])
 }

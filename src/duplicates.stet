@@ -1,0 +1,61 @@
+// Which ids mean which, by the merges that stand. A duplicate has a row with the id that it was
+// merged into, and with the kept id at the end of that chain.
+import json { Json }
+import sql { Row }
+import server/db { Tx }
+import ./access { Duplicates, Editor, Member }
+
+pub type Kind = term | award
+pub Kind is Json
+pub Kind is Row
+
+pub data Pair is Json { duplicate_id: Int, into_id: Int }
+
+pub fn of_kind(member: Member, kind: Kind) -> sql.Rows<Duplicates> {
+  access.duplicates(member).where("kind = {kind}")
+}
+
+// Any id but a duplicate's means itself, even one that doesn't exist.
+pub fn kept_id(member: Member, edit tx: Tx, kind: Kind, id: Int) -> Int {
+  tx.one<Int>("select kept_id from {of_kind(member, kind)} where id = {id}") else id
+}
+
+pub data Named is Row { id: Int }
+
+// The kept ids, and those of their duplicates. Test for one with `= any(array(select …))`, which
+// uses an index where a join might scan.
+pub fn ids_meaning(member: Member, kind: Kind, kept_ids: [Int]) -> sql.Rows<Named> {
+  """
+    select unnest({kept_ids}::int8[]) as id
+    union all select id from {of_kind(member, kind)} where kept_id = any({kept_ids})
+    """
+}
+
+// Every id that means the same as this one, which may be a duplicate's.
+pub fn same_ids(member: Member, edit tx: Tx, kind: Kind, id: Int) -> List<Int> {
+  kept = kept_id(member, edit tx, kind, id)
+  tx.all<Int>("select id from {ids_meaning(member, kind, [kept])} same")
+}
+
+// The standing merges that make up these kept ones, in order.
+pub fn merge_ids(member: Member, edit tx: Tx, award_id: Int, term_ids: [Int]) -> List<Int> {
+  tx.all<Int>("""
+    select distinct merge_id from {access.duplicates(member)}
+    where ((kind = 'award' and kept_id = {award_id})
+      or (kind = 'term' and kept_id = any({term_ids})))
+    order by merge_id
+    """)
+}
+
+// Neither of the pair may be a duplicate already.
+pub fn join(editor: Editor, edit tx: Tx, merge_id: Int, kind: Kind, pair: Pair) {
+  rows = access.edited_duplicates(editor)
+  Pair { duplicate_id, into_id } = pair
+  tx.execute(
+    "update {rows} set kept_id = {into_id} where kind = {kind} and kept_id = {duplicate_id}"
+  )
+  tx.execute("""
+    insert into {rows} (kind, id, into_id, kept_id, merge_id)
+    values ({kind}, {duplicate_id}, {into_id}, {into_id}, {merge_id})
+    """)
+}

@@ -1,0 +1,88 @@
+// Editors merge what was entered twice. A merge changes no record, and is itself kept for good.
+import error
+import json { Json }
+import sql { Row }
+import server/db { Page, Tx }
+import server/http { Created }
+import server/row
+import server/row_ids { Id }
+import server/verbs { Verbs }
+import ./access { Editor, Member, Merges }
+import ./duplicates { Kind, Pair }
+import ./fields { Paging, Passage }
+
+pub fn add_routes(edit router: access.Router) {
+  router.change("POST /merges", add_merge)
+  router.read("GET /merges", list_merges)
+}
+
+type Status = standing | undone
+Status is Json
+Status is Row
+
+data Merge is Json, Row {
+  id: Id<Merges>,
+  kind: Kind,
+  duplicate_id: Int,
+  into_id: Int,
+  reason: Text,
+  status: Status,
+  merged_by: Int,
+  merged_at: Moment,
+}
+
+fn list_merges(member: Member, paging: Paging) -> Page<Merge> {
+  db.page<Merge>(access.merges(member), "id", paging.page())
+}
+
+// Two things of one kind are alike if they have the same `likeness`.
+data Likeness is Row { id: Int, likeness: Text }
+
+fn likenesses(member: Member, kind: Kind) -> sql.Rows<Likeness> {
+  match kind {
+    :term =>
+      "select id, concat(person_id, ' ', organization_id) as likeness from {access.terms(member)}"
+    :award =>
+      "select id, concat(agency_id, ' ', company_id) as likeness from {access.awards(member)}"
+  }
+}
+
+// ## Merging
+
+data NewMerge is Json { kind: Kind, duplicate_id: Int, into_id: Int, reason: Passage }
+
+fn find_likeness(member: Member, edit tx: Tx, kind: Kind, field: Str, id: Int) -> Text {
+  tx.one<Text>("select likeness from {likenesses(member, kind)} found where id = {id}")
+    else fail error.with_field(error.bad_request("No {kind} has that id."), field)
+}
+
+fn check_pair(member: Member, edit tx: Tx, kind: Kind, pair: Pair) {
+  duplicate = find_likeness(member, edit tx, kind, "duplicate_id", pair.duplicate_id)
+  into = find_likeness(member, edit tx, kind, "into_id", pair.into_id)
+  error.check(pair.duplicate_id != pair.into_id, "Nothing can be merged into itself.")
+  error.check(duplicate == into, match kind {
+    :term => "Those terms don't share a person and an organization."
+    :award => "Those awards don't share an agency and a company."
+  })
+
+  for id in [pair.duplicate_id, pair.into_id] {
+    if duplicates.kept_id(member, edit tx, kind, id) != id { fail already_merged(kind, id) }
+  }
+}
+
+fn already_merged(kind: Kind, id: Int) -> error.Error {
+  error.conflict("The {kind} {id} is already merged into another.", code: "already_merged")
+}
+
+fn add_merge(editor: Editor, edit tx: Tx, new: NewMerge) -> Created<Merge> {
+  pair = Pair { duplicate_id: new.duplicate_id, into_id: new.into_id }
+  check_pair(editor.member, edit tx, new.kind, pair)
+
+  merge = row.required(tx.execute_one<Merge>("""
+    insert into {access.edited_merges(editor)} (kind, duplicate_id, into_id, reason, merged_by)
+    values ({new.kind}, {new.duplicate_id}, {new.into_id}, {new.reason}, {editor.member.account_id})
+    returning *
+    """))
+  duplicates.join(editor, edit tx, merge.id.value, new.kind, pair)
+  Created(merge)
+}
