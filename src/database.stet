@@ -265,5 +265,41 @@ pub Migrations is db.Schema {
         create index duplicate_by_merge on duplicate (merge_id)
         """,
     ),
+    db.step(
+      "add_undoing",
+      """
+        alter table merger
+          add undone_by bigint references account,
+          add undone_at timestamptz,
+          add undo_reason text,
+          add constraint undo_fits_status check (
+            num_nonnulls(undone_by, undone_at, undo_reason)
+              = case when status = 'undone' then 3 else 0 end)
+        """,
+    ),
+    db_rules.on_insert(
+      "merge_is_made_by_editor",
+      "merger",
+      """
+        new.status = 'standing'
+        and exists (select 1 from account where id = new.merged_by and role in ('editor', 'admin'))
+        """,
+    ),
+    db_rules.on_update(
+      "merge_is_undone_by_editor",
+      "merger",
+      "exists (select 1 from account where id = new.undone_by and role in ('editor', 'admin'))",
+    ),
+    db_rules.on_update(
+      "merge_is_only_undone",
+      "merger",
+      """
+        (old.status, new.status) = ('standing', 'undone')
+        and (new.id, new.kind, new.duplicate_id, new.into_id, new.reason)
+          = (old.id, old.kind, old.duplicate_id, old.into_id, old.reason)
+        and (new.merged_by, new.merged_at) = (old.merged_by, old.merged_at)
+        """,
+    ),
+    db_rules.on_delete("merge_is_kept", "merger", "false"),
   ]
 }

@@ -59,3 +59,22 @@ pub fn join(editor: Editor, edit tx: Tx, merge_id: Int, kind: Kind, pair: Pair) 
     values ({kind}, {duplicate_id}, {into_id}, {into_id}, {merge_id})
     """)
 }
+
+data Freed is Row { kind: Kind, id: Int }
+
+// Each of the merge's duplicates is kept again, along with whatever had been merged into it.
+pub fn split(editor: Editor, edit tx: Tx, merge_id: Int) {
+  rows = access.edited_duplicates(editor)
+  for freed in tx.execute_all<Freed>("delete from {rows} where merge_id = {merge_id} returning *") {
+    tx.execute("""
+      update {rows} set kept_id = {freed.id}
+      where kind = {freed.kind} and id = any(array(
+        with recursive follower as (
+          select {freed.id} as id
+          union all
+          select link.id from {of_kind(editor.member, freed.kind)} link
+          join follower on link.into_id = follower.id)
+        select id from follower))
+      """)
+  }
+}

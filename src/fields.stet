@@ -1,4 +1,5 @@
 // The kinds of input that several routes take.
+import json { Json }
 import unicode
 import server/owned
 
@@ -19,6 +20,8 @@ pub type Label = Text
 // A citation, a quotation or a reason.
 pub type Passage = Text
   where it.char_count() <= 2000 and not as_seen(it).is_empty(), "must have 1 to 2000 characters"
+
+pub data Why is Json { reason: Passage }
 
 // Reads a list's `after` and `limit` from the query string.
 pub type Paging = owned.Wanted<100>

@@ -1220,6 +1220,109 @@ test "a merge of terms or awards needs two that are alike, and aren't duplicates
   })
 }
 
+// ## Undoing a merge
+
+fn Desk.undo(self, merge_id: Int) -> Reply {
+  @editor.post("/merges/{merge_id}/undo", `{"reason":"Not the same"}`)
+}
+
+test "only an editor merges or undoes, and an undone merge is still listed" {
+  with_server(() => {
+    desk = open_desk()
+    second = desk.add_directorship(ada)
+    unqualified = Desk { ..desk, editor: desk.reporter }
+    expect unqualified.merge("term", second, directorship).status() == 403
+    id = desk.merge("term", second, directorship).int_at("id")
+    expect unqualified.undo(id).status() == 403 and desk.undo(99).status() == 404
+    expect desk.editor.post("/merges/{id}/undo", `{"reason":" "}`).status() == 400
+
+    undone = Desk { ..desk, editor: admin() }.undo(id)
+    expect undone.status() == 200 and undone.text_at("status") == "undone"
+    expect undone.int_at("merged_by") == 3 and undone.text_at("reason") == "Entered twice"
+    expect undone.int_at("undone_by") == 1 and undone.text_at("undo_reason") == "Not the same"
+    expect undone.contains("undone_at") and conflict(desk.undo(id)) == "wrong_status"
+
+    anew = desk.merge("term", second, directorship)
+    expect conflict(desk.undo(id)) == "wrong_status"
+    expect desk.reporter.get("/merges").json_at("items") == "[{undone.body},{anew.body}]"
+    expect anonymous().get("/merges").status() == 401
+  })
+}
+
+test "after an undo, a record belongs to the term that its request named" {
+  names_duplicate = each(true, false)
+  with_server(() => {
+    desk = open_long_career(awarded_in: "2019-09-12")
+    second = desk.add_directorship(ada)
+    _ = desk.date_term(second, "2019", "2022")
+    merge = desk.merge("term", second, directorship).int_at("id")
+    _ = desk.establish(
+      if names_duplicate { second } else { directorship },
+      "serving_by",
+      "spring 2019",
+    )
+    expect desk.finding().text_at("verdict") == "certain"
+
+    expect desk.undo(merge).status() == 200
+    finding = json.decode<model.Finding>(desk.finding().body)
+    listed = finding.directorships.map(term => term.id)
+    if names_duplicate {
+      expect finding.verdict == "certain" and listed == [second]
+    } else {
+      expect finding.verdict == "possible" and listed == [directorship, second]
+    }
+  })
+}
+
+test "undoing the middle of a chain leaves both of its ends merged" {
+  with_server(() => {
+    desk = open_desk()
+    for id in 1..6 {
+      next = desk.add_award(harbor_authority, dredging_company).int_at("id")
+      expect desk.merge("award", id, next).int_at("id") == id
+    }
+
+    expect desk.undo(4).status() == 200
+    expect List.filled_by(6, at => desk.reporter.get("/awards/{at + 1}").int_at("id"))
+      == [4, 4, 4, 4, 6, 6]
+  })
+}
+
+const undone_by_editor: Sql =
+  "status = 'undone', undone_by = 3, undone_at = now(), undo_reason = 'Not the same'"
+
+test "the database refuses to reword or delete a merge, or to credit a reporter with one" {
+  with_server(() => {
+    desk = open_desk()
+    id = desk.merge("term", desk.add_directorship(ada), directorship).int_at("id")
+    changes: List<sql.Fragment<Tampering>> = [
+      "kind = 'award'",
+      "duplicate_id = 1",
+      "into_id = 1",
+      "reason = 'x'",
+      "merged_by = 1",
+      "merged_at = '2001-01-01'",
+    ]
+    for change in changes {
+      expect breaks("merge_is_only_undone", "update merger set {undone_by_editor}, {change}")
+    }
+
+    expect breaks("undo_fits_status", "update merger set status = 'undone', undone_by = 3")
+    expect breaks(
+      "merge_is_undone_by_editor",
+      "update merger set status = 'undone', undone_by = 2, undone_at = now(), undo_reason = 'x'",
+    )
+    expect breaks(
+      "merge_is_made_by_editor",
+      "insert into merger (kind, duplicate_id, into_id, reason, merged_by) values ('term', 3, 2, 'x', 2)",
+    )
+
+    expect desk.undo(id).status() == 200
+    expect breaks("merge_is_only_undone", "update merger set undo_reason = 'x'")
+    expect breaks("merge_is_kept", "delete from merger")
+  })
+}
+
 // ## The server against a model
 
 // A desk that does drawn work, and a model that's told of it.
@@ -1428,6 +1531,8 @@ test "no write is saved once its token has been replaced" {
   with_server(() => {
     desk = open_story()
     pending = desk.enter(appointment, "serving_in", "2019")
+    expect desk.merge("term", desk.add_directorship(ada), directorship).int_at("id") == 1
+    expect desk.add_directorship(ada) == 4
     writes: List<(Text, Text)> = [
       ("/accounts", `{"name":"x","role":"admin"}`),
       ("/accounts/3/token", `{      }`),
@@ -1438,8 +1543,10 @@ test "no write is saved once its token has been replaced" {
       ("/records/{pending}/accept", `{      }`),
       ("/records/{pending}/reject", `{"reason":"x"}`),
       ("/records/1/retract", `{"reason":"x"}`),
+      ("/merges", `{"kind":"term","duplicate_id":4,"into_id":2,"reason":"x"}`),
+      ("/merges/1/undo", `{"reason":"x"}`),
     ]
-    lists = ["/entities", "/terms", "/awards", "/records"]
+    lists = ["/entities", "/terms", "/awards", "/records", "/merges"]
     before = lists.map(path => desk.editor.get(path).body)
     for at, write in writes {
       thief = add_account("al", "admin")  // The desk has accounts 1 to 3.
@@ -1465,11 +1572,7 @@ fn set_up_colleagues(name: Str) -> Customer {
     "serving_in",
     "2019",
   )
-  _ = desk.establish(
-    desk.add_term("directorship", person, company).int_at("id"),
-    "serving_in",
-    "2019",
-  )
+  _ = desk.establish(desk.add_directorship(person, company), "serving_in", "2019")
   _ = desk.establish(award, "awarded_in", "2019")
   _ = review(desk.editor, desk.establish(award, "awarded_in", "2018"), "retract")
   _ = review(desk.editor, desk.enter(award, "awarded_in", "2017"), "reject")

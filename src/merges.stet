@@ -9,11 +9,12 @@ import server/row_ids { Id }
 import server/verbs { Verbs }
 import ./access { Editor, Member, Merges }
 import ./duplicates { Kind, Pair }
-import ./fields { Paging, Passage }
+import ./fields { Paging, Passage, Why }
 
 pub fn add_routes(edit router: access.Router) {
   router.change("POST /merges", add_merge)
   router.read("GET /merges", list_merges)
+  router.change("POST /merges/:id/undo", undo)
 }
 
 type Status = standing | undone
@@ -29,6 +30,9 @@ data Merge is Json, Row {
   status: Status,
   merged_by: Int,
   merged_at: Moment,
+  undone_by: Int?,
+  undone_at: Moment?,
+  undo_reason: Text?,
 }
 
 fn list_merges(member: Member, paging: Paging) -> Page<Merge> {
@@ -85,4 +89,22 @@ fn add_merge(editor: Editor, edit tx: Tx, new: NewMerge) -> Created<Merge> {
     """))
   duplicates.join(editor, edit tx, merge.id.value, new.kind, pair)
   Created(merge)
+}
+
+// ## Undoing
+
+fn undo(editor: Editor, edit tx: Tx, id: Int, why: Why) -> Merge {
+  rows = access.edited_merges(editor)
+  merge = error.found(tx.find<Merge>(rows, id))
+  if merge.status is :undone {
+    fail error.conflict("That merge is already undone.", code: "wrong_status")
+  }
+
+  duplicates.split(editor, edit tx, id)
+  row.required(tx.execute_one<Merge>("""
+    update {rows}
+    set status = 'undone', undone_by = {editor.member.account_id}, undone_at = now(),
+      undo_reason = {why.reason}
+    where id = {id} returning *
+    """))
 }

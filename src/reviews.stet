@@ -1,14 +1,13 @@
 // Editors decide which records count. A record that's wrong is retracted and entered again, so an
 // id that a story has cited always means the same thing.
 import error
-import json { Json }
 import sql
 import server/db { Tx }
 import server/row
 import server/verbs { Verbs }
 import ./access { Editor, Member, Records }
 import ./duplicates
-import ./fields { Passage }
+import ./fields { Why }
 import ./records { Record, Status }
 
 pub fn add_routes(edit router: access.Router) {
@@ -71,8 +70,6 @@ fn accept(editor: Editor, edit tx: Tx, id: Int) -> Record {
 
   record
 }
-
-data Why is Json { reason: Passage }
 
 fn reject(editor: Editor, edit tx: Tx, id: Int, why: Why) -> Record {
   by = editor.member.account_id
