@@ -301,5 +301,88 @@ pub Migrations is db.Schema {
         """,
     ),
     db_rules.on_delete("merge_is_kept", "merger", "false"),
+
+    // A term or an award names the kept entities, so that findings can still join them by index.
+    // An `entered_` column has the id that its request named, while that's a duplicate's.
+    db_rules.drop("term_is_fixed"),
+    db.step(
+      "add_terms_entered_ids",
+      """
+        alter table term
+          add entered_person_id bigint references entity,
+          add entered_organization_id bigint references entity
+        """,
+    ),
+    db_rules.on_update(
+      "term_stays_as_entered",
+      "term",
+      """
+        (new.id, new.kind, new.title, new.is_separate)
+          = (old.id, old.kind, old.title, old.is_separate)
+        and coalesce(new.entered_person_id, new.person_id)
+          = coalesce(old.entered_person_id, old.person_id)
+        and coalesce(new.entered_organization_id, new.organization_id)
+          = coalesce(old.entered_organization_id, old.organization_id)
+        """,
+    ),
+    db_rules.always(
+      "term_names_kept_entities",
+      "term",
+      """
+        not exists (select 1 from duplicate where kind = 'entity' and id = term.person_id)
+        and not exists (select 1 from duplicate where kind = 'entity' and id = term.organization_id)
+        and (entered_person_id is null or exists (
+          select 1 from duplicate
+          where kind = 'entity' and id = term.entered_person_id and kept_id = term.person_id))
+        and (entered_organization_id is null or exists (
+          select 1 from duplicate
+          where kind = 'entity' and id = term.entered_organization_id
+            and kept_id = term.organization_id))
+        """,
+    ),
+    db_rules.drop("award_is_fixed"),
+    db.step(
+      "add_awards_entered_ids",
+      """
+        alter table award
+          add entered_agency_id bigint references entity,
+          add entered_company_id bigint references entity
+        """,
+    ),
+    db_rules.on_update(
+      "award_stays_as_entered",
+      "award",
+      """
+        (new.id, new.title) = (old.id, old.title)
+        and coalesce(new.entered_agency_id, new.agency_id)
+          = coalesce(old.entered_agency_id, old.agency_id)
+        and coalesce(new.entered_company_id, new.company_id)
+          = coalesce(old.entered_company_id, old.company_id)
+        """,
+    ),
+    db_rules.always(
+      "award_names_kept_entities",
+      "award",
+      """
+        not exists (select 1 from duplicate where kind = 'entity' and id = award.agency_id)
+        and not exists (select 1 from duplicate where kind = 'entity' and id = award.company_id)
+        and (entered_agency_id is null or exists (
+          select 1 from duplicate
+          where kind = 'entity' and id = award.entered_agency_id and kept_id = award.agency_id))
+        and (entered_company_id is null or exists (
+          select 1 from duplicate
+          where kind = 'entity' and id = award.entered_company_id and kept_id = award.company_id))
+        """,
+    ),
+    db_rules.always(
+      "duplicate_leads_to_kept",
+      "duplicate",
+      """
+        kept_id = coalesce(
+          (select onward.kept_id from duplicate onward
+            where onward.kind = duplicate.kind and onward.id = duplicate.into_id),
+          into_id)
+        """,
+    ),
   ]
 }

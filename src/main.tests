@@ -517,10 +517,33 @@ test "the database keeps entities, terms and awards as they were entered" {
     other = add_entity(desk.reporter, "person", "Bo Lund").int_at("id")
     expect breaks("entity_remains_fixed", "update entity set name = 'Cy Moss' where id = {ada}")
     expect breaks("entity_is_kept", "delete from entity where id = {other}")
-    expect breaks("term_is_fixed", "update term set person_id = {other}")
     expect breaks("term_is_kept", "delete from term")
-    expect breaks("award_is_fixed", "update award set title = 'Gravel'")
     expect breaks("award_is_kept", "delete from award")
+
+    of_terms: List<(Text, sql.Fragment<Tampering>)> = [
+      ("term_stays_as_entered", "id = id + 9"),
+      ("term_stays_as_entered", "kind = 'appointment'"),
+      ("term_stays_as_entered", "title = 'Chair'"),
+      ("term_stays_as_entered", "is_separate = true"),
+      ("term_stays_as_entered", "person_id = {other}"),
+      ("term_stays_as_entered", "organization_id = {other}"),
+      ("term_names_kept_entities", "entered_person_id = person_id, person_id = {other}"),
+      (
+        "term_names_kept_entities",
+        "entered_organization_id = organization_id, organization_id = {other}",
+      ),
+    ]
+    for (rule, change) in of_terms { expect breaks(rule, "update term set {change}") }
+
+    of_awards: List<(Text, sql.Fragment<Tampering>)> = [
+      ("award_stays_as_entered", "id = id + 9"),
+      ("award_stays_as_entered", "title = 'Gravel'"),
+      ("award_stays_as_entered", "agency_id = {other}"),
+      ("award_stays_as_entered", "company_id = {other}"),
+      ("award_names_kept_entities", "entered_agency_id = agency_id, agency_id = {other}"),
+      ("award_names_kept_entities", "entered_company_id = company_id, company_id = {other}"),
+    ]
+    for (rule, change) in of_awards { expect breaks(rule, "update award set {change}") }
   })
 }
 
@@ -1320,6 +1343,16 @@ test "the database refuses to reword or delete a merge, or to credit a reporter 
     expect desk.undo(id).status() == 200
     expect breaks("merge_is_only_undone", "update merger set undo_reason = 'x'")
     expect breaks("merge_is_kept", "delete from merger")
+  })
+}
+
+test "the database keeps a duplicate's kept id at the end of its chain" {
+  with_server(() => {
+    desk = open_desk()
+    (second, third) = (desk.add_directorship(ada), desk.add_directorship(ada))
+    expect desk.merge("term", third, second).status() == 201
+    expect desk.merge("term", second, directorship).status() == 201
+    expect breaks("duplicate_leads_to_kept", "update duplicate set kept_id = into_id")
   })
 }
 
