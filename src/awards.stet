@@ -18,7 +18,7 @@ import ./windows { Window }
 
 pub fn add_routes(edit router: access.Router) {
   router.change("POST /awards", add_award)
-  router.read("GET /awards", list_awards)
+  router.query("GET /awards", list_awards)
   router.query("GET /awards/:id", show_award)
 }
 
@@ -34,22 +34,31 @@ fn kept_awards(member: Member) -> sql.Rows<Awards> {
 data NewAward is Json { agency_id: Int, company_id: Int, title: Label }
 
 fn add_award(member: Member, edit tx: Tx, new: NewAward) -> Created<Award> {
-  entities.check_kind(member, edit tx, "agency_id", new.agency_id, :agency)
-  entities.check_kind(member, edit tx, "company_id", new.company_id, :company)
+  agency_id = entities.kept_id(member, edit tx, "agency_id", new.agency_id, :agency)
+  company_id = entities.kept_id(member, edit tx, "company_id", new.company_id, :company)
   Created(row.required(tx.execute_one<Award>("""
-    insert into {access.awards(member)} (agency_id, company_id, title)
-    values ({new.agency_id}, {new.company_id}, {new.title})
+    insert into {access.awards(member)} (
+      agency_id, company_id, title, entered_agency_id, entered_company_id)
+    values (
+      {agency_id}, {company_id}, {new.title},
+      nullif({new.agency_id}, {agency_id}), nullif({new.company_id}, {company_id}))
     returning *
     """)))
 }
 
 data Filter is http.Query { agency_id: Int? = none, company_id: Int? = none }
 
-fn list_awards(member: Member, filter: Filter, paging: Paging) -> Page<Award> {
+fn list_awards(member: Member, edit tx: Tx, filter: Filter, paging: Paging) -> Page<Award> {
   var rows = kept_awards(member)
-  if filter.agency_id is some(id) { rows = rows.where("agency_id = {id}") }
-  if filter.company_id is some(id) { rows = rows.where("company_id = {id}") }
-  db.page<Award>(rows, "id", paging.page())
+  if filter.agency_id is some(id) {
+    rows = rows.where("agency_id = {duplicates.kept_id(member, edit tx, :entity, id)}")
+  }
+
+  if filter.company_id is some(id) {
+    rows = rows.where("company_id = {duplicates.kept_id(member, edit tx, :entity, id)}")
+  }
+
+  tx.page<Award>(rows, "id", paging.page())
 }
 
 // It has no date while its records contradict each other.

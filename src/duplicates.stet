@@ -1,11 +1,12 @@
 // Which ids mean which, by the merges that stand. A duplicate has a row with the id that it was
-// merged into, and with the kept id at the end of that chain.
+// merged into, and with the kept id at the end of that chain. Terms and awards are stored with the
+// kept ids of their entities, so only this module changes those.
 import json { Json }
 import sql { Row }
 import server/db { Tx }
 import ./access { Duplicates, Editor, Member }
 
-pub type Kind = term | award
+pub type Kind = entity | term | award
 pub Kind is Json
 pub Kind is Row
 
@@ -38,12 +39,47 @@ pub fn same_ids(member: Member, edit tx: Tx, kind: Kind, id: Int) -> List<Int> {
 }
 
 // The standing merges that make up these kept ones, in order.
-pub fn merge_ids(member: Member, edit tx: Tx, award_id: Int, term_ids: [Int]) -> List<Int> {
+pub fn merge_ids(
+  member: Member,
+  edit tx: Tx,
+  entity_ids: [Int],
+  award_id: Int,
+  term_ids: [Int],
+) -> List<Int> {
   tx.all<Int>("""
     select distinct merge_id from {access.duplicates(member)}
-    where ((kind = 'award' and kept_id = {award_id})
+    where ((kind = 'entity' and kept_id = any({entity_ids}))
+      or (kind = 'award' and kept_id = {award_id})
       or (kind = 'term' and kept_id = any({term_ids})))
     order by merge_id
+    """)
+}
+
+// ## Changing them
+
+// Gives the kept entity `to` those terms and awards of `from` whose entered ids now mean it.
+fn hand_over(editor: Editor, edit tx: Tx, from: Int, to: Int) {
+  (terms, awards) = (access.terms(editor.member), access.awards(editor.member))
+  ids = same_ids(editor.member, edit tx, :entity, to)
+  tx.execute("""
+    update {terms} set person_id = {to},
+      entered_person_id = nullif(coalesce(entered_person_id, {from}), {to})
+    where person_id = {from} and coalesce(entered_person_id, {from}) = any({ids})
+    """)
+  tx.execute("""
+    update {terms} set organization_id = {to},
+      entered_organization_id = nullif(coalesce(entered_organization_id, {from}), {to})
+    where organization_id = {from} and coalesce(entered_organization_id, {from}) = any({ids})
+    """)
+  tx.execute("""
+    update {awards} set agency_id = {to},
+      entered_agency_id = nullif(coalesce(entered_agency_id, {from}), {to})
+    where agency_id = {from} and coalesce(entered_agency_id, {from}) = any({ids})
+    """)
+  tx.execute("""
+    update {awards} set company_id = {to},
+      entered_company_id = nullif(coalesce(entered_company_id, {from}), {to})
+    where company_id = {from} and coalesce(entered_company_id, {from}) = any({ids})
     """)
 }
 
@@ -58,9 +94,10 @@ pub fn join(editor: Editor, edit tx: Tx, merge_id: Int, kind: Kind, pair: Pair) 
     insert into {rows} (kind, id, into_id, kept_id, merge_id)
     values ({kind}, {duplicate_id}, {into_id}, {into_id}, {merge_id})
     """)
+  if kind is :entity { hand_over(editor, edit tx, from: duplicate_id, to: into_id) }
 }
 
-data Freed is Row { kind: Kind, id: Int }
+data Freed is Row { kind: Kind, id: Int, kept_id: Int }
 
 // Each of the merge's duplicates is kept again, along with whatever had been merged into it.
 pub fn split(editor: Editor, edit tx: Tx, merge_id: Int) {
@@ -76,5 +113,8 @@ pub fn split(editor: Editor, edit tx: Tx, merge_id: Int) {
           join follower on link.into_id = follower.id)
         select id from follower))
       """)
+    if freed.kind is :entity {
+      hand_over(editor, edit tx, from: freed.kept_id, to: freed.id)
+    }
   }
 }

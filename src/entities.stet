@@ -8,6 +8,7 @@ import server/http { Created }
 import server/row_ids { Id }
 import server/verbs { Verbs }
 import ./access { Entities, Member }
+import ./duplicates
 import ./fields { Label, Paging }
 
 pub fn add_routes(edit router: access.Router) {
@@ -21,12 +22,14 @@ pub Kind is Row
 
 pub data Entity is Json, Row { id: Id<Entities>, kind: Kind, name: Text }
 
-// Fails with 400 unless the id, which came from a request's `field`, is that of an entity of this
-// kind.
-pub fn check_kind(member: Member, edit tx: Tx, field: Str, id: Int, kind: Kind) {
+// The kept id for one that came from a request's `field`. Fails with 400 unless it's that of an
+// entity of this kind.
+pub fn kept_id(member: Member, edit tx: Tx, field: Str, id: Int, kind: Kind) -> Int {
   if tx.find<Entity>(access.entities(member), id)?.kind != kind {
     fail error.with_field(error.bad_request("No {kind} has that id."), field)
   }
+
+  duplicates.kept_id(member, edit tx, :entity, id)
 }
 
 // The apostrophe, quotation mark or hyphen that a keyboard has for a typeset one.
@@ -61,7 +64,9 @@ fn add_entity(member: Member, edit tx: Tx, new: NewEntity) -> Created<Entity> {
 data Filter is http.Query { kind: Kind? = none, name: Label? = none }
 
 fn list_entities(member: Member, filter: Filter, paging: Paging) -> Page<Entity> {
+  merged = duplicates.of_kind(member, :entity)
   var rows = access.entities(member)
+    .where("not exists (select 1 from {merged} where duplicate.id = entity.id)")
   if filter.kind is some(kind) { rows = rows.where("kind = {kind}") }
   if filter.name is some(part) { rows = rows.where("strpos(name_key, {name_key(part)}) > 0") }
   db.page<Entity>(rows, "id", paging.page())

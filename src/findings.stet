@@ -111,6 +111,7 @@ fn investigate(member: Member, edit tx: Tx, lead: Lead) -> Finding {
     directorships: board.evidence,
   }
 
+  entity_ids = [lead.person_id, lead.agency_id, lead.company_id]
   term_ids = office.term_ids + board.term_ids
   Finding {
     conclusion: Flat(Conclusion.of(known)),
@@ -120,7 +121,7 @@ fn investigate(member: Member, edit tx: Tx, lead: Lead) -> Finding {
     award: award.dated_by(known.award),
     appointments: office.shown,
     directorships: board.shown,
-    merge_ids: duplicates.merge_ids(member, edit tx, lead.award_id, term_ids),
+    merge_ids: duplicates.merge_ids(member, edit tx, entity_ids, lead.award_id, term_ids),
   }
 }
 
@@ -143,9 +144,17 @@ fn list_findings(
   paging: owned.Wanted<50>,
 ) -> Page<Finding> {
   var rows = leads(member, edit tx, filter.award_id)
-  if filter.person_id is some(id) { rows = rows.where("person_id = {id}") }
-  if filter.agency_id is some(id) { rows = rows.where("agency_id = {id}") }
-  if filter.company_id is some(id) { rows = rows.where("company_id = {id}") }
+  if filter.person_id is some(id) {
+    rows = rows.where("person_id = {duplicates.kept_id(member, edit tx, :entity, id)}")
+  }
+
+  if filter.agency_id is some(id) {
+    rows = rows.where("agency_id = {duplicates.kept_id(member, edit tx, :entity, id)}")
+  }
+
+  if filter.company_id is some(id) {
+    rows = rows.where("company_id = {duplicates.kept_id(member, edit tx, :entity, id)}")
+  }
 
   page = tx.page<Lead>(rows, "award_id, person_id", paging.page())
   var items = page.items.map(lead => investigate(member, edit tx, lead))
@@ -160,7 +169,8 @@ data CitedFinding is Json { finding: Flat<Finding>, records: List<Record> }
 
 fn show_finding(member: Member, edit tx: Tx, award_id: Int, person_id: Int) -> CitedFinding {
   rows = leads(member, edit tx, award_id)
-  lead = error.found(tx.one<Lead>("select * from {rows} lead where person_id = {person_id}"))
+  kept_id = duplicates.kept_id(member, edit tx, :entity, person_id)
+  lead = error.found(tx.one<Lead>("select * from {rows} lead where person_id = {kept_id}"))
   finding = investigate(member, edit tx, lead)
   ids = finding.conclusion.value.record_ids
   cited = tx.all<Record>(

@@ -1118,10 +1118,11 @@ data MergeBody is Json {
   duplicate_id: Int,
   into_id: Int,
   reason: Text = "Entered twice",
+  separate: Bool? = none,
 }
 
-fn Desk.merge(self, kind: Str, duplicate_id: Int, into_id: Int) -> Reply {
-  @editor.post("/merges", json.encode(MergeBody { kind, duplicate_id, into_id }))
+fn Desk.merge(self, kind: Str, duplicate_id: Int, into_id: Int, separate: Bool? = none) -> Reply {
+  @editor.post("/merges", json.encode(MergeBody { kind, duplicate_id, into_id, separate }))
 }
 
 // The code of a reply that has to be a 409.
@@ -1353,6 +1354,210 @@ test "the database keeps a duplicate's kept id at the end of its chain" {
     expect desk.merge("term", third, second).status() == 201
     expect desk.merge("term", second, directorship).status() == 201
     expect breaks("duplicate_leads_to_kept", "update duplicate set kept_id = into_id")
+  })
+}
+
+// ## Merging entities
+
+const a_vale = 4
+const vales_directorship = 3
+
+// Ada has also been entered as A. Vale, with another directorship at the same company.
+fn open_split_career() -> Desk {
+  desk = open_long_career(awarded_in: "2019-09-12")
+  expect add_entity(desk.reporter, "person", "A. Vale").int_at("id") == a_vale
+  expect desk.add_term("directorship", a_vale, dredging_company).int_at("id") == vales_directorship
+  desk
+}
+
+// All that a merge could affect.
+fn Desk.research(self) -> List<Text> {
+  ["/entities", "/terms", "/awards", "/records", "/findings"].map(path => @reporter.get(path).body)
+}
+
+test "merging a person who was entered twice finds her overlap, and an undo leaves no trace" {
+  with_server(() => {
+    desk = open_split_career()
+    _ = desk.date_term(directorship, "2010", "2012")
+    _ = desk.date_term(vales_directorship, "2018", "2022")
+    expect desk.finding().text_at("verdict") == "ruled_out"
+    before = desk.research()
+
+    expect Desk { ..desk, editor: desk.reporter }.merge("entity", a_vale, ada).status() == 403
+    for separate in [none, some(false)] {
+      expect terms_in_the_way(desk.merge("entity", a_vale, ada, separate))
+        == [directorship, vales_directorship]
+    }
+
+    expect desk.research() == before
+    expect desk.merge("entity", a_vale, ada, separate: true).int_at("id") == 1
+    finding = desk.finding()
+    expect finding.text_at("verdict") == "certain" and finding.json_at("merge_ids") == "[1]"
+    expect finding.json_at("record_ids") == "[1,2,3,4,5,6,7]"
+    expect finding.int_at("directorships.1.person_id") == ada
+    expect desk.reporter.get("/awards/{contract}/findings/{a_vale}").body == finding.body
+    expect desk.ids_listed("/entities?kind=person") == [ada]
+    expect conflict(add_entity(desk.reporter, "person", "A. Vale")) == "name_taken"
+
+    expect desk.undo(1).status() == 200 and desk.research() == before
+  })
+}
+
+test "a kept company takes its duplicates along into a third, and back out" {
+  with_server(() => {
+    desk = open_long_career(awarded_in: "2019-09-12")
+    limited = add_entity(desk.reporter, "company", "Brightwater Ltd").int_at("id")
+    renamed = add_entity(desk.reporter, "company", "BW Dredging").int_at("id")
+    brightwater = add_entity(desk.reporter, "company", "Brightwater").int_at("id")
+    term = desk.add_directorship(ada, limited)
+    _ = desk.date_term(term, "2015", "2022")
+    award = desk.add_award(harbor_authority, brightwater).int_at("id")
+    _ = desk.establish(award, "awarded_in", "2019-09-12")
+    path = "/awards/{award}/findings/{ada}"
+    expect desk.reporter.get(path).status() == 404
+
+    expect desk.merge("entity", limited, renamed).status() == 201
+    expect desk.merge("entity", renamed, brightwater).status() == 201
+    finding = desk.reporter.get(path)
+    expect finding.text_at("verdict") == "certain" and finding.json_at("merge_ids") == "[1,2]"
+    for company in [limited, renamed, brightwater] {
+      expect terms_in_the_way(desk.add_term("directorship", ada, company)) == [term]
+    }
+
+    expect conflict(desk.merge("entity", brightwater, limited)) == "already_merged"
+    expect desk.undo(2).status() == 200 and desk.reporter.get(path).status() == 404
+    expect desk.reporter.get("/terms/{term}").int_at("organization_id") == renamed
+  })
+}
+
+test "a merge can't be undone while another needs it" {
+  with_server(() => {
+    desk = open_long_career(awarded_in: "2019-09-12")
+    _ = desk.date_term(directorship, "2015", "2022")
+    harbour = add_entity(desk.reporter, "agency", "Harbour Authority").int_at("id")
+    second = desk.add_award(harbour, dredging_company).int_at("id")
+    _ = desk.establish(second, "awarded_in", "2018")
+    expect desk.merge("award", second, contract).status() == 400
+
+    of_agencies = desk.merge("entity", harbour, harbor_authority).int_at("id")
+    expect desk.verdicts() == ["certain", "certain"]
+    of_awards = desk.merge("award", second, contract).int_at("id")
+    expect desk.verdicts() == ["blocked"]
+    expect desk.finding().json_at("conflicting_record_ids") == "[3,6]"
+
+    before = desk.research()
+    refusal = desk.undo(of_agencies)
+    expect conflict(refusal) == "merge_in_use" and refusal.contains("Merge {of_awards} ")
+    expect desk.research() == before
+    expect desk.undo(of_awards).status() == 200 and desk.undo(of_agencies).status() == 200
+    expect desk.verdicts() == ["certain"]
+  })
+}
+
+fn Desk.verdicts(self) -> List<Text> {
+  all_pages<model.Finding>(@reporter, "/findings?", 50).map(finding => finding.verdict)
+}
+
+test "a merge of entities needs two of one kind, and a reason" {
+  with_server(() => {
+    desk = open_split_career()
+    for id in [ada, dredging_company, 99] { expect desk.merge("entity", ada, id).status() == 400 }
+    blank = MergeBody { kind: "entity", duplicate_id: a_vale, into_id: ada, reason: " \u{ad}" }
+    expect desk.editor.post("/merges", json.encode(blank)).status() == 400
+    expect desk.merge("person", a_vale, ada).status() == 400
+    expect desk.ids_listed("/merges?").is_empty()
+  })
+}
+
+// This goes around the routes, since hundreds of requests would be slow.
+fn accept_mentions(count: Int, term_id: Int? = none, award_id: Int? = none) {
+  says = if term_id is none { Says.awarded_in } else { Says.serving_in }
+  _ = run_sql("""
+    insert into record (term_id, award_id, says, period, source, entered_by)
+    select {term_id}, {award_id}, {says}, '2019', 'x', 2 from generate_series(1, {count})
+    """)
+  expect run_sql("update record set {accepted_by_editor} where status = 'pending'") == count
+}
+
+test "the limit on accepted records counts across merged people" {
+  with_server(() => {
+    desk = open_split_career()
+    spare = desk.establish(directorship, "serving_in", "2019")
+    accept_mentions(119, term_id: directorship)
+    accept_mentions(81, term_id: vales_directorship)
+    expect conflict(desk.merge("entity", a_vale, ada)) == "term_exists"
+    expect conflict(desk.merge("entity", a_vale, ada, separate: true)) == "too_many_records"
+    expect desk.ids_listed("/merges?").is_empty()
+
+    expect review(desk.editor, spare, "retract").status() == 200
+    merge = desk.merge("entity", a_vale, ada, separate: true).int_at("id")
+    more = [directorship, vales_directorship].map(id => desk.enter(id, "serving_in", "2019"))
+    for id in more {
+      expect conflict(review(desk.editor, id, "accept")) == "too_many_records"
+    }
+
+    expect desk.undo(merge).status() == 200
+    for id in more { expect review(desk.editor, id, "accept").status() == 200 }
+  })
+}
+
+test "twins that an earlier release stored can be merged, either way round" {
+  (duplicate, kept) = each((1, 4), (4, 1))
+  rows: Sql = """
+    insert into entity (kind, name, name_key) values
+      ('person', 'Sam O''Neil', 'sam o''neil'), ('agency', 'x', 'x'), ('company', 'x', 'x'),
+      ('person', 'Sam O’Neil', 'sam o''neil' || chr(9));
+    insert into term (kind, person_id, organization_id, title)
+      values ('appointment', 1, 2, 'x'), ('directorship', 4, 3, 'x');
+    insert into award (agency_id, company_id, title) values (2, 3, 'x');
+    insert into record (term_id, award_id, says, period, source, entered_by) values
+      (1, null, 'started_in', '2005', 'x', 1),
+      (1, null, 'ended_in', '2024', 'x', 1),
+      (2, null, 'started_in', '2015', 'x', 1),
+      (2, null, 'ended_in', '2022', 'x', 1),
+      (null, 1, 'awarded_in', '2019-09-12', 'x', 1);
+    update record set status = 'accepted', reviewed_by = 1, reviewed_at = now()
+    """
+  with_upgraded_server(rows, migrations: 30, () => {
+    desk = Desk { reporter: admin(), editor: admin() }
+    expect search("o'neil").size == 2 and desk.verdicts().is_empty()
+    expect desk.merge("entity", duplicate, kept).status() == 201
+    expect desk.ids_listed("/entities?name=o'neil") == [kept] and desk.verdicts() == ["certain"]
+  })
+}
+
+test "the database refuses a term or an award that's left with a duplicate entity" {
+  with_server(() => {
+    desk = open_desk()
+    kept: List<(Text, Int)> = [
+      ("person", ada),
+      ("agency", harbor_authority),
+      ("company", dredging_company),
+    ]
+    for (kind, id) in kept {
+      expect add_entity(desk.reporter, kind, "Twin").int_at("id") == id + 3
+      expect desk.merge("entity", id + 3, id).status() == 201
+    }
+
+    for (person, agency) in [(ada + 3, harbor_authority), (ada, harbor_authority + 3)] {
+      expect breaks(
+        "term_names_kept_entities",
+        """
+          insert into term (kind, person_id, organization_id, title, is_separate)
+          values ('appointment', {person}, {agency}, 'x', true)
+          """,
+      )
+    }
+
+    for (agency, company) in [
+      (harbor_authority + 3, dredging_company),
+      (harbor_authority, dredging_company + 3),
+    ] {
+      expect breaks(
+        "award_names_kept_entities",
+        "insert into award (agency_id, company_id, title) values ({agency}, {company}, 'x')",
+      )
+    }
   })
 }
 

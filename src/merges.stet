@@ -10,6 +10,9 @@ import server/verbs { Verbs }
 import ./access { Editor, Member, Merges }
 import ./duplicates { Kind, Pair }
 import ./fields { Paging, Passage, Why }
+import ./meetings { Refusal }
+import ./reviews { max_accepted }
+import ./terms
 
 pub fn add_routes(edit router: access.Router) {
   router.change("POST /merges", add_merge)
@@ -44,6 +47,7 @@ data Likeness is Row { id: Int, likeness: Text }
 
 fn likenesses(member: Member, kind: Kind) -> sql.Rows<Likeness> {
   match kind {
+    :entity => "select id, kind as likeness from {access.entities(member)}"
     :term =>
       "select id, concat(person_id, ' ', organization_id) as likeness from {access.terms(member)}"
     :award =>
@@ -53,7 +57,13 @@ fn likenesses(member: Member, kind: Kind) -> sql.Rows<Likeness> {
 
 // ## Merging
 
-data NewMerge is Json { kind: Kind, duplicate_id: Int, into_id: Int, reason: Passage }
+data NewMerge is Json {
+  kind: Kind,
+  duplicate_id: Int,
+  into_id: Int,
+  reason: Passage,
+  separate: Bool = false,
+}
 
 fn find_likeness(member: Member, edit tx: Tx, kind: Kind, field: Str, id: Int) -> Text {
   tx.one<Text>("select likeness from {likenesses(member, kind)} found where id = {id}")
@@ -65,6 +75,7 @@ fn check_pair(member: Member, edit tx: Tx, kind: Kind, pair: Pair) {
   into = find_likeness(member, edit tx, kind, "into_id", pair.into_id)
   error.check(pair.duplicate_id != pair.into_id, "Nothing can be merged into itself.")
   error.check(duplicate == into, match kind {
+    :entity => "Those entities aren't of one kind."
     :term => "Those terms don't share a person and an organization."
     :award => "Those awards don't share an agency and a company."
   })
@@ -78,9 +89,26 @@ fn already_merged(kind: Kind, id: Int) -> error.Error {
   error.conflict("The {kind} {id} is already merged into another.", code: "already_merged")
 }
 
+fn explain(refusal: Refusal) -> error.Error {
+  match refusal {
+    :several_remain(ids) => error.conflict(
+      "That would bring together terms that include {terms.listed(ids)}. If they're different terms, send \"separate\": true.",
+      code: "term_exists",
+    )
+    :too_many_records => error.conflict(
+      "A person's terms at one organization would have over {max_accepted} accepted records. Retract some first.",
+      code: "too_many_records",
+    )
+  }
+}
+
 fn add_merge(editor: Editor, edit tx: Tx, new: NewMerge) -> Created<Merge> {
   pair = Pair { duplicate_id: new.duplicate_id, into_id: new.into_id }
   check_pair(editor.member, edit tx, new.kind, pair)
+  if new.kind is :entity {
+    met = meetings.find(editor.member, edit tx, pair)
+    if meetings.refusal(met, new.separate) is some(refusal) { fail explain(refusal) }
+  }
 
   merge = row.required(tx.execute_one<Merge>("""
     insert into {access.edited_merges(editor)} (kind, duplicate_id, into_id, reason, merged_by)
@@ -93,6 +121,19 @@ fn add_merge(editor: Editor, edit tx: Tx, new: NewMerge) -> Created<Merge> {
 
 // ## Undoing
 
+// Fails with 409 if a standing merge joins two of this kind that aren't alike.
+fn check_still_alike(member: Member, edit tx: Tx, kind: Kind) {
+  rows = likenesses(member, kind)
+  merge_id = tx.one<Int>("""
+    select merge_id from {duplicates.of_kind(member, kind)}
+    join {rows} one on one.id = duplicate.id
+    join {rows} other on other.id = duplicate.into_id
+    where one.likeness <> other.likeness order by merge_id desc limit 1
+    """)
+    else return
+  fail error.conflict("Merge {merge_id} depends on that one. Undo it first.", code: "merge_in_use")
+}
+
 fn undo(editor: Editor, edit tx: Tx, id: Int, why: Why) -> Merge {
   rows = access.edited_merges(editor)
   merge = error.found(tx.find<Merge>(rows, id))
@@ -101,6 +142,10 @@ fn undo(editor: Editor, edit tx: Tx, id: Int, why: Why) -> Merge {
   }
 
   duplicates.split(editor, edit tx, id)
+  if merge.kind is :entity {
+    for kind in [Kind.term, Kind.award] { check_still_alike(editor.member, edit tx, kind) }
+  }
+
   row.required(tx.execute_one<Merge>("""
     update {rows}
     set status = 'undone', undone_by = {editor.member.account_id}, undone_at = now(),

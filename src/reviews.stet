@@ -33,7 +33,7 @@ fn review(
 }
 
 // This bounds the work and the size of a finding.
-const max_accepted = 200
+pub const max_accepted = 200
 
 // Counts those about the record's award, or else about its person's terms at that organization.
 fn count_accepted_beside(member: Member, edit tx: Tx, record: Record) -> Int {

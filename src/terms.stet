@@ -19,7 +19,7 @@ import ./windows { Window }
 
 pub fn add_routes(edit router: access.Router) {
   router.change("POST /terms", add_term)
-  router.read("GET /terms", list_terms)
+  router.query("GET /terms", list_terms)
   router.query("GET /terms/:id", show_term)
 }
 
@@ -54,41 +54,60 @@ data NewTerm is Json {
   separate: Bool = false,
 }
 
+// The first ten of these terms' ids, for a refusal.
+pub fn listed(ids: [Int]) -> error.Sentence {
+  var sentence: error.Sentence = ""
+  for at, id in ids.first_items(10) {
+    sentence = if at == 0 { "{id}" } else { "{sentence}, {id}" }
+  }
+
+  sentence
+}
+
 // Fails with 409 if the person has a term at the organization. The new one could be a copy of it,
 // and then their sources would never be checked against each other.
-fn check_is_first(member: Member, edit tx: Tx, new: NewTerm) {
+fn check_is_first(member: Member, edit tx: Tx, person_id: Int, organization_id: Int) {
   ids = tx.all<Int>("""
     select id from {kept_terms(member)}
-    where organization_id = {new.organization_id} and person_id = {new.person_id}
+    where organization_id = {organization_id} and person_id = {person_id}
     order by id limit 10
     """)
-  first = ids.first() else return
-  var listed: error.Sentence = "{first}"
-  for id in ids[1..] { listed = "{listed}, {id}" }
+  if ids.is_empty() { return }
   fail error.conflict(
-    "That person's terms there include {listed}. If this is a different term, send \"separate\": true.",
+    "That person's terms there include {listed(ids)}. If this is a different term, send \"separate\": true.",
     code: "term_exists",
   )
 }
 
 fn add_term(member: Member, edit tx: Tx, new: NewTerm) -> Created<Term> {
-  entities.check_kind(member, edit tx, "person_id", new.person_id, :person)
-  entities.check_kind(member, edit tx, "organization_id", new.organization_id, new.kind.held_at)
-  if not new.separate { check_is_first(member, edit tx, new) }
+  person_id = entities.kept_id(member, edit tx, "person_id", new.person_id, :person)
+  organization_id =
+    entities.kept_id(member, edit tx, "organization_id", new.organization_id, new.kind.held_at)
+  if not new.separate { check_is_first(member, edit tx, person_id, organization_id) }
   Created(row.required(tx.execute_one<Term>("""
-    insert into {access.terms(member)} (kind, person_id, organization_id, title, is_separate)
-    values ({new.kind}, {new.person_id}, {new.organization_id}, {new.title}, {new.separate})
+    insert into {access.terms(member)} (
+      kind, person_id, organization_id, title, is_separate,
+      entered_person_id, entered_organization_id)
+    values (
+      {new.kind}, {person_id}, {organization_id}, {new.title}, {new.separate},
+      nullif({new.person_id}, {person_id}), nullif({new.organization_id}, {organization_id}))
     returning *
     """)))
 }
 
 data Filter is http.Query { person_id: Int? = none, organization_id: Int? = none }
 
-fn list_terms(member: Member, filter: Filter, paging: Paging) -> Page<Term> {
+fn list_terms(member: Member, edit tx: Tx, filter: Filter, paging: Paging) -> Page<Term> {
   var rows = kept_terms(member)
-  if filter.person_id is some(id) { rows = rows.where("person_id = {id}") }
-  if filter.organization_id is some(id) { rows = rows.where("organization_id = {id}") }
-  db.page<Term>(rows, "id", paging.page())
+  if filter.person_id is some(id) {
+    rows = rows.where("person_id = {duplicates.kept_id(member, edit tx, :entity, id)}")
+  }
+
+  if filter.organization_id is some(id) {
+    rows = rows.where("organization_id = {duplicates.kept_id(member, edit tx, :entity, id)}")
+  }
+
+  tx.page<Term>(rows, "id", paging.page())
 }
 
 // It has no start or end while its records contradict each other.
