@@ -20,12 +20,27 @@ pub type Kind = person | agency | company
 pub Kind is Json
 pub Kind is Row
 
-pub data Entity is Json, Row { id: Id<Entities>, kind: Kind, name: Text }
+pub data Entity is Json, Row {
+  id: Id<Entities>,
+  kind: Kind,
+  name: Text,
+  also_known_as: List<Text>?,  // Its duplicates' names, if it has any.
+}
+
+pub fn with_other_names(member: Member, rows: sql.Rows<Entities>) -> sql.Rows<Entity> {
+  """
+    select id, kind, name, (
+      select array_agg(other.name order by other.id) from {duplicates.of_kind(member, :entity)}
+      join {access.entities(member)} other on other.id = duplicate.id
+      where duplicate.kept_id = entity.id) as also_known_as
+    from {rows}
+    """
+}
 
 // The kept id for one that came from a request's `field`. Fails with 400 unless it's that of an
 // entity of this kind.
 pub fn kept_id(member: Member, edit tx: Tx, field: Str, id: Int, kind: Kind) -> Int {
-  if tx.find<Entity>(access.entities(member), id)?.kind != kind {
+  if tx.one<Kind>("select kind from {access.entities(member)} where id = {id}") != kind {
     fail error.with_field(error.bad_request("No {kind} has that id."), field)
   }
 
@@ -56,7 +71,8 @@ fn add_entity(member: Member, edit tx: Tx, new: NewEntity) -> Created<Entity> {
   added = tx.execute_one<Entity>("""
     insert into {access.entities(member)} (kind, name, name_key)
     values ({new.kind}, {new.name}, {name_key(new.name)})
-    on conflict (kind, name_key) do nothing returning *
+    on conflict (kind, name_key) do nothing
+    returning id, kind, name, null::text[] as also_known_as
     """)
   Created(added else fail error.conflict("That name is already entered.", code: "name_taken"))
 }
@@ -64,10 +80,17 @@ fn add_entity(member: Member, edit tx: Tx, new: NewEntity) -> Created<Entity> {
 data Filter is http.Query { kind: Kind? = none, name: Label? = none }
 
 fn list_entities(member: Member, filter: Filter, paging: Paging) -> Page<Entity> {
-  merged = duplicates.of_kind(member, :entity)
-  var rows = access.entities(member)
-    .where("not exists (select 1 from {merged} where duplicate.id = entity.id)")
+  (all, merged) = (access.entities(member).read_only(), duplicates.of_kind(member, :entity))
+  var rows = all.where("not exists (select 1 from {merged} where duplicate.id = entity.id)")
   if filter.kind is some(kind) { rows = rows.where("kind = {kind}") }
-  if filter.name is some(part) { rows = rows.where("strpos(name_key, {name_key(part)}) > 0") }
-  db.page<Entity>(rows, "id", paging.page())
+  if filter.name is some(part) {
+    key = name_key(part)
+    rows = rows.where("""
+      (strpos(name_key, {key}) > 0 or id in (
+        select duplicate.kept_id from {merged} join {all} other on other.id = duplicate.id
+        where strpos(other.name_key, {key}) > 0))
+      """)
+  }
+
+  db.page<Entity>(with_other_names(member, rows), "id", paging.page())
 }

@@ -74,7 +74,8 @@ data Finding {
 Finding is Json { omits_defaults = true }
 
 fn entity(member: Member, edit tx: Tx, id: Int) -> Entity {
-  row.required(tx.find<Entity>(access.entities(member), id))
+  rows = entities.with_other_names(member, access.entities(member).read_only())
+  row.required(tx.find<Entity>(rows, id))
 }
 
 // One person's terms at one organization.

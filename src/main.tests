@@ -1396,10 +1396,17 @@ test "merging a person who was entered twice finds her overlap, and an undo leav
     expect finding.json_at("record_ids") == "[1,2,3,4,5,6,7]"
     expect finding.int_at("directorships.1.person_id") == ada
     expect desk.reporter.get("/awards/{contract}/findings/{a_vale}").body == finding.body
-    expect desk.ids_listed("/entities?kind=person") == [ada]
+    both = `{"id":1,"kind":"person","name":"Ada Vale","also_known_as":["A. Vale"]}`
+    expect finding.json_at("person") == both
+    for filter in ["kind=person", "name=a.%20vale", "name=ada", "name=vale"] {
+      expect desk.reporter.get("/entities?{filter}").json_at("items") == "[{both}]"
+    }
+
+    expect desk.ids_listed("/entities?kind=agency&name=a.%20vale").is_empty()
     expect conflict(add_entity(desk.reporter, "person", "A. Vale")) == "name_taken"
 
     expect desk.undo(1).status() == 200 and desk.research() == before
+    expect not before.any(body => body.contains("also_known_as"))
   })
 }
 
@@ -1420,6 +1427,7 @@ test "a kept company takes its duplicates along into a third, and back out" {
     expect desk.merge("entity", renamed, brightwater).status() == 201
     finding = desk.reporter.get(path)
     expect finding.text_at("verdict") == "certain" and finding.json_at("merge_ids") == "[1,2]"
+    expect finding.json_at("company.also_known_as") == `["Brightwater Ltd","BW Dredging"]`
     for company in [limited, renamed, brightwater] {
       expect terms_in_the_way(desk.add_term("directorship", ada, company)) == [term]
     }
