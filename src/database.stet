@@ -384,5 +384,11 @@ pub Migrations is db.Schema {
           into_id)
         """,
     ),
+    db.step("add_same_terms", "alter table merger add same_terms jsonb"),
+    db_rules.on_update(
+      "merge_keeps_same_terms",
+      "merger",
+      "new.same_terms is not distinct from old.same_terms",
+    ),
   ]
 }

@@ -11,6 +11,7 @@ import server/scenarios {
 }
 import server/test_db
 import ./days { Span }
+import ./duplicates { Pair }
 import ./model { Model, Named }
 import ./narrowing { Says, Statement, Tenure }
 import ./samples { mark_groups, tenures_allowed_by }
@@ -1118,6 +1119,7 @@ data MergeBody is Json {
   duplicate_id: Int,
   into_id: Int,
   reason: Text = "Entered twice",
+  same_terms: List<Pair>? = none,
   separate: Bool? = none,
 }
 
@@ -1566,6 +1568,108 @@ test "the database refuses a term or an award that's left with a duplicate entit
         "insert into award (agency_id, company_id, title) values ({agency}, {company}, 'x')",
       )
     }
+  })
+}
+
+// ## Terms that meet
+
+fn Desk.merge_with(
+  self,
+  duplicate_id: Int,
+  into_id: Int,
+  pairs: [(Int, Int)],
+  separate: Bool? = none,
+  kind: Str = "entity",
+) -> Reply {
+  same_terms = pairs.map(pair => Pair { duplicate_id: pair.0, into_id: pair.1 })
+  body = MergeBody { kind, duplicate_id, into_id, same_terms, separate }
+  @editor.post("/merges", json.encode(body))
+}
+
+test "terms that are merged along with their people are undone with them" {
+  with_server(() => {
+    desk = open_split_career()
+    late_end = desk.date_term(directorship, "2015", "2022")
+    early_end = desk.date_term(vales_directorship, "2015", "2017")
+    expect desk.verdicts() == ["certain"]
+
+    merge = desk.merge_with(a_vale, ada, [(vales_directorship, directorship)])
+    expect merge.status() == 201
+    expect merge.json_at("same_terms") == `[{"duplicate_id":3,"into_id":2}]`
+    finding = desk.finding()
+    expect finding.text_at("verdict") == "blocked"
+    expect finding.json_at("conflicting_record_ids") == "[{late_end},{early_end}]"
+    expect finding.int_at("directorships.size") == 1 and finding.json_at("merge_ids") == "[1]"
+    expect desk.reporter.get("/terms/{vales_directorship}").int_at("id") == directorship
+    for id in [directorship, vales_directorship] {
+      page = json.parse(desk.reporter.get("/records?term_id={id}").body)
+      expect page.at("items").items().map(item => item.at("term_id").int()) == [2, 2, 3, 3]
+    }
+
+    expect review(desk.editor, early_end, "retract").status() == 200
+    expect desk.verdicts() == ["certain"]
+    expect breaks(
+      "merge_keeps_same_terms",
+      "update merger set {undone_by_editor}, same_terms = null",
+    )
+    expect desk.undo(1).json_at("same_terms") == merge.json_at("same_terms")
+    expect desk.ids_listed("/terms?person_id={a_vale}") == [vales_directorship]
+    expect desk.ids_listed("/records?status=retracted") == [early_end]
+  })
+}
+
+test "same_terms are merged in order, and may only name terms that meet" {
+  with_server(() => {
+    desk = open_split_career()
+    (first, second, third) = (directorship, vales_directorship, desk.add_directorship(a_vale))
+    office = desk.add_term("appointment", a_vale, harbor_authority).int_at("id")
+    company = add_entity(desk.reporter, "company", "Lund Gravel").int_at("id")
+    elsewhere = (desk.add_directorship(ada, company), desk.add_directorship(ada, company))
+    before = desk.research()
+
+    for pair in [elsewhere, (office, first), (first, first), (99, first), (first, 99)] {
+      refusal = desk.merge_with(a_vale, ada, [(second, first), pair], separate: true)
+      expect refusal.status() == 400 and refusal.text_at("field") == "same_terms"
+    }
+
+    expect desk.merge_with(third, second, [], kind: "term").status() == 400
+    expect desk.merge_with(a_vale, ada, List.filled(101, (second, first))).status() == 400
+    for pair in [(second, first), (first, second), (third, second)] {
+      expect conflict(desk.merge_with(a_vale, ada, [(second, first), pair])) == "already_merged"
+    }
+
+    expect terms_in_the_way(desk.merge_with(a_vale, ada, [(third, second)]))
+      == [appointment, first, second, office]
+    expect terms_in_the_way(desk.merge_with(a_vale, ada, [(third, second), (second, first)]))
+      == [appointment, office]
+    expect desk.research() == before and desk.ids_listed("/merges?").is_empty()
+
+    all = [(third, second), (second, first), (appointment, office)]
+    expect desk.merge_with(a_vale, ada, all).status() == 201
+    expect desk.ids_listed("/terms?") == [first, office, elsewhere.0, elsewhere.1]
+    expect desk.undo(1).status() == 200 and desk.research() == before
+  })
+}
+
+test "a merge can't be undone while another's same_terms need it" {
+  with_server(() => {
+    desk = open_desk()
+    person = add_entity(desk.reporter, "person", "A. Vale").int_at("id")
+    company = add_entity(desk.reporter, "company", "BW Dredging").int_at("id")
+    term = desk.add_directorship(person, company)
+    expect desk.merge_with(person, ada, []).json_at("same_terms") == "[]"
+    expect desk.merge_with(company, dredging_company, [(term, directorship)]).int_at("id") == 2
+
+    refusal = desk.undo(1)
+    expect conflict(refusal) == "merge_in_use" and refusal.contains("Merge 2 ")
+  })
+}
+
+test "a refused merge names the first ten terms, even if they have no records" {
+  with_server(() => {
+    desk = open_split_career()
+    for _ in 0..9 { _ = desk.add_directorship(a_vale) }
+    expect terms_in_the_way(desk.merge("entity", ada, a_vale)) == List.filled_by(10, at => at + 2)
   })
 }
 

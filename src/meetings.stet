@@ -6,8 +6,9 @@ import ./access { Member }
 import ./duplicates { Pair }
 import ./reviews { max_accepted }
 
-// The terms that meet in one place, apart from duplicates, and how many records count there.
-pub data Meeting is Row { kept_ids: List<Int>, accepted_count: Int }
+// The terms that meet in one place, those of them that aren't duplicates, and how many records
+// count there.
+pub data Meeting is Row { term_ids: List<Int>, kept_ids: List<Int>, accepted_count: Int }
 
 // Where terms would meet if these two kept entities were merged.
 pub fn find(member: Member, edit tx: Tx, entities: Pair) -> List<Meeting> {
@@ -15,6 +16,7 @@ pub fn find(member: Member, edit tx: Tx, entities: Pair) -> List<Meeting> {
   accepted = access.accepted_records(member)
   tx.all<Meeting>("""
     select
+      array_agg(term.id) as term_ids,
       coalesce(array_agg(term.id) filter (where duplicate.id is null), '\{}') as kept_ids,
       sum((select count(*) from {accepted} where record.term_id = term.id))::int8 as accepted_count
     from {access.terms(member)}
@@ -25,12 +27,36 @@ pub fn find(member: Member, edit tx: Tx, entities: Pair) -> List<Meeting> {
     """)
 }
 
-pub type Refusal = several_remain(List<Int>) | too_many_records
+fn Meeting.has_both(self, pair: Pair) -> Bool {
+  pair.duplicate_id != pair.into_id
+    and @term_ids.has(pair.duplicate_id)
+    and @term_ids.has(pair.into_id)
+}
 
-pub fn refusal(meetings: [Meeting], separate: Bool) -> Refusal? {
-  crowded = meetings.filter(meeting => meeting.kept_ids.size > 1)
+fn Meeting.remaining_after(self, pairs: [Pair]) -> List<Int> {
+  @kept_ids.filter(id => pairs.all(pair => pair.duplicate_id != id))
+}
+
+pub type Refusal = other_terms | already_merged(Int) | several_remain(List<Int>) | too_many_records
+
+fn pair_refusal(meetings: [Meeting], earlier: [Pair], pair: Pair) -> Refusal? {
+  meeting = meetings.first_where(each => each.has_both(pair)) else return :other_terms
+  remaining = meeting.remaining_after(earlier)
+  if not remaining.has(pair.duplicate_id) { return :already_merged(pair.duplicate_id) }
+  if not remaining.has(pair.into_id) { return :already_merged(pair.into_id) }
+  none
+}
+
+pub fn refusal(meetings: [Meeting], same_terms: [Pair], separate: Bool) -> Refusal? {
+  for at, pair in same_terms {
+    if pair_refusal(meetings, same_terms[..at], pair) is some(reason) { return reason }
+  }
+
+  crowded = meetings.filter(meeting => meeting.remaining_after(same_terms).size > 1)
   if not separate and not crowded.is_empty() {
-    return :several_remain(crowded.flat_map(meeting => meeting.kept_ids).sorted())
+    return :several_remain(
+      crowded.flat_map(meeting => meeting.remaining_after(same_terms)).sorted()
+    )
   }
 
   if meetings.any(meeting => meeting.accepted_count > max_accepted) { return :too_many_records }

@@ -30,6 +30,7 @@ data Merge is Json, Row {
   duplicate_id: Int,
   into_id: Int,
   reason: Text,
+  same_terms: json.AsText<List<Pair>>?,
   status: Status,
   merged_by: Int,
   merged_at: Moment,
@@ -57,11 +58,14 @@ fn likenesses(member: Member, kind: Kind) -> sql.Rows<Likeness> {
 
 // ## Merging
 
+type SameTerms = List<Pair> where it.size <= 100, "must have at most 100 pairs"
+
 data NewMerge is Json {
   kind: Kind,
   duplicate_id: Int,
   into_id: Int,
   reason: Passage,
+  same_terms: SameTerms?,
   separate: Bool = false,
 }
 
@@ -91,8 +95,13 @@ fn already_merged(kind: Kind, id: Int) -> error.Error {
 
 fn explain(refusal: Refusal) -> error.Error {
   match refusal {
+    :other_terms => error.with_field(
+      error.bad_request("Each pair must be two terms that this merge brings together."),
+      "same_terms",
+    )
+    :already_merged(id) => already_merged(:term, id)
     :several_remain(ids) => error.conflict(
-      "That would bring together terms that include {terms.listed(ids)}. If they're different terms, send \"separate\": true.",
+      "That would bring together terms that include {terms.listed(ids)}. Put any copies in same_terms. If the rest are different terms, send \"separate\": true.",
       code: "term_exists",
     )
     :too_many_records => error.conflict(
@@ -103,19 +112,31 @@ fn explain(refusal: Refusal) -> error.Error {
 }
 
 fn add_merge(editor: Editor, edit tx: Tx, new: NewMerge) -> Created<Merge> {
+  if new.same_terms is not none and new.kind is not :entity {
+    fail error.with_field(error.bad_request("Only a merge of entities takes that."), "same_terms")
+  }
+
+  same_terms = new.same_terms else []
   pair = Pair { duplicate_id: new.duplicate_id, into_id: new.into_id }
   check_pair(editor.member, edit tx, new.kind, pair)
   if new.kind is :entity {
     met = meetings.find(editor.member, edit tx, pair)
-    if meetings.refusal(met, new.separate) is some(refusal) { fail explain(refusal) }
+    if meetings.refusal(met, same_terms, new.separate) is some(refusal) { fail explain(refusal) }
   }
 
   merge = row.required(tx.execute_one<Merge>("""
-    insert into {access.edited_merges(editor)} (kind, duplicate_id, into_id, reason, merged_by)
-    values ({new.kind}, {new.duplicate_id}, {new.into_id}, {new.reason}, {editor.member.account_id})
+    insert into {access.edited_merges(editor)} (
+      kind, duplicate_id, into_id, reason, same_terms, merged_by)
+    values (
+      {new.kind}, {new.duplicate_id}, {new.into_id}, {new.reason}, {json.as_text(new.same_terms)},
+      {editor.member.account_id})
     returning *
     """))
   duplicates.join(editor, edit tx, merge.id.value, new.kind, pair)
+  for term_pair in same_terms {
+    duplicates.join(editor, edit tx, merge.id.value, :term, term_pair)
+  }
+
   Created(merge)
 }
 
