@@ -1673,6 +1673,28 @@ test "a refused merge names the first ten terms, even if they have no records" {
   })
 }
 
+// ## The limit, and merges that race
+
+test "the limit on accepted records counts across merged awards" {
+  with_server(() => {
+    desk = open_desk()
+    second = desk.add_award(harbor_authority, dredging_company).int_at("id")
+    third = desk.add_award(harbor_authority, dredging_company).int_at("id")
+    spare = desk.establish(contract, "awarded_in", "2019")
+    for id in [second, third] { accept_mentions(100, award_id: id) }
+    expect desk.merge("award", second, contract).status() == 201
+    expect conflict(desk.merge("award", third, contract)) == "too_many_records"
+    expect conflict(desk.merge("award", contract, third)) == "too_many_records"
+
+    expect review(desk.editor, spare, "retract").status() == 200
+    expect desk.merge("award", contract, third).status() == 201
+    for id in [contract, second, third] {
+      more = desk.enter(id, "awarded_in", "2019")
+      expect conflict(review(desk.editor, more, "accept")) == "too_many_records"
+    }
+  })
+}
+
 // ## The server against a model
 
 // A desk that does drawn work, and a model that's told of it.

@@ -105,7 +105,7 @@ fn explain(refusal: Refusal) -> error.Error {
       code: "term_exists",
     )
     :too_many_records => error.conflict(
-      "A person's terms at one organization would have over {max_accepted} accepted records. Retract some first.",
+      "That would bring over {max_accepted} accepted records together. Retract some first.",
       code: "too_many_records",
     )
   }
@@ -119,9 +119,17 @@ fn add_merge(editor: Editor, edit tx: Tx, new: NewMerge) -> Created<Merge> {
   same_terms = new.same_terms else []
   pair = Pair { duplicate_id: new.duplicate_id, into_id: new.into_id }
   check_pair(editor.member, edit tx, new.kind, pair)
-  if new.kind is :entity {
-    met = meetings.find(editor.member, edit tx, pair)
-    if meetings.refusal(met, same_terms, new.separate) is some(refusal) { fail explain(refusal) }
+  match new.kind {
+    :entity => {
+      met = meetings.find(editor.member, edit tx, pair)
+      if meetings.refusal(met, same_terms, new.separate) is some(refusal) { fail explain(refusal) }
+    }
+    :award => {
+      count = reviews.count_about_award(editor.member, edit tx, pair.duplicate_id)
+        + reviews.count_about_award(editor.member, edit tx, pair.into_id)
+      if count > max_accepted { fail explain(:too_many_records) }
+    }
+    :term => {}  // Their records already count toward one limit.
   }
 
   merge = row.required(tx.execute_one<Merge>("""

@@ -35,14 +35,18 @@ fn review(
 // This bounds the work and the size of a finding.
 pub const max_accepted = 200
 
+pub fn count_about_award(member: Member, edit tx: Tx, id: Int) -> Int {
+  same = duplicates.same_ids(member, edit tx, :award, id)
+  row.required(tx.one<Int>("""
+    select count(*) from {access.accepted_records(member)} where award_id = any({same})
+    """))
+}
+
 // Counts those about the record's award, or else about its person's terms at that organization.
 fn count_accepted_beside(member: Member, edit tx: Tx, record: Record) -> Int {
-  accepted = access.accepted_records(member)
-  if record.award_id is some(id) {
-    same = duplicates.same_ids(member, edit tx, :award, id)
-    return row.required(tx.one<Int>("select count(*) from {accepted} where award_id = any({same})"))
-  }
+  if record.award_id is some(id) { return count_about_award(member, edit tx, id) }
 
+  accepted = access.accepted_records(member)
   terms = access.terms(member)
   row.required(tx.one<Int>("""
     select count(*) from {terms} own
