@@ -1695,6 +1695,84 @@ test "the limit on accepted records counts across merged awards" {
   })
 }
 
+test "when sixteen requests merge two people at once, half each way, one merge stands" {
+  with_server(() => {
+    desk = open_desk()
+    ids = [ada, add_entity(desk.reporter, "person", "A. Vale").int_at("id")]
+    desks = List.filled_by(16, at => Desk {
+      ..desk,
+      editor: desk.editor.with_header("idempotency-key", "key {at}"),
+    })
+
+    replies = tasks.map_index(16, at => desks[at].merge("entity", ids[at % 2], ids[1 - at % 2]))
+    winner = replies.find_where(reply => reply.status() == 201) else panic("none was made")
+    for at, reply in replies {
+      if at != winner { expect conflict(reply) == "already_merged" }
+    }
+
+    repeat = desks[winner].merge("entity", ids[winner % 2], ids[1 - winner % 2])
+    expect repeat.status() == 201 and repeat.body == replies[winner].body
+    expect desk.ids_listed("/merges?") == [repeat.int_at("id")]
+
+    statuses = tasks.map_index(4, _ => desk.undo(repeat.int_at("id")).status())
+    expect statuses.sorted() == [200, 409, 409, 409]
+  })
+}
+
+test "a merge and a new term that come at once can't give a person a second term" {
+  first = each(0, 1)
+  with_server(() => {
+    desk = open_desk()
+    twin = add_entity(desk.reporter, "person", "A. Vale").int_at("id")
+    statuses = tasks.map_index(2, at => if at == first {
+      desk.merge("entity", twin, ada).status()
+    } else {
+      desk.add_term("directorship", twin, dredging_company).status()
+    })
+
+    expect statuses.sorted() == [201, 409]
+  })
+}
+
+test "a merge and an acceptance that come at once can't pass the limit" {
+  first = each(0, 1)
+  with_server(() => {
+    desk = open_split_career()
+    for id in [directorship, vales_directorship] { accept_mentions(100, term_id: id) }
+    last = desk.enter(vales_directorship, "serving_in", "2019")
+    replies = tasks.map_index(2, at => if at == first {
+      desk.merge("entity", a_vale, ada, separate: true)
+    } else {
+      review(desk.editor, last, "accept")
+    })
+
+    expect replies.filter(reply => reply.status() > 201).map(conflict) == ["too_many_records"]
+  })
+}
+
+test "an undo can't race with a merge that needs it, or leave behind what's being entered" {
+  first = each(0..3)
+  with_server(() => {
+    desk = open_desk()
+    harbour = add_entity(desk.reporter, "agency", "Harbour Authority").int_at("id")
+    second = desk.add_award(harbour, dredging_company).int_at("id")
+    merge = desk.merge("entity", harbour, harbor_authority).int_at("id")
+    replies = tasks.map_index(3, at => match (at + first) % 3 {
+      0 => desk.undo(merge)
+      1 => desk.merge("award", second, contract)
+      else => desk.add_award(harbour, dredging_company)
+    })
+
+    statuses = replies.map(reply => reply.status()).sorted()
+    listed = desk.ids_listed("/awards?agency_id={harbour}")
+    if statuses.has(200) {
+      expect statuses == [200, 201, 400] and listed.size == 2 and listed[0] == second
+    } else {
+      expect statuses == [201, 201, 409] and listed.size == 2 and listed[0] == contract
+    }
+  })
+}
+
 // ## The server against a model
 
 // A desk that does drawn work, and a model that's told of it.
