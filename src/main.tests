@@ -12,7 +12,7 @@ import server/scenarios {
 import server/test_db
 import ./days { Span }
 import ./duplicates { Pair }
-import ./model { Model, Named }
+import ./model { Link, Model, Named }
 import ./narrowing { Says, Statement, Tenure }
 import ./samples { mark_groups, tenures_allowed_by }
 
@@ -1783,7 +1783,7 @@ data Trial {
   agencies: List<Int>,
   companies: List<Int>,
   truths: Map<(Int, Bool), Tenure> = Map(),  // By a subject's id, and whether it's an award.
-  model: Model = Model {},
+  model: Model,
 }
 
 fn add_entities(desk: Desk, kind: Str, count: Size) -> List<Int> {
@@ -1798,6 +1798,7 @@ fn Trial.new(seed: u64) -> Trial {
     people: add_entities(desk, "person", 3),
     agencies: add_entities(desk, "agency", 2),
     companies: add_entities(desk, "company", 2),
+    model: Model { entities: all_pages<model.Entity>(desk.reporter, "/entities?", 10) },
   }
 }
 
@@ -1810,7 +1811,11 @@ fn Trial.add_term(edit self) {
   title = draw(edit @rng, ["Member", "Chair"])
   separate = draw(edit @rng, [none, some(false), some(true)])
   var reply = @desk.add_term(kind, person_id, organization_id, title, separate)
-  in_the_way = @model.terms_in_the_way(person_id, organization_id, separate)
+  in_the_way = @model.as_kept().terms_in_the_way(
+    @model.kept("entity", person_id),
+    @model.kept("entity", organization_id),
+    separate,
+  )
   if not in_the_way.is_empty() {
     expect terms_in_the_way(reply) == in_the_way
     reply = @desk.add_term(kind, person_id, organization_id, title, separate: true)
@@ -1818,14 +1823,17 @@ fn Trial.add_term(edit self) {
 
   id = reply.int_at("id")
   @model.terms.push(model.Term { id, person_id, organization_id })
+  expect @model.as_kept().terms.last() == json.decode<model.Term>(reply.body)
   @enter_record(id, :started_in)
   if @rng.chance(0.8) { @enter_record(id, :ended_in) }
 }
 
 fn Trial.add_award(edit self) {
   (agency_id, company_id) = (draw(edit @rng, @agencies), draw(edit @rng, @companies))
-  id = @desk.add_award(agency_id, company_id).int_at("id")
+  reply = @desk.add_award(agency_id, company_id)
+  id = reply.int_at("id")
   @model.awards.push(model.Award { id, agency_id, company_id })
+  expect @model.as_kept().awards.last() == json.decode<model.Award>(reply.body)
   @enter_record(id, :awarded_in)
 }
 
@@ -1881,14 +1889,17 @@ fn Trial.step(edit self) {
 data Cited is Json { records: List<Named> }
 
 // Compares all the findings, and then one finding, term and award as their own routes show them.
+// It asks by the ids that were entered, which may be duplicates'.
 fn Trial.compare(edit self) -> List<model.Finding> {
-  rae = @desk.reporter
+  (rae, kept) = (@desk.reporter, @model.as_kept())
   findings = all_pages<model.Finding>(rae, "/findings?", @rng.between(1, 9))
-  expect findings == @model.findings()
+  expect findings == kept.findings()
 
   (award, person) = (draw(edit @rng, @model.awards), draw(edit @rng, @people))
+  (award_id, person_id) = (@model.kept("award", award.id), @model.kept("entity", person))
   reply = rae.get("/awards/{award.id}/findings/{person}")
-  if @model.finding(award, person) is some(finding) {
+  if findings.first_where(one => one.award.id == award_id and one.person.id == person_id)
+      is some(finding) {
     expect json.decode<model.Finding>(reply.body) == finding
     expect json.decode<Cited>(reply.body).records.map(record => record.id) == finding.record_ids
   } else {
@@ -1896,28 +1907,48 @@ fn Trial.compare(edit self) -> List<model.Finding> {
   }
 
   term = draw(edit @rng, @model.terms)
-  expect json.decode<model.Dated>(rae.get("/terms/{term.id}").body) == @model.dated_term(term.id)
-  expect json.decode<model.Dated>(rae.get("/awards/{award.id}").body)
-    == @model.dated_award(award.id)
+  expect json.decode<model.Dated>(rae.get("/terms/{term.id}").body)
+    == kept.dated_term(@model.kept("term", term.id))
+  expect json.decode<model.Dated>(rae.get("/awards/{award.id}").body) == kept.dated_award(award_id)
   findings
+}
+
+// The list has to have just those of `all` whose field has the kept id.
+fn Trial.compare_filter<T: Json + Owned + Copy + Equal>(
+  self,
+  query: Str,
+  kind: Str,
+  id: Int,
+  all: [T],
+  field: fn(T) -> Int,
+) {
+  expect all_pages<T>(@desk.reporter, "{query}={id}", 10)
+    == all.filter(item => field(item) == @model.kept(kind, id))
 }
 
 fn Trial.compare_lists(edit self) {
   (term, award) = (draw(edit @rng, @model.terms), draw(edit @rng, @model.awards))
-  expect @desk.ids_listed("/terms?person_id={term.person_id}")
-    == @model.terms.filter(each => each.person_id == term.person_id).map(each => each.id)
-  expect @desk.ids_listed("/terms?organization_id={term.organization_id}")
-    == @model.terms
-      .filter(each => each.organization_id == term.organization_id)
-      .map(each => each.id)
-  expect @desk.ids_listed("/awards?agency_id={award.agency_id}")
-    == @model.awards.filter(each => each.agency_id == award.agency_id).map(each => each.id)
-  expect @desk.ids_listed("/awards?company_id={award.company_id}")
-    == @model.awards.filter(each => each.company_id == award.company_id).map(each => each.id)
+  kept = @model.as_kept()
+  (held, given, found) = (kept.terms, kept.awards, kept.findings())
+  expect all_pages<model.Entity>(@desk.reporter, "/entities?", 10) == kept.entities
+  @compare_filter("/terms?person_id", "entity", term.person_id, held, one => one.person_id)
+  @compare_filter(
+    "/terms?organization_id",
+    "entity",
+    term.organization_id,
+    held,
+    one => one.organization_id,
+  )
+  @compare_filter("/awards?agency_id", "entity", award.agency_id, given, one => one.agency_id)
+  @compare_filter("/awards?company_id", "entity", award.company_id, given, one => one.company_id)
+  @compare_filter("/findings?person_id", "entity", term.person_id, found, one => one.person.id)
+  @compare_filter("/findings?agency_id", "entity", award.agency_id, found, one => one.agency.id)
+  @compare_filter("/findings?company_id", "entity", award.company_id, found, one => one.company.id)
+  @compare_filter("/findings?award_id", "award", award.id, found, one => one.award.id)
   expect @desk.ids_listed("/records?status=accepted&term_id={term.id}")
-    == @model.dated_term(term.id).record_ids
+    == kept.dated_term(@model.kept("term", term.id)).record_ids
   expect @desk.ids_listed("/records?status=accepted&award_id={award.id}")
-    == @model.dated_award(award.id).record_ids
+    == kept.dated_award(@model.kept("award", award.id)).record_ids
   for status in ["pending", "accepted", "rejected", "retracted"] {
     expect @desk.ids_listed("/records?status={status}")
       == @model.records.filter(each => each.status == status).map(each => each.statement.record_id)
@@ -1952,6 +1983,98 @@ test "the drawn work reaches every verdict, every kind of date and a seat with s
     expect Set.of(seen.flat_map(finding => finding.to_confirm.map(date => date.event))).size == 3
     expect seen.any(finding => finding.appointments.size > 1)
     expect seen.any(finding => finding.directorships.size > 1)
+  })
+}
+
+// Usually two that differ and are alike, if there are any.
+fn Trial.draw_pair(edit self, kind: Str, ids: [Int]) -> (Int, Int) {
+  all = ids.flat_map(one => ids.map(other => (one, other)))
+  likely = all.filter(pair => pair.0 != pair.1 and @model.are_alike(kind, pair.0, pair.1))
+  is_careless = likely.is_empty() or @rng.chance(0.1)
+  draw(edit @rng, if is_careless { all } else { likely })
+}
+
+// This and `undo` return a word for what happened.
+fn Trial.merge(edit self) -> Text {
+  kind = draw(edit @rng, ["entity", "entity", "entity", "term", "award"])
+  (duplicate_id, into_id) = @draw_pair(kind, match kind {
+    "entity" => @model.entities.map(entity => entity.id)
+    "term" => @model.terms.map(term => term.id)
+    else => @model.awards.map(award => award.id)
+  })
+
+  met = if kind == "entity" { @model.terms_that_meet(duplicate_id, into_id) } else { [] }
+  var pairs = List<(Int, Int)>()
+  while not met.is_empty() and @rng.chance(0.55) { pairs.push(@draw_pair("term", met)) }
+  separate = @rng.chance(0.7)
+  reply = if pairs.is_empty() {
+    @desk.merge(kind, duplicate_id, into_id, separate)
+  } else {
+    @desk.merge_with(duplicate_id, into_id, pairs, separate)
+  }
+
+  merge_id = if reply.status() == 201 { reply.int_at("id") } else { 0 }
+  links = [Link { merge_id, kind, duplicate_id, into_id }]
+    + pairs.map(pair => Link { merge_id, kind: "term", duplicate_id: pair.0, into_id: pair.1 })
+  refusal = @model.merge(links, separate) else {
+    expect reply.status() == 201
+    return if pairs.is_empty() { kind } else { "same_terms" }
+  }
+
+  match refusal {
+    :bad_request => {
+      expect reply.status() == 400
+      return "bad_request"
+    }
+    :already_merged => expect conflict(reply) == "already_merged"
+    :term_exists(ids) => expect terms_in_the_way(reply) == ids
+  }
+
+  conflict(reply)
+}
+
+fn Trial.undo(edit self) -> Text {
+  id = draw(edit @rng, @model.links).merge_id
+  reply = @desk.undo(id)
+  in_the_way = @model.undo(id)
+  if in_the_way.is_empty() {
+    expect reply.status() == 200
+    return "undone"
+  }
+
+  expect conflict(reply) == "merge_in_use"
+  expect in_the_way.any(other => reply.contains("Merge {other} "))
+  "merge_in_use"
+}
+
+// Returns what happened to its merges and undos.
+fn run_merging_trial(seed: u64, rounds: Int) -> Set<Text> {
+  var trial = Trial(seed), seen = Set<Text>()
+  for _ in 0..10 { trial.add_term() }
+  for _ in 0..3 { trial.add_award() }
+  for _ in 0..rounds {
+    for _ in 0..3 { seen.add(trial.merge()) }
+    if trial.rng.chance(0.7) { trial.add_term() } else { trial.add_award() }
+    trial.step()
+    _ = trial.compare()
+    while not trial.model.links.is_empty() and trial.rng.chance(0.6) { seen.add(trial.undo()) }
+    _ = trial.compare()
+  }
+
+  trial.compare_lists()
+  seen
+}
+
+test "findings agree with a model after drawn merges and undos" (seed: u64) {
+  set_time_limit(5m)
+  with_server(() => _ = run_merging_trial(seed, rounds: 5))
+}
+
+test "the drawn merges reach every kind of merge, and every refusal that the model knows" {
+  set_time_limit(120s)
+  with_server(() => {
+    expect run_merging_trial(1, rounds: 15).keys().sorted().join(" ")
+      == "already_merged award bad_request entity merge_in_use same_terms term term_exists undone"
   })
 }
 

@@ -5,10 +5,22 @@ import json { Json }
 import ./narrowing { Statement, Tenure }
 import ./samples { last_day, tenures_allowed_by }
 
-pub data Term { id: Int, person_id: Int, organization_id: Int }
-pub data Award { id: Int, agency_id: Int, company_id: Int }
+pub data Entity is Json { id: Int, kind: Text, name: Text, also_known_as: List<Text> = [] }
+pub data Term is Json { id: Int, person_id: Int, organization_id: Int }
+pub data Award is Json { id: Int, agency_id: Int, company_id: Int }
 pub data Record { subject_id: Int, statement: Statement, status: Text }
-pub data Model { terms: List<Term> = [], awards: List<Award> = [], records: List<Record> = [] }
+
+// A standing merge has one of these, and another for each pair of its `same_terms`.
+pub data Link { merge_id: Int, kind: Text, duplicate_id: Int, into_id: Int }
+
+// Everything has the ids that it was entered with.
+pub data Model {
+  entities: List<Entity> = [],
+  terms: List<Term> = [],
+  awards: List<Award> = [],
+  records: List<Record> = [],
+  links: List<Link> = [],
+}
 
 // ## Replies, as a client reads them
 
@@ -44,11 +56,124 @@ pub data Finding is Json {
   award: Dated,
   appointments: List<Dated>,
   directorships: List<Dated>,
+  merge_ids: List<Int> = [],
 }
 
 // No source names the small world's first or last day, so a bound that reaches one is unknown.
 fn date_of(day: Int) -> Text? {
   if 0 < day < last_day { "2019-03-0{day}" } else { none }
+}
+
+// ## Merges
+
+pub fn Model.kept(self, kind: Str, id: Int) -> Int {
+  link = @links.first_where(each => each.kind == kind and each.duplicate_id == id) else return id
+  @kept(kind, link.into_id)
+}
+
+// The desk as it would be had everything been entered under the kept ids. The sections below this
+// one are about such a desk.
+pub fn Model.as_kept(self) -> Model {
+  Model {
+    entities: @entities.filter(one => @kept("entity", one.id) == one.id).map(one => Entity {
+      ..one,
+      also_known_as: @entities
+        .filter(other => other.id != one.id and @kept("entity", other.id) == one.id)
+        .map(other => other.name),
+    }),
+    terms: @terms.filter(term => @kept("term", term.id) == term.id).map(term => Term {
+      id: term.id,
+      person_id: @kept("entity", term.person_id),
+      organization_id: @kept("entity", term.organization_id),
+    }),
+    awards: @awards.filter(award => @kept("award", award.id) == award.id).map(award => Award {
+      id: award.id,
+      agency_id: @kept("entity", award.agency_id),
+      company_id: @kept("entity", award.company_id),
+    }),
+    records: @records.map(record => {
+      kind = if record.statement.says.is_about_award { "award" } else { "term" }
+      Record { ..record, subject_id: @kept(kind, record.subject_id) }
+    }),
+    links: @links,
+  }
+}
+
+// The two kept entities that a term or an award is between.
+fn Model.parties(self, kind: Str, id: Int) -> (Int, Int)? {
+  (one, other) = if kind == "term" {
+    try @terms
+      .first_where(term => term.id == id)
+      .map(term => (term.person_id, term.organization_id))
+  } else {
+    try @awards
+      .first_where(award => award.id == id)
+      .map(award => (award.agency_id, award.company_id))
+  }
+
+  (@kept("entity", one), @kept("entity", other))
+}
+
+pub fn Model.are_alike(self, kind: Str, one: Int, other: Int) -> Bool {
+  if kind != "entity" { return @parties(kind, one) == @parties(kind, other) }
+  @entities.first_where(entity => entity.id == one)?.kind
+    == @entities.first_where(entity => entity.id == other)?.kind
+}
+
+// The terms that merging two entities would bring together with one from the other side.
+pub fn Model.terms_that_meet(self, duplicate_id: Int, into_id: Int) -> List<Int> {
+  if @refusal("entity", duplicate_id, into_id) is not none { return [] }
+  after = Model {
+    ..self,
+    links: @links + [Link { merge_id: 0, kind: "entity", duplicate_id, into_id }],
+  }
+
+  ids = @terms.map(term => term.id)
+  ids.filter(
+    id => ids.any(other => after.are_alike("term", id, other) and not @are_alike("term", id, other))
+  )
+}
+
+// No trial has enough records to reach the limit.
+pub type Refusal = bad_request | already_merged | term_exists(List<Int>)
+
+fn Model.refusal(self, kind: Str, duplicate_id: Int, into_id: Int) -> Refusal? {
+  if duplicate_id == into_id or not @are_alike(kind, duplicate_id, into_id) { return :bad_request }
+  if [duplicate_id, into_id].any(id => @kept(kind, id) != id) { return :already_merged }
+  none
+}
+
+// The first link is the merge's own, and the rest are its `same_terms`.
+pub fn Model.merge(edit self, links: [Link], separate: Bool) -> Refusal? {
+  own = links[0]
+  met = if own.kind == "entity" { @terms_that_meet(own.duplicate_id, own.into_id) } else { [] }
+  var after = copy self
+  for at, link in links {
+    if at > 0 and not (met.has(link.duplicate_id) and met.has(link.into_id)) { return :bad_request }
+    if after.refusal(link.kind, link.duplicate_id, link.into_id) is some(refusal) { return refusal }
+    after.links.push(link)
+  }
+
+  left = met.filter(id => after.kept("term", id) == id)
+  together = left.filter(id => left.count(other => after.are_alike("term", id, other)) > 1)
+  if not separate and not together.is_empty() { return :term_exists(copy together.first_items(10)) }
+  @links = after.links
+  none
+}
+
+// Returns the merges that are in the way. There are none if it's undone.
+pub fn Model.undo(edit self, merge_id: Int) -> List<Int> {
+  after = Model { ..self, links: @links.filter(link => link.merge_id != merge_id) }
+  broken =
+    after.links.filter(link => not after.are_alike(link.kind, link.duplicate_id, link.into_id))
+  if broken.is_empty() { @links = after.links }
+  broken.map(link => link.merge_id)
+}
+
+fn Model.merges_into(self, kind: Str, ids: [Int]) -> List<Int> {
+  @links
+    .filter(link => link.kind == kind and ids.has(@kept(kind, link.into_id)))
+    .map(link => link.merge_id)
 }
 
 // ## Entering a term
@@ -200,13 +325,16 @@ fn Model.seat(self, person_id: Int, organization_id: Int) -> List<Subject> {
     .filter(term => not term.statements.is_empty())
 }
 
-pub fn Model.finding(self, award: Award, person_id: Int) -> Finding? {
+fn Model.finding(self, award: Award, person_id: Int) -> Finding? {
   contract = @subject(award.id, true)
   (office, board) = (@seat(person_id, award.agency_id), @seat(person_id, award.company_id))
   if contract.statements.is_empty() or office.is_empty() or board.is_empty() { return none }
 
   (verdict, to_confirm) = weigh(contract, office, board)
   dated = ([contract] + office + board).map(subject => subject.dated())
+  merge_ids = @merges_into("entity", [person_id, award.agency_id, award.company_id])
+    + @merges_into("award", [award.id])
+    + @merges_into("term", (office + board).map(term => term.id))
   Finding {
     verdict,
     to_confirm,
@@ -218,6 +346,7 @@ pub fn Model.finding(self, award: Award, person_id: Int) -> Finding? {
     award: dated[0],
     appointments: dated[1..][..office.size],
     directorships: dated[1..][office.size..],
+    merge_ids: Set.of(merge_ids).keys().sorted(),
   }
 }
 
