@@ -1751,14 +1751,17 @@ test "a merge and an acceptance that come at once can't pass the limit" {
 }
 
 test "an undo can't race with a merge that needs it, or leave behind what's being entered" {
-  first = each(0..3)
+  (first, is_undo_late) = (each(0..3), each(false, true))
   with_server(() => {
     desk = open_desk()
     harbour = add_entity(desk.reporter, "agency", "Harbour Authority").int_at("id")
     second = desk.add_award(harbour, dredging_company).int_at("id")
     merge = desk.merge("entity", harbour, harbor_authority).int_at("id")
     replies = tasks.map_index(3, at => match (at + first) % 3 {
-      0 => desk.undo(merge)
+      0 => {
+        if is_undo_late { wait(100ms) }
+        desk.undo(merge)
+      }
       1 => desk.merge("award", second, contract)
       else => desk.add_award(harbour, dredging_company)
     })
@@ -2145,13 +2148,19 @@ fn set_up_colleagues(name: Str) -> Customer {
     "serving_in",
     "2019",
   )
-  _ = desk.establish(desk.add_directorship(person, company), "serving_in", "2019")
+  board = desk.add_term("directorship", person, company).int_at("id")
+  _ = desk.establish(board, "serving_in", "2019")
   _ = desk.establish(award, "awarded_in", "2019")
   _ = review(desk.editor, desk.establish(award, "awarded_in", "2018"), "retract")
   _ = review(desk.editor, desk.enter(award, "awarded_in", "2017"), "reject")
   for says in ["awarded_by", "awarded_no_earlier_than"] { _ = desk.enter(award, says, "2019-05") }
   _ = desk.merge("award", desk.add_award(agency, company).int_at("id"), award)
-  _ = desk.add_award(agency, company)  // This one is left for the test to merge.
+  twin = add_entity(desk.reporter, "person", "{name} again").int_at("id")
+  copies = [false, true].map(
+    separate => desk.add_term("directorship", twin, company, separate: separate).int_at("id")
+  )
+  _ = desk.merge("term", copies[1], copies[0])
+  _ = desk.merge_with(twin, person, [(copies[0], board)], separate: true)
   _ = desk.editor.get("/awards/{award}/findings/{person}")
   Customer {
     people: [desk.editor, desk.reporter],

@@ -1,5 +1,5 @@
 #!/usr/bin/env python3
-"""Asks the built server for the largest findings that its limits allow."""
+"""Asks the built server for the largest findings and merges that its limits allow."""
 import datetime
 import json
 import os
@@ -9,9 +9,12 @@ import time
 import urllib.error
 import urllib.request
 from concurrent.futures import ThreadPoolExecutor
+from functools import partial
 
 TOKEN = "the-admin-token-for-this-script"
 MAX_ACCEPTED = 200
+MAX_PAIRS = 100
+CHAIN = 200  # Nothing limits a chain of merges.
 PAGE_SIZE = 50
 LABEL = "\U0001d160" * 200  # Each takes four bytes, and twelve once it's normalized.
 PASSAGE = LABEL * 10
@@ -109,6 +112,69 @@ def check_largest_findings():
     for path in ["/accounts", "/terms", "/records"]:
         assert len(get(path)["items"]) == 100
 
+    assert merge("entity", restless, steady, separate=True)[1]["code"] == "too_many_records"
+    assert merge("award", awards[1], awards[0])[1]["code"] == "too_many_records"
+
+
+def merge(kind, duplicate, into, **more):
+    fields = dict(kind=kind, duplicate_id=duplicate, into_id=into, reason=PASSAGE)
+    return call("POST", "/merges", fields | more)
+
+
+def undo(merge_id):
+    return call("POST", f"/merges/{merge_id}/undo", {"reason": PASSAGE})
+
+
+def add_entities(kind, label, count):
+    return [add("/entities", kind=kind, name=f"{label} {n} {LABEL}"[:200]) for n in range(count)]
+
+
+def check_largest_merges():
+    """Each person is merged into the next, and then the last with as many terms as can be."""
+    [agency], [company] = add_entities("agency", "Large", 1), add_entities("company", "Large", 1)
+    people = add_entities("person", "Large", CHAIN + 2)
+    award = add("/awards", agency_id=agency, company_id=company, title=LABEL)
+    office = add("/terms", kind="appointment", person_id=people[0], organization_id=agency, title="x")
+    seat = dict(kind="directorship", organization_id=company, title=LABEL, separate=True)
+    terms = [add("/terms", person_id=id, **seat) for id in people[:1] * MAX_PAIRS + people[-1:]]
+    records = [enter(award_id=award, says="awarded_in", period="2019-09-12")] + [
+        enter(term_id=term, says="serving_in", period="2019-09-12")
+        for term in [office] + (terms * 2)[:MAX_ACCEPTED]
+    ]
+    assert all(accept(record) == 200 for record in records)
+
+    merges = [merge("entity", *pair)[1]["id"] for pair in zip(people, people[1:-1])]
+    pairs = [dict(duplicate_id=one, into_id=other) for one, other in zip(terms, terms[1:])]
+    merges.append(merge("entity", *people[-2:], same_terms=pairs)[1]["id"])
+    finding = get(f"/awards/{award}/findings/{people[0]}")
+    assert finding["verdict"] == "certain" and finding["record_ids"] == records
+    assert finding["merge_ids"] == merges and len(finding["person"]["also_known_as"]) == CHAIN + 1
+    assert [term["id"] for term in finding["directorships"]] == terms[-1:]
+    assert len(get("/merges")["items"]) == 100
+
+    assert undo(merges[-1])[0] == 200 and undo(merges[CHAIN // 2])[0] == 200
+    finding = get(f"/awards/{award}/findings/{people[0]}")
+    assert finding["person"]["id"] == people[CHAIN // 2]
+    assert [term["id"] for term in finding["directorships"]] == terms[:-1]
+
+
+def race(*requests):
+    with ThreadPoolExecutor(len(requests)) as pool:
+        return list(pool.map(lambda send: send()[0], requests))
+
+
+def check_merges_that_race(label):
+    one, two, three = add_entities("person", label, 3)
+    ring = [(one, two), (two, three), (three, one)]
+    statuses = race(*(partial(merge, "entity", *pair) for pair in ring))
+    assert sorted(statuses) == [201, 201, 409], statuses
+
+    agencies, [company] = add_entities("agency", label, 2), add_entities("company", label, 1)
+    awards = [add("/awards", agency_id=id, company_id=company, title="x") for id in agencies]
+    of_agencies = merge("entity", *agencies)[1]["id"]
+    statuses = race(partial(undo, of_agencies), partial(merge, "award", *awards))
+    assert statuses in ([200, 400], [409, 201]), statuses
+
 
 def wait_until_ready(server):
     for _ in range(600):
@@ -125,5 +191,8 @@ with subprocess.Popen([os.environ["PROGRAM"]], env={**os.environ, "ADMIN_TOKEN":
     try:
         wait_until_ready(server)
         check_largest_findings()
+        check_largest_merges()
+        for n in range(20):
+            check_merges_that_race(f"Race {n}")
     finally:
         server.terminate()
