@@ -39,7 +39,20 @@ fn Meeting.remaining_after(self, pairs: [Pair]) -> List<Int> {
 
 pub type Refusal = other_terms | already_merged(Int) | several_remain(List<Int>) | too_many_records
 
+spec fn Meeting.keeps(self, id: Int, pairs: [Pair]) -> Bool {
+  @kept_ids.has(id) and not any pair in pairs { pair.duplicate_id == id }
+}
+
+spec fn can_follow(meetings: [Meeting], earlier: [Pair], pair: Pair) -> Bool {
+  pair.duplicate_id != pair.into_id and any meeting in meetings {
+    meeting.keeps(pair.duplicate_id, earlier) and meeting.keeps(pair.into_id, earlier)
+  }
+}
+
 fn pair_refusal(meetings: [Meeting], earlier: [Pair], pair: Pair) -> Refusal? {
+  claim if result is none { can_follow(meetings, earlier, pair) }
+  claim result is none | some(:other_terms) | some(:already_merged(_))
+
   meeting = meetings.first_where(each => each.has_both(pair)) else return :other_terms
   remaining = meeting.remaining_after(earlier)
   if not remaining.has(pair.duplicate_id) { return :already_merged(pair.duplicate_id) }
@@ -48,6 +61,27 @@ fn pair_refusal(meetings: [Meeting], earlier: [Pair], pair: Pair) -> Refusal? {
 }
 
 pub fn refusal(meetings: [Meeting], same_terms: [Pair], separate: Bool) -> Refusal? {
+  claim if result is none {
+    every at, pair in same_terms { can_follow(meetings, same_terms[..at], pair) }
+  }
+
+  // Nobody is left with two terms in one place unless the request says that they're separate.
+  claim if result is none and not separate {
+    every meeting in meetings {
+      every one: Int {
+        every other: Int {
+          if meeting.keeps(one, same_terms) and meeting.keeps(other, same_terms) { one == other }
+        }
+      }
+    }
+  }
+
+  spec is_over_limit = any meeting in meetings { meeting.accepted_count > 200 }
+  claim if is_over_limit { result is not none } else { result is not some(:too_many_records) }
+
+  // An editor always has a way to make a merge that's within the limit.
+  claim if separate and same_terms.is_empty() and not is_over_limit { result is none }
+
   for at, pair in same_terms {
     if pair_refusal(meetings, same_terms[..at], pair) is some(reason) { return reason }
   }
