@@ -390,5 +390,18 @@ pub Migrations is db.Schema {
       "merger",
       "new.same_terms is not distinct from old.same_terms",
     ),
+    db_rules.always(
+      "duplicate_has_standing_merge",
+      "duplicate",
+      """
+        exists (
+          select 1 from merger
+          where merger.id = duplicate.merge_id and status = 'standing' and (
+            (merger.kind, merger.duplicate_id, merger.into_id)
+              = (duplicate.kind, duplicate.id, duplicate.into_id)
+            or (duplicate.kind = 'term' and same_terms @> jsonb_build_array(
+              jsonb_build_object('duplicate_id', duplicate.id, 'into_id', duplicate.into_id)))))
+        """,
+    ),
   ]
 }

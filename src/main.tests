@@ -1673,6 +1673,24 @@ test "a refused merge names the first ten terms, even if they have no records" {
   })
 }
 
+test "the database has no duplicate that a standing merge doesn't name" {
+  with_server(() => {
+    desk = open_split_career()
+    expect desk.merge_with(a_vale, ada, [(vales_directorship, directorship)]).status() == 201
+    rule = "duplicate_has_standing_merge"
+    expect breaks(rule, "update merger set {undone_by_editor}")
+
+    // This one has no terms, whose own rule would refuse a change first.
+    twin = add_entity(desk.reporter, "person", "Ms Vale").int_at("id")
+    expect desk.merge("entity", twin, ada).status() == 201
+    for id in [twin, vales_directorship] {
+      expect breaks(rule, "update duplicate set id = 9 where id = {id}")
+      expect breaks(rule, "update duplicate set into_id = 9, kept_id = 9 where id = {id}")
+      expect breaks(rule, "update duplicate set kind = 'award' where id = {id}")
+    }
+  })
+}
+
 // ## The limit, and merges that race
 
 test "the limit on accepted records counts across merged awards" {
