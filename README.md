@@ -11,7 +11,7 @@ It needs an empty Postgres database (14 or later, with the encoding UTF8), whose
     export ADMIN_TOKEN=$(openssl rand -hex 16)
     tmp/main &
 
-It migrates its database when it starts. Stop an older release first, since that would go on storing names by its own rules.
+It migrates its database when it starts. Stop an older release first, since that would go on storing names by its own rules. Don't go back to one while any merge stands.
 
 ## An example
 Was Ada Vale on Brightwater's board when her agency gave it a contract? The admin can do everything, so this uses only that token.
@@ -37,6 +37,20 @@ Was Ada Vale on Brightwater's board when her agency gave it a contract? The admi
     api /awards/1/findings/1
     # {"verdict":"certain","to_confirm":[],"record_ids":[1,2,3,4,5,6],…
 
+The company register also has an "A. Vale", who left that board in 2017. An editor takes that for the same person and the same spell, and merges both. The sources then disagree, until the merge is undone.
+
+    api /entities --json '{"kind":"person","name":"A. Vale"}'
+    api /terms --json '{"kind":"directorship","person_id":4,"organization_id":3,"title":"Director"}'
+    api /records --json '{"term_id":3,"says":"ended_in","period":"2017","source":"Company register"}'
+    api /records/7/accept -X POST
+    api /merges --json '{"kind":"entity","duplicate_id":4,"into_id":1,"reason":"Same address","same_terms":[{"duplicate_id":3,"into_id":2}]}'
+    api /awards/1/findings/1
+    # {"verdict":"blocked",…"conflicting_record_ids":[3,4,6,7],…"also_known_as":["A. Vale"]},…"merge_ids":[1],…
+
+    api /merges/1/undo --json '{"reason":"A. Vale is her brother"}'
+    api /awards/1/findings/1
+    # {"verdict":"certain",…
+
 ## The API
 Every route but `GET /healthz` needs a bearer token. An `editor` can do all that a `reporter` can, and an `admin` all that an editor can. A list is `{"items": […], "next": …}`, and takes `limit`, and `after` with the last page's `next`. To retry a write safely, send an `idempotency-key` header.
 
@@ -50,6 +64,9 @@ Every route but `GET /healthz` needs a bearer token. An `editor` can do all that
 | `POST /records` | reporter | `term_id` or `award_id`, `says`, `period`, `source`, and optionally `quote` |
 | `POST /records/:id/accept` | editor | Nothing |
 | `POST /records/:id/reject`, `…/retract` | editor | `reason` |
+| `POST /merges` | editor | `kind` (`entity`, `term` or `award`), `duplicate_id`, `into_id`, `reason`, and optionally `same_terms` and `separate` |
+| `POST /merges/:id/undo` | editor | `reason` |
+| `GET /merges` | reporter | Nothing. It has every merge, `standing` or `undone`, by id |
 | `GET /accounts` | reporter | Nothing. It has each account's `id`, `name` and `role`, by id |
 | `GET /entities` | reporter | Filters: `kind`, and part of a `name` |
 | `GET /terms` | reporter | Filters: `person_id`, `organization_id` |
@@ -60,7 +77,18 @@ Every route but `GET /healthz` needs a bearer token. An `editor` can do all that
 | `GET /awards/:award_id/findings/:person_id` | reporter | Nothing. It has the finding, and its `records` in full |
 
 ### A second term
-If the person already has a term at that organization, whatever its title, `POST /terms` gets 409 `term_exists` with the ids of those terms, or of the first ten. If it's the same spell, enter your records about the term that's there. If it's a different one, send `"separate": true`. **Terms that are entered as separate are never checked against each other,** so a copy that's entered that way can hide a contradiction.
+If the person already has a term at that organization, whatever its title, `POST /terms` gets 409 `term_exists` with the ids of those terms, or of the first ten. If it's the same spell, enter your records about the term that's there. If it's a different one, send `"separate": true`. **Terms that are entered as separate are never checked against each other,** so a copy that's entered that way can hide a contradiction until it's merged.
+
+### Merging
+An editor can merge two entities of one kind, two terms of one person at one organization, or two awards from one agency to one company. Anything else gets 400. One that's already a duplicate gets 409 `already_merged`, but a kept one can be merged into a third, and takes its duplicates along. A merge that would pass the limit of 200 accepted records gets 409 `too_many_records`.
+
+While a merge stands, the duplicate's id means the kept one in every other route, and lists leave it out. Records and merges still show the ids that they were entered with. Merged entities share their terms and awards, and merged terms or awards share their records. A kept entity has its duplicates' names in `also_known_as`, and a finding has the merges that it rests on in `merge_ids`. Each is left out if it's empty.
+
+Merging entities can bring terms from both sides together, as one person's at one organization. List those that are one spell in `same_terms`, as up to 100 of `{"duplicate_id", "into_id"}`, which are merged in order. If several would remain, the merge gets 409 `term_exists` with up to ten of their ids, unless it says `"separate": true`.
+
+An undo takes back a merge and its `same_terms`. Whatever was entered meanwhile goes with the id that its request named. If another merge would be left joining terms or awards that aren't alike, the undo gets 409 `merge_in_use`, so undo the one that it names first.
+
+**To correct a name,** enter the right one, and merge the wrong one into it. The wrong one stays in `also_known_as`. This won't mend only a name's case, spaces or style of quotes, since the right one then counts as taken.
 
 ### What a record says
 | `says` | Means that it |
@@ -104,24 +132,33 @@ These hold for any records that the reasoning is given, in every call that retur
 
 The proofs begin with records that have been read from the database, and end with the values that are then written as JSON. They take each kind of record to mean what `Statement.is_true_of` in src/narrowing.stet says.
 
+These hold for the check that a merge of entities has to pass, given the terms that were found to meet and the counts of their records. Finding and counting those, and acting on the answer, is only tested.
+- It's refused if it would leave two terms where they meet, unless it says that they're separate.
+- It's refused unless each pair of `same_terms` is two terms that meet in one place, neither of which is by then a duplicate.
+- It's refused if terms that meet have over 200 accepted records, and never gets `too_many_records` otherwise.
+- Within that limit, terms that meet never stop a merge that says they're separate and has no `same_terms`. That other good merges go through is only tested.
+
 ### Checked at run time
 The database checks these on every write, whoever makes it, and tests try to break each.
 - A new record is pending. It can only go on to be accepted or rejected, and from accepted to retracted. Each review has its time, and the account of an editor or an admin.
 - A record is never reworded or deleted, and a retraction keeps who accepted it and when.
-- Entities, terms and awards are never changed or deleted, and a term or an award names the right kinds of entity.
-- A person gets another term at an organization only if it's marked as separate.
+- Entities, terms and awards are never deleted, and what was entered of them never changes. A term or an award is entered with the right kinds of entity, and belongs to the kept entities that those ids now mean.
+- Another term is added for a person at an organization only if it's marked as separate, counting across merged entities.
+- A merge is never reworded or deleted, and is undone at most once. Each merge and undo has its time, its reason, and the account of an editor or an admin.
+- Nothing is a duplicate unless a standing merge says so, and it means the same as what it was merged into.
 - A record's `says` begins with `awarded` just when it's about an award. The proof about blocked findings relies on that, so the server checks it again as it reads them.
 - No token is stored for account 1.
 
-Only the server checks the rest of `says`, and `period`. So enter records through the API: one that's added by plain SQL with other words makes each page that has it fail with 500, and can't be deleted.
+Only the server checks the rest of `says`, and `period`. So enter records through the API: one that's added by plain SQL with other words makes each page that has it fail with 500, and can't be deleted. Merge through the API too, since only the server checks that a merge is allowed, and puts it into effect.
 
 ### Only tested
 - The days of a month, a day or a season, the rest of a range whose second end begins first, and which words are refused, such as a backward range or a month that could be a fiscal year.
 - Everything between the database and the reasoning: who has a finding, that it gets all the accepted records about its award and terms and no others, and the JSON of the reply, with its lists in order and without repeats. The server is compared with a slow model (src/model.tests) after drawn entries, acceptances, rejections and retractions among several people, agencies and companies. The model's sources name only five days, so years and seasons go through the routes in fixed stories alone.
+- That findings under merges are as if everything had been entered under the kept ids, and that an undo leaves them as if its merge had never been made. The server is compared with the same model after drawn merges and undos, which also covers their refusals, `merge_ids` and `also_known_as`.
 - Paging and filters.
 - Which names count as the same.
 - That a term is marked as separate only when its request says so, and which terms a refusal names.
 - That the list of accounts has no token or hash.
-- Roles, retries, reviews that race, and a token that's replaced during a request.
-- Upgrading a database that has pasted names, a doubled term, a fiscal year, a backward range or a token for account 1.
-- The limit of 200 accepted records, and the largest findings, on the built server.
+- Roles, retries, reviews, merges and undos that race, and a token that's replaced during a request.
+- Upgrading a database that has pasted names, twins to merge, a doubled term, a fiscal year, a backward range or a token for account 1.
+- The limit of 200 accepted records, and the largest findings and merges, on the built server.
