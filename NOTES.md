@@ -1,11 +1,12 @@
 # Notes
 
 ## Open questions
-- May a pair in `same_terms` be two terms from the same side? We allow it where the other side has a term too, since all of those meet. Anywhere else it gets 400.
+- Which days does `serving_throughout` a season establish? We take only those in both the weather's season and the sun's, such as 21 March to 31 May, also at an end of a range. The source may mean either, so taking 1 March to 22 June would break rule 1.
+- Should `serving_throughout` with `undated` be refused? We accept it, as for any other record, and it sets no bound. Taking it for all time would break rule 1.
 
 ## Rules that must always hold
 1. An overlap is called certain only if it holds for every date that the accepted sources allow, and ruled out only if it holds for none.
-2. A bare year is never treated as January first. It stands for any of its days, and so does a month or a season.
+2. A bare year is never treated as January first. It stands for any of its days, and so does a month or a season. Serving throughout a year or a month means on every one of its days.
 3. If the sources contradict each other, we get no conclusion, and we're told which records disagree.
 4. A finding lists exactly the records that it used, which are all the accepted records about its award and its terms.
 5. Only evidence that an editor has accepted, and hasn't retracted, counts.
@@ -16,6 +17,7 @@
 10. While merges stand, verdicts, dates and the records used are just what they'd be had everything been entered under the kept ids, even when requests come at once.
 11. Undoing a merge leaves every finding as if that merge had never been made.
 12. Only an editor or an admin can merge or undo. Neither changes any record, a refused request changes nothing, and a merge is never reworded or deleted.
+13. One statement by a source is one record. A finding cites it once, and retracting it takes back all that it established.
 
 ## Other rules
 - The whole desk shares its research. Anyone who's signed in can read all of it.
@@ -25,7 +27,8 @@
 - A term is one unbroken spell, so someone who left and came back has two. Terms may overlap, and records about different terms never contradict each other unless those are merged. That includes two that were stored before a second had to be called separate.
 - A term includes its first and last days. Someone who left a board on the day of an award overlaps with it.
 - "Was serving by spring" means in office on at least one day of that spring, so it contradicts a source that has them leave the year before. If a source only says that they had joined by then, enter it as `started_by`.
-- Seasons are those of the northern hemisphere, and each covers both the weather's season and the sun's.
+- Seasons are those of the northern hemisphere. Each may begin and end as the weather's season does, as the sun's does, or anywhere between.
+- A range never begins after its last possible day, or ends before its first. So serving throughout "spring 2019..2019-03-10" establishes just 10 March.
 - A term with no known end isn't assumed to go on. Today's date limits nothing, and a source may name any year from 0001 to 9998.
 - A range is refused if its second end both begins and ends before its first does, as in "summer 2019..spring 2019". One that's already stored stands for all of both ends. One end may be inside the other, so "2019-06..2019" is June to December.
 - A stored record whose period could be a fiscal year, such as "2011-12", means the month, and can still be reviewed.
@@ -44,6 +47,7 @@
 - Only alike things are merged: entities of one kind, terms that share a person and an organization, or awards that share an agency and a company, counting standing merges. An undo is refused if it would leave another merge joining things that aren't alike.
 - A duplicate's id means the kept one everywhere but in a new merge, which refuses it. Records and merges show the ids that they were entered with.
 - Whatever is entered during a merge belongs to the id that its request named, and goes with that id after an undo.
+- A pair in `same_terms` may be two terms from the same side, where the other side has a term there too. Anywhere else it gets 400.
 - The first thing wrong with a merge decides its refusal: `same_terms` with another kind, its own ids, each pair of `same_terms` in order, terms that would remain together, and then the limit.
 - If several terms would remain in more than one place, the refusal has the ten lowest ids of them all.
 - A merge shows `same_terms` as it was sent, even if that's empty. It never shows `separate`, which has no effect on a merge of terms or awards.
