@@ -1651,6 +1651,21 @@ test "same_terms are merged in order, and may only name terms that meet" {
   })
 }
 
+test "a pair of same_terms may be from one side, if the other side has a term there too" {
+  with_server(() => {
+    desk = open_split_career()
+    company = add_entity(desk.reporter, "company", "Lund Gravel").int_at("id")
+    elsewhere = (desk.add_directorship(a_vale, company), desk.add_directorship(a_vale, company))
+    refusal = desk.merge_with(a_vale, ada, [elsewhere], separate: true)
+    expect refusal.status() == 400 and refusal.text_at("field") == "same_terms"
+
+    beside_adas = (desk.add_directorship(a_vale), vales_directorship)
+    expect desk.merge_with(a_vale, ada, [beside_adas], separate: true).status() == 201
+    expect desk.ids_listed("/terms?organization_id={dredging_company}")
+      == [directorship, vales_directorship]
+  })
+}
+
 test "a merge can't be undone while another's same_terms need it" {
   with_server(() => {
     desk = open_desk()
