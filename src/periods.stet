@@ -5,13 +5,13 @@ import ./days { Span, all_time }
 // The calendar's first and last years are left out, since their ends stand for "unknown".
 type Year = Int where 1 <= it <= 9998
 
-// A season runs from its meteorological start to its latest astronomical end, since a source may
-// mean either.
-table Season | first_month: Month | last_month: Month | last_day: time.Day {
-  spring     | 3                  | 6                 | 22
-  summer     | 6                  | 9                 | 24
-  autumn     | 9                  | 12                | 23
-  winter     | 12                 | 3                 | 21
+// A source may mean the meteorological season, which is three whole months from `first_month`, or
+// the astronomical one. The days here are the latest on which that starts and ends.
+table Season | first_month: Month | first_day: time.Day | last_month: Month | last_day: time.Day {
+  spring     | 3                  | 21                  | 6                 | 22
+  summer     | 6                  | 22                  | 9                 | 24
+  autumn     | 9                  | 24                  | 12                | 23
+  winter     | 12                 | 23                  | 3                 | 21
 }
 
 // The year that four digits name, if it's one that a source may name.
@@ -56,6 +56,18 @@ fn Unit.days(self) -> Span {
   Span { first: first.day_number(), last: last.day_number() }
 }
 
+// The days that it has whichever way it's meant.
+fn Unit.sure_days(self) -> Span {
+  :season(season, year) = self else return @days()
+  first = Date { year, month: season.first_month, day: season.first_day }
+  last_whole_month = YearMonth {
+    year: if season is :winter { year + 1 } else { year },
+    month: season.last_month - 1,
+  }
+
+  Span { first: first.day_number(), last: last_whole_month.last_day().day_number() }
+}
+
 fn parse_year(text: Str) -> Year? {
   if text.size != 4 { return none }
   Year.of(try text.parse_digits(10))
@@ -92,7 +104,12 @@ spec fn ends_of(range: Str) -> (Span, Span)? {
 }
 
 // A period is saved and shown in the words that it was entered in, so "2019" never becomes a date.
-pub type Period { words: Text, pub readonly days: Span, is_backward: Bool = false }
+pub type Period {
+  words: Text,
+  pub readonly days: Span,               // Every day that it could have.
+  pub readonly sure_days: Span? = none,  // Those that it has however it's read, if there are any.
+  is_backward: Bool = false,
+}
 
 // "2011-12" is read as December, but a source may mean 2011 to 2012.
 fn could_be_fiscal_year(words: Str) -> Bool {
@@ -106,13 +123,20 @@ pub type NewPeriod = Period
     not could_be_fiscal_year(it.words),
     "could be a month or a fiscal year, so write a range, like 2011-12..2011-12 for the month or 2011-07..2012-06 for the fiscal year"
 
-fn Period.between(words: Str, from: Span, to: Span) -> Period? {
+fn Period.between(words: Str, opening: Unit, closing: Unit) -> Period? {
+  (from, to) = (opening.days(), closing.days())
   if from.first > to.last { return none }
   if from.first > to.first and from.last > to.last {
     return Period { words, days: Span { first: to.first, last: from.last }, is_backward: true }
   }
 
-  Period { words, days: Span { first: from.first, last: to.last } }
+  // One end may limit what a season at the other could mean, as in "spring 2019..2019-03-10".
+  sure_days = Span {
+    first: min(opening.sure_days().first, to.last),
+    last: max(closing.sure_days().last, from.first),
+  }
+
+  Period { words, days: Span { first: from.first, last: to.last }, sure_days }
 }
 
 pub Period is Shown {
@@ -153,10 +177,6 @@ pub Period is FromText {
     if lowered == "undated" { return Period { words: text, days: all_time } }
 
     (opening, closing) = lowered.cut_text("..")
-    Period.between(
-      text,
-      (try parse_unit(opening)).days(),
-      (try parse_unit(closing else opening)).days(),
-    )
+    Period.between(text, try parse_unit(opening), try parse_unit(closing else opening))
   }
 }

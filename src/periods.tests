@@ -98,3 +98,58 @@ test "no period reaches the days that stand for unknown" {
 test "a period keeps its words" (text: Text) {
   if Period.read(text) is some(period) { expect "{period}" == text }
 }
+
+// ## The days that a period surely has
+
+fn sure_days_of(text: Str) -> Text {
+  period = Period.read(text) else return "refused"
+  sure = period.sure_days else return "none"
+  "{Date.from_day_number(sure.first)} {Date.from_day_number(sure.last)}"
+}
+
+test "a year, a month, a day or a range of them is sure of all its days" {
+  text = each("2019", "2020-02", "2019-09-12", "2018-07..2019-06", "2019-06..2019", "0001..9998")
+  expect sure_days_of(text) == days_of(text) and days_of(text) != "refused"
+}
+
+test "a season is sure of just the days in both of its usual meanings" {
+  expect sure_days_of("Spring 2019") == "2019-03-21 2019-05-31"
+  expect sure_days_of("summer 2019") == "2019-06-22 2019-08-31"
+  expect sure_days_of(each("autumn 2019", "fall 2019")) == "2019-09-24 2019-11-30"
+  expect sure_days_of("winter 2018/2019") == "2018-12-23 2019-02-28"
+  expect sure_days_of("winter 2019/2020") == "2019-12-23 2020-02-29"
+}
+
+test "a range is sure of all but the outer edge of a season at either end" {
+  expect sure_days_of("spring 2019..summer 2019") == "2019-03-21 2019-08-31"
+  expect sure_days_of("2019..spring 2019") == "2019-01-01 2019-05-31"
+  expect sure_days_of("fall 2019..2020") == "2019-09-24 2020-12-31"
+}
+
+test "a range that's all within a season's edge is sure of just its exact end" {
+  expect sure_days_of("spring 2019..2019-03-10") == "2019-03-10 2019-03-10"
+  expect sure_days_of("2019-06-10..spring 2019") == "2019-06-10 2019-06-10"
+}
+
+test "an undated period and a backward range are sure of no day" {
+  expect sure_days_of(each("undated", "Undated", "summer 2019..spring 2019")) == "none"
+}
+
+test "every range within a year that can be entered is sure of some of its own days" {
+  var ends: List<Text> = [
+    "2019", "winter 2018/2019", "spring 2019", "summer 2019", "fall 2019", "winter 2019/2020",
+  ]
+  for month in 1..=12 {
+    for day in ["", "-01", "-20", "-21", "-22", "-23", "-24", "-25"] {
+      ends.push("2019-{month.zero_pad(2)}{day}")
+    }
+  }
+
+  for opening in ends {
+    for closing in ends {
+      period = Period.read("{opening}..{closing}") else continue
+      if NewPeriod.of(period) is none { continue }
+      expect period.sure_days is some(sure) and sure.shared_with(period.days) == sure
+    }
+  }
+}
