@@ -2,6 +2,7 @@
 import json { Json }
 import sql { Row }
 import ./days { Day, Span, all_time, far_future, long_ago }
+import ./periods { Period }
 
 pub table Says            | is_about_award: Bool {
   started_in              | false
@@ -12,6 +13,7 @@ pub table Says            | is_about_award: Bool {
   ended_no_earlier_than   | false
   serving_in              | false
   serving_by              | false
+  serving_throughout      | false
   awarded_in              | true
   awarded_by              | true
   awarded_no_earlier_than | true
@@ -21,6 +23,16 @@ pub Says is Json
 pub Says is Row
 
 pub data Statement { record_id: Int, says: Says, days: Span }
+
+// Serving throughout a period is only known of the days that it surely has. If there are none, as
+// when it's undated, that leaves just that the term was held at some time in it.
+pub fn Statement.of(record_id: Int, says: Says, period: Period) -> Statement {
+  match (says, period.sure_days) {
+    (:serving_throughout, some(days)) => Statement { record_id, says, days }
+    (:serving_throughout, none) => Statement { record_id, says: :serving_in, days: period.days }
+    else => Statement { record_id, says, days: period.days }
+  }
+}
 
 // The database refuses any other record about an award.
 pub type AwardStatements = List<Statement> where it.all(statement => statement.says.is_about_award)
@@ -49,6 +61,7 @@ pub spec fn Statement.is_true_of(self, tenure: Tenure) -> Bool {
     :ended_by | :awarded_by => tenure.end <= @days.last
     :ended_no_earlier_than => tenure.end >= @days.first
     :serving_in | :serving_by => tenure.start <= @days.last and tenure.end >= @days.first
+    :serving_throughout => tenure.start <= @days.first and tenure.end >= @days.last
     :awarded_in => @days.has(tenure.start) and @days.has(tenure.end)
   }
 }
@@ -79,6 +92,10 @@ pub fn Statement.limits(self) -> Limits {
     :ended_by | :awarded_by => Limits { start: until, end: until }
     :ended_no_earlier_than => Limits { start: all_time, end: onward }
     :serving_in | :serving_by => Limits { start: until, end: onward }
+    :serving_throughout => Limits {
+      start: Span { first: long_ago, last: @days.first },
+      end: Span { first: @days.last, last: far_future },
+    }
     :awarded_in => Limits { start: @days, end: @days }
   }
 }
@@ -166,14 +183,18 @@ pub proof fn each_day_is_possible(statements: [Statement], limits: Limits) {
   }
 }
 
-// The days on which the event could have happened, going by this statement alone.
-pub fn Statement.days_for(self, event: Event) -> Span {
-  claim every day: Day { result.has(day) == could_be_on([self], event, day) }
+// The days on which the event could have happened, going by this statement alone. There are none
+// for an award if the statement takes more than one day to be true.
+pub fn Statement.days_for(self, event: Event) -> Span? {
+  claim every day: Day {
+    could_be_on([self], event, day) == (result is some(span) and span.has(day))
+  }
+
   claim never panics
 
   Limits { start, end } = @limits()
   match event {
-    :award => Span { first: end.first, last: start.last }
+    :award => start.shared_with(end)
     :start => start
     :end => end
   }
@@ -187,11 +208,11 @@ pub fn narrow_event(statements: [Statement], event: Event) -> Span? {
 
   // Each bound that's known comes from one statement.
   claim if result is some(span) and span.first != long_ago {
-    any one in statements { one.days_for(event).first == span.first }
+    any one in statements { one.days_for(event)?.first == span.first }
   }
 
   claim if result is some(span) and span.last != far_future {
-    any one in statements { one.days_for(event).last == span.last }
+    any one in statements { one.days_for(event)?.last == span.last }
   }
 
   if event is :award { return narrow_award(statements) }

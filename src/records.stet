@@ -101,9 +101,7 @@ fn show_record(member: Member, id: Int) -> Record {
 
 data Said is Row { id: Int, says: Says, period: Period }
 
-fn Said.statement(self) -> Statement {
-  Statement { record_id: @id, says: @says, days: @period.days }
-}
+fn Said.statement(self) -> Statement { Statement.of(@id, @says, @period) }
 
 pub fn about_award(member: Member, edit tx: Tx, award_id: Int) -> AwardStatements {
   same = duplicates.ids_meaning(member, :award, [award_id])

@@ -3,10 +3,12 @@ import ./days { Span }
 import ./narrowing { Says, Statement, Tenure }
 import ./periods { Period }
 
-pub fn span(period: Str) -> Span { (Period.read(period) else panic("not a period")).days }
+fn period_of(words: Str) -> Period { Period.read(words) else panic("not a period") }
+
+pub fn span(period: Str) -> Span { period_of(period).days }
 
 pub fn said(says: Says, period: Str, record_id: Int = 0) -> Statement {
-  Statement { record_id, says, days: span(period) }
+  Statement.of(record_id, says, period_of(period))
 }
 
 // The apostrophes, the quotation marks, and the hyphens and dashes.
@@ -32,8 +34,10 @@ pub fn statements_of(remarks: [Remark]) -> List<Statement> {
   })
 }
 
-// A statement holds if it's true of at least one day of its period.
+// A statement holds if it's true of at least one day of its period, or of every day if it says
+// "throughout".
 fn holds(statement: Statement, start: Int, end: Int) -> Bool {
+  needs_every_day = statement.says is :serving_throughout
   for day in statement.days.first..=statement.days.last {
     is_true = match statement.says {
       :started_in => start == day
@@ -42,14 +46,15 @@ fn holds(statement: Statement, start: Int, end: Int) -> Bool {
       :ended_in => end == day
       :ended_by | :awarded_by => end <= day
       :ended_no_earlier_than => end >= day
-      :serving_in | :serving_by => start <= day <= end
+      :serving_in | :serving_by | :serving_throughout => start <= day <= end
       :awarded_in => start == day and end <= statement.days.last
     }
 
-    if is_true { return true }
+    if is_true and not needs_every_day { return true }
+    if needs_every_day and not is_true { return false }
   }
 
-  false
+  needs_every_day
 }
 
 // A slow model of narrowing, which tries every start and end.

@@ -21,13 +21,13 @@ spec fn Window.credits(self, days: Span, event: Event, statements: [Statement]) 
     and every id: Int {
       @earliest_set_by.has(id)
         == (@earliest is not none and any one in statements {
-          one.record_id == id and one.days_for(event).first == days.first
+          one.record_id == id and one.days_for(event)?.first == days.first
         })
     }
     and every id: Int {
       @latest_set_by.has(id)
         == (@latest is not none and any one in statements {
-          one.record_id == id and one.days_for(event).last == days.last
+          one.record_id == id and one.days_for(event)?.last == days.last
         })
     }
 }
@@ -51,11 +51,11 @@ pub fn Window.of(event: Event, statements: [Statement]) -> Window? {
   window = Window {
     earliest,
     earliest_set_by: record_ids(
-      statements.filter(one => earliest is not none and one.days_for(event).first == days.first)
+      statements.filter(one => earliest is not none and one.days_for(event)?.first == days.first)
     ),
     latest,
     latest_set_by: record_ids(
-      statements.filter(one => latest is not none and one.days_for(event).last == days.last)
+      statements.filter(one => latest is not none and one.days_for(event)?.last == days.last)
     ),
   }
 
