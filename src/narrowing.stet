@@ -27,6 +27,29 @@ pub data Statement { record_id: Int, says: Says, days: Span }
 // Serving throughout a period is only known of the days that it surely has. If there are none, as
 // when it's undated, that leaves just that the term was held at some time in it.
 pub fn Statement.of(record_id: Int, says: Says, period: Period) -> Statement {
+  claim result.record_id == record_id
+  claim if says is not :serving_throughout { result.says == says and result.days == period.days }
+
+  // It allows just the terms that were held on every one of those days.
+  claim if says is :serving_throughout and period.sure_days is some(sure) {
+    every tenure: Tenure {
+      result.is_true_of(tenure) == every day: Day {
+        if sure.has(day) { tenure.start <= day <= tenure.end }
+      }
+    }
+  }
+
+  // Nobody is cleared by it, since the term may have begun any time earlier and ended any time
+  // later.
+  claim if says is :serving_throughout {
+    result.limits().start.first == long_ago and result.limits().end.last == far_future
+  }
+
+  // Nobody is put in office on any day by a source that gives no date.
+  claim if period.days == all_time and period.sure_days is none {
+    every tenure: Tenure { result.is_true_of(tenure) }
+  }
+
   match (says, period.sure_days) {
     (:serving_throughout, some(days)) => Statement { record_id, says, days }
     (:serving_throughout, none) => Statement { record_id, says: :serving_in, days: period.days }

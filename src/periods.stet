@@ -58,6 +58,8 @@ fn Unit.days(self) -> Span {
 
 // The days that it has whichever way it's meant.
 fn Unit.sure_days(self) -> Span {
+  claim @days().covers(result)
+
   :season(season, year) = self else return @days()
   first = Date { year, month: season.first_month, day: season.first_day }
   last_whole_month = YearMonth {
@@ -170,6 +172,18 @@ pub Period is FromText {
         and NewPeriod.of(period) is not none
         and period.days == Span { first: from.first, last: to.last }
     }
+
+    // A bare year is sure of all its days, and "undated" of none.
+    claim if bare_year(text) is some(year) {
+      result is some(period) and period.sure_days is some(sure) and is_all_of(sure, year)
+    }
+
+    claim if text.lower_ascii() == "undated" {
+      result is some(period) and period.days == all_time and period.sure_days is none
+    }
+
+    // No period is sure of a day that it couldn't have.
+    claim if result is some(period) and period.sure_days is some(sure) { period.days.covers(sure) }
 
     claim if result is some(period) { period.words == text }
 
