@@ -66,17 +66,24 @@ def accept_all_but_one(records):
     assert accept(loser) == 200
 
 
-def fill_seat(kind, person, organization, term_count):
+def mention(n):
+    """A mention on every other day leaves as many gaps as there can be."""
+    return dict(says="serving_in", period=str(datetime.date(2019, 1, 1) + datetime.timedelta(2 * n)))
+
+
+def long_service(n):
+    """A range of winters is the longest period to write."""
+    return dict(says="serving_throughout", period=f"winter {2018 - n}/{2019 - n}..winter 9997/9998")
+
+
+def fill_seat(kind, person, organization, term_count, statement):
     term = dict(kind=kind, person_id=person, organization_id=organization, title=LABEL)
     terms = [add("/terms", **term, separate=True) for _ in range(term_count)]
     status, refusal = call("POST", "/terms", term)
     assert status == 409 and re.findall(r"\d+", refusal["error"]) == [str(id) for id in terms[:10]]
 
-    # A mention on every other day leaves as many gaps as there can be.
-    days = [datetime.date(2019, 1, 1) + datetime.timedelta(2 * n) for n in range(MAX_ACCEPTED + 1)]
     accept_all_but_one([
-        enter(term_id=terms[n % term_count], says="serving_in", period=str(day))
-        for n, day in enumerate(days)
+        enter(term_id=terms[n % term_count], **statement(n)) for n in range(MAX_ACCEPTED + 1)
     ])
 
 
@@ -85,9 +92,11 @@ def check_largest_findings():
         add("/entities", kind=kind, name=LABEL) for kind in ["agency", "company", "person"]
     )
     steady = add("/entities", kind="person", name="Ada Vale")
-    for person, term_count in [(restless, MAX_ACCEPTED + 1), (steady, 1)]:
-        fill_seat("appointment", person, agency, term_count)
-        fill_seat("directorship", person, company, term_count)
+    veteran = add("/entities", kind="person", name="Bo Lund")
+    careers = [(restless, MAX_ACCEPTED + 1, mention), (steady, 1, mention), (veteran, 1, long_service)]
+    for person, term_count, statement in careers:
+        fill_seat("appointment", person, agency, term_count, statement)
+        fill_seat("directorship", person, company, term_count, statement)
 
     awards = [
         add("/awards", agency_id=agency, company_id=company, title=LABEL) for _ in range(PAGE_SIZE)
@@ -98,7 +107,7 @@ def check_largest_findings():
     for award in awards[1:]:
         assert accept(enter(award_id=award, says="awarded_in", period="2019")) == 200
 
-    for person, verdict in [(restless, "possible"), (steady, "certain")]:
+    for person, verdict in [(restless, "possible"), (steady, "certain"), (veteran, "certain")]:
         page = get(f"/findings?person_id={person}")["items"]
         assert [finding["verdict"] for finding in page] == [verdict] * PAGE_SIZE
 
