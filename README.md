@@ -11,7 +11,7 @@ It needs an empty Postgres database (14 or later, with the encoding UTF8), whose
     export ADMIN_TOKEN=$(openssl rand -hex 16)
     tmp/main &
 
-It migrates its database when it starts. Stop an older release first, since that would go on storing names by its own rules. Don't go back to one while any merge stands.
+It migrates its database when it starts. Stop an older release first, since that would go on storing names by its own rules. Don't go back to one while any merge stands, or once a `serving_throughout` record has been entered.
 
 ## An example
 Was Ada Vale on Brightwater's board when her agency gave it a contract? The admin can do everything, so this uses only that token.
@@ -97,6 +97,7 @@ An undo takes back a merge and its `same_terms`. Whatever was entered meanwhile 
 | `started_by`, `ended_by`, `awarded_by` | Happened in the period or earlier. Enter "before 2019" as by 2018 |
 | `started_no_earlier_than`, `ended_no_earlier_than`, `awarded_no_earlier_than` | Happened in the period or later |
 | `serving_in`, `serving_by` | Was held on at least one day of the period |
+| `serving_throughout` | Was held for the whole of the period. It may have begun any time earlier, and ended any time later |
 
 | `period` | Could be any day of |
 |-|-|
@@ -107,6 +108,13 @@ An undo takes back a merge and its `same_terms`. Whatever was entered meanwhile 
 | `undated` | Any time, as for "a former director" |
 
 A year and a month that could also be a fiscal year, such as `2011-12` or `1905-06`, gets 400. Write `2011-12..2011-12` for the month, or the fiscal year's own months, as in `2011-07..2012-06`. As an end of a range it's always a month, so `2010-11..2011-12` is November 2010 to December 2011, and not two fiscal years.
+
+### Serving in, or serving throughout
+Choose `serving_throughout` only if the source says that they served for all of the period, as in an annual report's "served throughout the year". If it only places them there, as in "a director in 2019" or "served during the year", choose `serving_in`. With `2019`, the first has them on the board for an award in September, and the second leaves that to confirm.
+
+- A range means all of it, so don't widen one because you're unsure of the dates. For a fiscal year, give its own months, as in `2018-07..2019-06`.
+- A source may mean the weather's season or the sun's, so only the days in both count. Those are 21 March to 31 May, 22 June to 31 August, 24 September to 30 November, and 23 December to the end of February. `spring 2019..summer 2019` is 21 March to 31 August.
+- With `undated` it narrows nothing.
 
 ### Verdicts
 A finding is about one award and one person, and weighs all of their terms at its agency and its company.
@@ -123,6 +131,7 @@ A finding is about one award and one person, and weighs all of their terms at it
 These hold for any records that the reasoning is given, in every call that returns.
 - A bare year from 0001 to 9998, as a reporter writes it, is accepted and runs from 1 January to 31 December. A range that can be entered and ends in one runs to its 31 December. A period keeps the words that it was entered in.
 - A range has all of at least one of its ends. If the second end begins no earlier than the first, it's accepted, and runs from the first day of one to the last of the other.
+- `serving_throughout` a bare year means that the term was held on every day from 1 January to 31 December, and with `undated` it narrows nothing. With any period, it establishes no day outside it, and doesn't limit how early the term began or how late it ended.
 - Each verdict is given exactly when the table above says.
 - The dates to confirm are enough: knowing them would settle the overlap. None is needless: changing it alone can change the answer. Each has just the days that its own term's or award's records allow.
 - A possible finding always has a date to confirm, and no other finding has one.
@@ -130,7 +139,7 @@ These hold for any records that the reasoning is given, in every call that retur
 - A finding's `record_ids` has every record that its verdict was worked out from, and no other.
 - The start and end shown for a term, and the date shown for an award, have exactly the days that its records allow, and are left out just when those contradict each other. Each known bound names at least one record, and just those that would each set it alone.
 
-The proofs begin with records that have been read from the database, and end with the values that are then written as JSON. They take each kind of record to mean what `Statement.is_true_of` in src/narrowing.stet says.
+The proofs begin with records that have been read from the database, and end with the values that are then written as JSON. They take each kind of record to mean what `Statement.of` and `Statement.is_true_of` in src/narrowing.stet say.
 
 These hold for the check that a merge of entities has to pass, given the terms that were found to meet and the counts of their records. Finding and counting those, and acting on the answer, is only tested.
 - It's refused if it would leave two terms where they meet, unless it says that they're separate.
@@ -153,6 +162,7 @@ Only the server checks the rest of `says`, and `period`. So enter records throug
 
 ### Only tested
 - The days of a month, a day or a season, the rest of a range whose second end begins first, and which words are refused, such as a backward range or a month that could be a fiscal year.
+- Which days `serving_throughout` establishes for a month, a day, a season or a range.
 - Everything between the database and the reasoning: who has a finding, that it gets all the accepted records about its award and terms and no others, and the JSON of the reply, with its lists in order and without repeats. The server is compared with a slow model (src/model.tests) after drawn entries, acceptances, rejections and retractions among several people, agencies and companies. The model's sources name only five days, so years and seasons go through the routes in fixed stories alone.
 - That findings under merges are as if everything had been entered under the kept ids, and that an undo leaves them as if its merge had never been made. The server is compared with the same model after drawn merges and undos, which also covers their refusals, `merge_ids` and `also_known_as`.
 - Paging and filters.
