@@ -30,7 +30,7 @@ pub fn Statement.of(record_id: Int, says: Says, period: Period) -> Statement {
   claim result.record_id == record_id
   claim if says is not :serving_throughout { result.says == says and result.days == period.days }
 
-  // It allows just the terms that were held on every one of those days.
+  // It allows just the terms that were held on every sure day.
   claim if says is :serving_throughout and period.sure_days is some(sure) {
     every tenure: Tenure {
       result.is_true_of(tenure) == every day: Day {
@@ -39,8 +39,14 @@ pub fn Statement.of(record_id: Int, says: Says, period: Period) -> Statement {
     }
   }
 
-  // Nobody is cleared by it, since the term may have begun any time earlier and ended any time
-  // later.
+  // With no sure day, any one day of the period is enough.
+  claim if says is :serving_throughout and period.sure_days is none {
+    every day: Day {
+      if period.days.has(day) { result.is_true_of(Tenure { start: day, end: day }) }
+    }
+  }
+
+  // Nobody is cleared by it, since the term may have begun earlier and ended later.
   claim if says is :serving_throughout {
     result.limits().start.first == long_ago and result.limits().end.last == far_future
   }
