@@ -128,23 +128,36 @@ A finding is about one award and one person, and weighs all of their terms at it
 
 ## What's proved, and what's tested
 ### Proved
-These hold for any records that the reasoning is given, in every call that returns.
-- A bare year from 0001 to 9998, as a reporter writes it, is accepted and runs from 1 January to 31 December. A range that can be entered and ends in one runs to its 31 December. A period keeps the words that it was entered in.
-- A range has all of at least one of its ends. If the second end begins no earlier than the first, it's accepted, and runs from the first day of one to the last of the other.
-- `serving_throughout` a bare year means that the term was held on every day from 1 January to 31 December, and with `undated` it narrows nothing. With any period, it establishes no day outside it, and doesn't limit how early the term began or how late it ended.
-- Each verdict is given exactly when the table above says.
-- The dates to confirm are enough: knowing them would settle the overlap. None is needless: changing it alone can change the answer. Each has just the days that its own term's or award's records allow.
+The proofs cover the reasoning, from a record's words to the values in a reply. Fetching the right records and writing the JSON are only tested. The proofs say that an answer is right, and not that a request can't fail.
+
+**The days that a period could mean**
+- A bare year from 0001 to 9998 is accepted, and means 1 January to 31 December. A new record's range that ends in a bare year runs to that 31 December.
+- A range is accepted if its second end begins no earlier than its first. It then runs from the first day of one to the last day of the other.
+- Every range includes the whole of at least one of its two ends.
+- A period keeps the words that it was entered in.
+
+**The days that `serving_throughout` establishes**
+- With a bare year, the term was held on every day from 1 January to 31 December. With `undated`, it narrows nothing.
+- It never establishes a day outside its period, or limits how early the term began or how late it ended.
+
+The exact days of a month, a day or a season are only tested. So are the days that `serving_throughout` establishes for those, or for any range, even one of bare years. The rules below take each record's days as given. They take each kind of record to mean what `Statement.of` and `Statement.is_true_of` in src/narrowing.stet say.
+
+**Findings and dates**
+- Each verdict is given exactly when the table under "Verdicts" says.
 - A possible finding always has a date to confirm, and no other finding has one.
-- A blocked finding always names records that disagree, and no other finding does. On a finding, a term or an award, those are just the records that contradict another about the same term or award.
+- Knowing the dates to confirm would settle the overlap, and each of them alone can change the answer. Each shows just the days that the records about its term or award allow.
+- A blocked finding always names records that disagree, and no other finding does.
+- A finding, a term or an award names as conflicting exactly the records that contradict another about the same term or award.
 - A finding's `record_ids` has every record that its verdict was worked out from, and no other.
-- The start and end shown for a term, and the date shown for an award, have exactly the days that its records allow, and are left out just when those contradict each other. Each known bound names at least one record, and just those that would each set it alone.
+- A term's start and end, and an award's date, show exactly the days that its records allow. They're left out just when those records contradict each other.
+- Each earliest or latest day that's known names the records that would each set it alone, and there's always at least one.
 
-The proofs begin with records that have been read from the database, and end with the values that are then written as JSON. They take each kind of record to mean what `Statement.of` and `Statement.is_true_of` in src/narrowing.stet say.
+**Merging entities**
 
-These hold for the check that a merge of entities has to pass, given the terms that were found to meet and the counts of their records. Finding and counting those, and acting on the answer, is only tested.
-- It's refused if it would leave two terms where they meet, unless it says that they're separate.
-- It's refused unless each pair of `same_terms` is two terms that meet in one place, neither of which is by then a duplicate.
-- It's refused if terms that meet have over 200 accepted records, and never gets `too_many_records` otherwise.
+Terms meet when a merge makes them one person's at one organization. What's proved is the decision to allow or refuse the merge. Finding the terms that meet, counting their records and carrying out the merge are only tested.
+- A merge is refused if it would leave two terms where they meet, unless it says that they're separate.
+- It's refused unless each pair in `same_terms` is two terms that meet, neither of which is by then a duplicate.
+- It's refused if the terms that meet in any one place have over 200 accepted records. Otherwise it never gets `too_many_records`.
 - Within that limit, terms that meet never stop a merge that says they're separate and has no `same_terms`. That other good merges go through is only tested.
 
 ### Checked at run time
