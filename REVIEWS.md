@@ -36,3 +36,29 @@ README.md or NOTES.md names each of these, so I don't count them as bugs. I trie
 7. **One record that's added by plain SQL can break a list.** With the period `circa 2019`, `GET /records?status=pending` gets 500, and the record can't be deleted. Should the database check `period`?
 
 On the two open questions in NOTES.md, the program does what they say. `serving_throughout` spring 2019 leaves an award on 10 March `possible`, and with `undated` it sets no bound. Both err toward `possible`, so I'd keep them.
+
+## 2027-01-08, a second review, at 3f7b315
+I found one more bug: on a large database, one agency's findings can become impossible to list. I found no wrong verdict and no lost data. The code hasn't changed since the review above, so its two bugs are still open.
+
+### What I tried
+I looked where that review didn't, on the built server with Postgres 15 and its default autovacuum.
+- Upgrading databases that five older releases had filled (d64c5f4, da83676, 1987dfa, e580284 and 9a4172b), from each directly, and through all in turn. Lists, tokens and idempotency keys survived, and the old people could be merged and unmerged. Findings were the same, except in databases with backward ranges, whose meaning NOTES.md changes. One contrived name, `"\u1f80\u00ad\u0301 x"`, could be entered again afterward, which I don't count.
+- Two servers on one database, with eight callers entering, merging and undoing for 50 s, while the database's connections were cut every 3 s. After retries, each of 1,150 records and 1,555 merges was there once, and nobody had a second term. All 1,296 findings had the right `record_ids`, in pages of 1, 7 and 50.
+- Merging and undoing an agency of 10,000 awards while more were being entered for it. No request failed, and none took over 8 s.
+- Odd cursors, filters and JSON, an editor's idempotency key sent by a reporter, ranges with one end inside the other, ligatures and decomposed accents, and names such as `NULL` and `{x}` in `also_known_as`.
+- Paging through findings on about ten shapes of data, and importing 20,000 awards through the API. Just after that import, a page took up to 3 s, and soon 0.15 s again.
+
+### Bugs
+**1. After a large agency's name is corrected, listing its findings gets 504, and goes on doing so.**
+- Input: 12 agencies, 10,000 companies, 20,000 people with one appointment each, 20,000 directorships and 200,000 awards, spread evenly at random. Each term and award has one accepted record. I loaded those by SQL, and ran `vacuum analyze`. One agency had 16,626 awards and 1,671 appointments. Correct its name as README.md says, by entering a new agency and merging the old one into it. Then ask for `GET /findings?agency_id=…`.
+- Right answer: the same 50 findings as before, which took 0.24 s. Only a name has changed.
+- What it did: 504 after 30 s, by either id, and with `limit=1` too. It did the same four minutes later, after a restart, while another agency's page took 0.23 s. Once I ran `analyze award, term` by hand, it took 0.17 s.
+- With half as many people and awards, the first page took 11 s where it had taken 0.2 s. With 30,000 awards in all, it took 1.2 s.
+- It doesn't need a merge. A new agency of the same size, added to that database by SQL, also got 504 two minutes later. The 6.4 s page in the review above may be this too.
+
+### For the owner to decide
+I don't count these as bugs, since README.md or NOTES.md names the first three, and rules nothing out about the last. I tried each, and each could hurt a user.
+1. **Undoing a mistaken merge can leave someone `certain` on another person's evidence.** Merge A. Vale into Ada Vale, whose finding is `possible`. A reporter who enters A. Vale's directorship, by his id, gets `term_exists` with the id of Ada's term, and so enters his `serving_throughout` 2019 there. Once that's accepted and the merge is undone, Ada stays `certain`, and neither the undo nor the finding gives a hint. A search for him during the merge gives only her id, too. Should an undo list what was entered while its merge stood?
+2. **A full stop splits a company.** `Brightwater Ltd` and `Brightwater Ltd.` both get 201. With the directorship at one and the award to the other, there's no finding. `A. Vale` and `A.Vale`, `O'Hara` and `O´Hara`, and `Νίκος Παπάς` and `ΝΙΚΟΣ ΠΑΠΑΣ` are also two each. Should a new name that's this near to another get a warning?
+3. **An older release starts on today's database, and ignores its merges.** A finding that's `blocked` across a merge was `certain` from e580284. Only README.md warns against going back. Should that release be kept from starting?
+4. **A misspelled filter is ignored.** `GET /findings?person=2` gets 200 with everyone's findings, and so does `organization_id`, which `/terms` does take. A misspelled field in a body gets 400. Should a filter too?
