@@ -1,8 +1,7 @@
 # Notes
 
 ## Open questions
-- Which days does `serving_throughout` a season establish? We take only those in both the weather's season and the sun's, such as 21 March to 31 May, also at an end of a range. The source may mean either, so taking 1 March to 22 June would break rule 1.
-- Should `serving_throughout` with `undated` be refused? We accept it, as for any other record, and it sets no bound. Taking it for all time would break rule 1.
+None.
 
 ## Rules that must always hold
 1. An overlap is called certain only if it holds for every date that the accepted sources allow, and ruled out only if it holds for none.
@@ -28,6 +27,8 @@
 - A term includes its first and last days. Someone who left a board on the day of an award overlaps with it.
 - "Was serving by spring" means in office on at least one day of that spring, so it contradicts a source that has them leave the year before. If a source only says that they had joined by then, enter it as `started_by`.
 - Seasons are those of the northern hemisphere. Each may begin and end as the weather's season does, as the sun's does, or anywhere between.
+- Serving throughout a season establishes only the days in both the weather's season and the sun's, such as 21 March to 31 May, also at an end of a range.
+- `serving_throughout` with `undated` is accepted, and sets no bound.
 - A range never begins after its last possible day, or ends before its first. So serving throughout "spring 2019..2019-03-10" establishes just 10 March.
 - A term with no known end isn't assumed to go on. Today's date limits nothing, and a source may name any year from 0001 to 9998.
 - A range is refused if its second end both begins and ends before its first does, as in "summer 2019..spring 2019". One that's already stored stands for all of both ends. One end may be inside the other, so "2019-06..2019" is June to December.
