@@ -1084,6 +1084,66 @@ test "joining in a fiscal year leaves an overlap open that joining in December s
   })
 }
 
+test "a range that could be of fiscal years is refused, with a way to write each meaning" {
+  with_server(() => {
+    desk = open_desk()
+    ranges = [
+      ("term_id", "serving_throughout", "2005-06..2006-07"),
+      ("term_id", "ended_in", "2010-11..2011-12"),
+      ("award_id", "awarded_in", "1905-06..1910-11"),
+    ]
+    for (subject, says, period) in ranges {
+      refusal = desk.reporter.post("/records", record_body(subject, 1, says, period))
+      expect refusal.status() == 400 and refusal.text_at("field") == "period"
+      expect refusal.contains("2005-06-01..2006-07-31") and refusal.contains("2005-07..2007-06")
+    }
+
+    expect desk.ids_listed("/records?").is_empty()
+    for (period, first, last) in [
+      ("2011-12..2011-12", "2011-12-01", "2011-12-31"),
+      ("2006-07..2007-06", "2006-07-01", "2007-06-30"),
+      ("2011-01..2011-12", "2011-01-01", "2011-12-31"),
+      ("2005-06..2008", "2005-06-01", "2008-12-31"),
+    ] {
+      id = desk.add_award(harbor_authority, dredging_company).int_at("id")
+      _ = desk.establish(id, "awarded_in", period)
+      award = desk.reporter.get("/awards/{id}")
+      expect award.text_at("date.earliest") == first and award.text_at("date.latest") == last
+    }
+  })
+}
+
+test "serving throughout two fiscal years leaves open an award that the months would settle" {
+  (period, outcome) = each(
+    ("2005-07..2007-06", "possible, start of {directorship}"),
+    ("2005-06-01..2006-07-31", "certain"),
+  )
+  with_server(() => {
+    desk = open_desk()
+    _ = desk.date_term(appointment, "2000", "2024")
+    _ = desk.establish(directorship, "serving_throughout", period)
+    expect desk.weigh_award_in("2005-06-15") == outcome
+  })
+}
+
+test "a range of fiscal years that an earlier release stored means its months, and can be reviewed" {
+  rows: Sql = """
+    insert into entity (kind, name, name_key) values ('person', 'x', 'x'), ('company', 'x', 'x');
+    insert into term (kind, person_id, organization_id, title) values ('directorship', 1, 2, 'x');
+    insert into record (term_id, says, period, source, entered_by)
+      values (1, 'ended_in', '2010-11..2011-12', chr(2), 1)
+    """
+  with_upgraded_server(rows, migrations: 30, () => {
+    listed = admin().get("/records?status=pending")
+    expect listed.text_at("items.0.period") == "2010-11..2011-12"
+    expect listed.text_at("items.0.source") == "\u{2}"
+    expect review(admin(), 1, "accept").status() == 200
+    expect admin().get("/terms/1").json_at("end")
+      == `{"earliest":"2010-11-01","earliest_set_by":[1],"latest":"2011-12-31","latest_set_by":[1]}`
+    expect review(admin(), 1, "retract").status() == 200
+  })
+}
+
 test "a doubled term and a fiscal year that an earlier release stored mean what they did" {
   rows: Sql = """
     insert into entity (kind, name, name_key)
