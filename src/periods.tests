@@ -39,6 +39,32 @@ test "no way of writing a fiscal year is taken for anything shorter" {
   }
 }
 
+test "no range from one fiscal year to another is taken for anything else" {
+  for year in 1..=9997 {
+    for later in [1, 2, 5, 11, 100, 1000].map(gap => min(year + gap, 9998)) {
+      (from, to) = (year.zero_pad(4), later.zero_pad(4))
+      endings = ((year + 1).zero_pad(4)[2..], (later + 1).zero_pad(4)[2..])
+      for mark in ["-", "/", "\u{2013}"] {
+        expect days_of("{from}{mark}{endings.0}..{to}{mark}{endings.1}") == "refused"
+      }
+    }
+  }
+}
+
+test "a range of months in order is refused just if its ends differ and each is refused alone" {
+  var months = List<Text>()
+  for year in 1999..=2012 {
+    for month in 1..=12 { months.push("{year}-{month.zero_pad(2)}") }
+  }
+
+  for at, from in months {
+    for to in months[at..] {
+      expect (days_of("{from}..{to}") == "refused")
+        == (from != to and days_of(from) == "refused" and days_of(to) == "refused")
+    }
+  }
+}
+
 test "every month that can't be a fiscal year is accepted" {
   for year in 1..=9998 {
     for month in 1..=12 {
