@@ -32,7 +32,7 @@ None.
 - A range never begins after its last possible day, or ends before its first. So serving throughout "spring 2019..2019-03-10" establishes just 10 March.
 - A term with no known end isn't assumed to go on. Today's date limits nothing, and a source may name any year from 0001 to 9998.
 - A range is refused if its second end both begins and ends before its first does, as in "summer 2019..spring 2019". One that's already stored stands for all of both ends. One end may be inside the other, so "2019-06..2019" is June to December.
-- A stored record whose period could be a fiscal year, such as "2011-12", means the month, and can still be reviewed.
+- A stored record whose period could be of fiscal years, such as "2011-12" or "2010-11..2011-12", means the months, and can still be reviewed.
 - A record can't date one event by another, as in "left before the award".
 - A contradiction about any of a person's terms at the agency or the company blocks the finding, even if both versions would give the same answer.
 - An editor may accept a record that they entered. The record shows who did each.

@@ -107,7 +107,9 @@ An undo takes back a merge and its `same_terms`. Whatever was entered meanwhile 
 | `2018-07..2019-06` | The range from the first day of one to the last of the other, with the earlier one first. Use it for a quarter, a fiscal year or a southern season |
 | `undated` | Any time, as for "a former director" |
 
-A year and a month that could also be a fiscal year, such as `2011-12` or `1905-06`, gets 400. Write `2011-12..2011-12` for the month, or the fiscal year's own months, as in `2011-07..2012-06`. As an end of a range it's always a month, so `2010-11..2011-12` is November 2010 to December 2011, and not two fiscal years.
+A year and a month that could also be a fiscal year, such as `2011-12` or `1905-06`, gets 400. Write `2011-12..2011-12` for the month, or the fiscal year's own months, as in `2011-07..2012-06`. So does a range whose ends differ and could both be fiscal years, such as `2005-06..2006-07`. Write exact days for the months, as in `2005-06-01..2006-07-31`, or the fiscal years' own months, as in `2005-07..2007-06`.
+
+**In any other range, such an end is a month.** So `2005-06..2008` begins in June 2005, and `2011-12..2011-12` is December, even if the source meant a fiscal year.
 
 ### Serving in, or serving throughout
 Choose `serving_throughout` only if the source says that they served for all of the period, as in an annual report's "served throughout the year". If it only places them there, as in "a director in 2019" or "served during the year", choose `serving_in`. With `2019`, the first has them on the board for an award in September, and the second leaves that to confirm.
@@ -132,7 +134,7 @@ The proofs cover the reasoning, from a record's words to the values in a reply. 
 
 **The days that a period could mean**
 - A bare year from 0001 to 9998 is accepted, and means 1 January to 31 December. A new record's range that ends in a bare year runs to that 31 December.
-- A range is accepted if its second end begins no earlier than its first. It then runs from the first day of one to the last day of the other.
+- A range whose second end begins no earlier than its first runs from the first day of one to the last day of the other. It's accepted unless it could be of fiscal years. Which ranges those are is only tested.
 - Every range includes the whole of at least one of its two ends.
 - A period keeps the words that it was entered in.
 
@@ -174,7 +176,7 @@ The database checks these on every write, whoever makes it, and tests try to bre
 Only the server checks the rest of `says`, and `period`. So enter records through the API: one that's added by plain SQL with other words makes each page that has it fail with 500, and can't be deleted. Merge through the API too, since only the server checks that a merge is allowed, and puts it into effect.
 
 ### Only tested
-- The days of a month, a day or a season, the rest of a range whose second end begins first, and which words are refused, such as a backward range or a month that could be a fiscal year.
+- The days of a month, a day or a season, the rest of a range whose second end begins first, and which words are refused, such as a backward range or a month or a range that could be of fiscal years.
 - Which days `serving_throughout` establishes for a month, a day, a season or a range.
 - Everything between the database and the reasoning: who has a finding, that it gets all the accepted records about its award and terms and no others, and the JSON of the reply, with its lists in order and without repeats. The server is compared with a slow model (src/model.tests) after drawn entries, acceptances, rejections and retractions among several people, agencies and companies. The model's sources name only five days, so years and seasons go through the routes in fixed stories alone.
 - That findings under merges are as if everything had been entered under the kept ids, and that an undo leaves them as if its merge had never been made. The server is compared with the same model after drawn merges and undos, which also covers their refusals, `merge_ids` and `also_known_as`.

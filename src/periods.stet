@@ -118,12 +118,23 @@ fn could_be_fiscal_year(words: Str) -> Bool {
   YearMonth.parse(words) is some(month) and month.month == (month.year + 1) % 100
 }
 
+// "2005-06..2006-07" is read as two months, but a source may mean two fiscal years. Nobody writes
+// one fiscal year twice, so "2011-12..2011-12" is the month.
+fn could_be_fiscal_years(words: Str) -> Bool {
+  words.cut_text("..") is (from, some(to))
+    and from != to
+    and could_be_fiscal_year(from)
+    and could_be_fiscal_year(to)
+}
+
 // "summer 2019..spring 2019" is a slip, though the two share some days. A stored record can't be
 // reworded, so these rules are only for a new one.
 pub type NewPeriod = Period
   where not it.is_backward, "must have its earlier end first",
     not could_be_fiscal_year(it.words),
-    "could be a month or a fiscal year, so write a range, like 2011-12..2011-12 for the month or 2011-07..2012-06 for the fiscal year"
+    "could be a month or a fiscal year, so write a range, like 2011-12..2011-12 for the month or 2011-07..2012-06 for the fiscal year",
+    not could_be_fiscal_years(it.words),
+    "could be months or fiscal years, so write exact days for the months, like 2005-06-01..2006-07-31, or the fiscal years' own months, like 2005-07..2007-06"
 
 fn Period.between(words: Str, opening: Unit, closing: Unit) -> Period? {
   (from, to) = (opening.days(), closing.days())
@@ -165,11 +176,11 @@ pub Period is FromText {
       period.days.covers(from) or period.days.covers(to)
     }
 
-    // One whose ends are in order is accepted, and runs from the start of one to the end of the
-    // other.
+    // One whose ends are in order runs from the start of one to the end of the other. It's accepted
+    // unless it could be of fiscal years.
     claim if ends_of(text.lower_ascii()) is some((from, to)) and from.first <= to.first {
       result is some(period)
-        and NewPeriod.of(period) is not none
+        and (NewPeriod.of(period) is none) == could_be_fiscal_years(text)
         and period.days == Span { first: from.first, last: to.last }
     }
 
