@@ -1873,6 +1873,79 @@ test "an undo can't race with a merge that needs it, or leave behind what's bein
   })
 }
 
+// ## What an undo leaves to recheck
+
+test "an undo names the evidence that went to the wrong person, and changes none of it" {
+  with_server(() => {
+    desk = open_long_career(awarded_in: "2019-09-12")
+    _ = desk.establish(directorship, "serving_in", "2019")
+    _ = desk.enter(directorship, "started_by", "2020")
+    expect add_entity(desk.reporter, "person", "A. Vale").int_at("id") == a_vale
+    bos_seat = desk.add_directorship(add_entity(desk.reporter, "person", "Bo Lund").int_at("id"))
+    expect desk.verdicts() == ["possible"]
+
+    merge = desk.merge("entity", a_vale, ada)
+    expect terms_in_the_way(desk.add_term("directorship", a_vale, dredging_company))
+      == [directorship]
+    his = desk.establish(directorship, "serving_throughout", "2019")
+    pending = desk.enter(appointment, "serving_in", "2010")
+    _ = review(desk.editor, desk.enter(directorship, "ended_in", "2017"), "reject")
+    _ = desk.enter(contract, "awarded_by", "2020")
+    _ = desk.establish(bos_seat, "serving_in", "2019")
+    expect not merge.contains("records_to_recheck")
+    expect not desk.reporter.get("/merges").contains("records_to_recheck")
+
+    before = desk.reporter.get("/records").body
+    undone = desk.undo(merge.int_at("id"))
+    expect undone.json_at("records_to_recheck") == "[{his},{pending}]"
+    expect desk.reporter.get("/records").body == before and desk.verdicts() == ["certain"]
+
+    expect review(desk.editor, his, "retract").status() == 200 and desk.verdicts() == ["possible"]
+    expect desk.reporter.get("/merges").json_at("items") == "[{undone.body}]"
+  })
+}
+
+test "an undo names what was entered about merged awards, or about a company's terms and awards" {
+  with_server(() => {
+    desk = open_desk()
+    second = desk.add_award(harbor_authority, dredging_company).int_at("id")
+    expect desk.merge("award", second, contract).int_at("id") == 1
+    for id in [second, contract] { _ = desk.establish(id, "awarded_in", "2019") }
+    expect desk.undo(1).json_at("records_to_recheck") == "[1,2]"
+
+    expect desk.merge("award", second, contract).int_at("id") == 2
+    expect desk.undo(2).json_at("records_to_recheck") == "[]"
+
+    limited = add_entity(desk.reporter, "company", "Brightwater Ltd").int_at("id")
+    expect desk.merge("entity", limited, dredging_company).int_at("id") == 3
+    _ = desk.establish(directorship, "serving_in", "2019")
+    _ = desk.establish(contract, "awarded_in", "2019")
+    _ = desk.establish(appointment, "serving_in", "2019")
+    expect desk.undo(3).json_at("records_to_recheck") == "[3,4]"
+  })
+}
+
+test "an earlier release's merge names records to recheck only if it's undone after the upgrade" {
+  rows: Sql = """
+    insert into entity (kind, name, name_key) values ('agency', 'x', 'x'), ('company', 'x', 'x');
+    insert into award (agency_id, company_id, title) values (1, 2, 'x'), (1, 2, 'x');
+    insert into merger (kind, duplicate_id, into_id, reason, merged_by, merged_at) values
+      ('award', 2, 1, 'x', 1, '2020-01-01'), ('award', 2, 1, 'x', 1, '2022-01-01');
+    update merger set status = 'undone', undone_by = 1, undone_at = '2021-01-01', undo_reason = 'x'
+      where id = 1;
+    insert into duplicate (kind, id, into_id, kept_id, merge_id) values ('award', 2, 1, 1, 2);
+    insert into record (award_id, says, period, source, entered_by, entered_at) values
+      (1, 'awarded_in', '2019', 'x', 1, '2020-06-01'), (1, 'awarded_in', '2019', 'x', 1, '2022-06-01')
+    """
+  with_upgraded_server(rows, migrations: 48, () => {
+    desk = Desk { reporter: admin(), editor: admin() }
+    listed = admin().get("/merges")
+    expect listed.int_at("items.size") == 2 and not listed.contains("records_to_recheck")
+    expect desk.undo(2).json_at("records_to_recheck") == "[2]"
+    expect admin().get("/merges").json_at("items.0") == listed.json_at("items.0")
+  })
+}
+
 // ## Serving throughout a period
 
 // Adds an award, and returns the verdict on it and each date to confirm.
