@@ -2189,7 +2189,8 @@ fn Trial.enter_record(edit self, subject_id: Int, says: Says) {
 
   period = "2019-03-0{statement.days.first}..2019-03-0{statement.days.last}"
   statement.record_id = @desk.enter(subject_id, says.name, period)
-  @model.records.push(model.Record { subject_id, statement, status: "pending" })
+  merge_ids = @model.links.map(link => link.merge_id)
+  @model.records.push(model.Record { subject_id, statement, status: "pending", merge_ids })
   if @rng.chance(0.75) { @review(@model.records.size - 1, "accept") }
 }
 
@@ -2370,9 +2371,10 @@ fn Trial.merge(edit self) -> Text {
 fn Trial.undo(edit self) -> Text {
   id = draw(edit @rng, @model.links).merge_id
   reply = @desk.undo(id)
+  to_recheck = @model.records_to_recheck(id)
   in_the_way = @model.undo(id)
   if in_the_way.is_empty() {
-    expect reply.status() == 200
+    expect reply.status() == 200 and reply.json_at("records_to_recheck") == json.encode(to_recheck)
     return "undone"
   }
 
@@ -2409,6 +2411,37 @@ test "the drawn merges reach every kind of merge, and every refusal that the mod
   with_server(() => {
     expect run_merging_trial(1, rounds: 15).keys().sorted().join(" ")
       == "already_merged award bad_request entity merge_in_use same_terms term term_exists undone"
+  })
+}
+
+data Undone is Json { kind: Text, records_to_recheck: List<Int> }
+
+// Much is entered and reviewed while merges pile up, and then all of them are undone.
+fn run_undoing_trial(seed: u64) -> List<Undone> {
+  var trial = Trial(seed)
+  for _ in 0..10 { trial.add_term() }
+  for _ in 0..4 { trial.add_award() }
+  for _ in 0..15 {
+    _ = trial.merge()
+    for _ in 0..4 { trial.step() }
+  }
+
+  records = all_pages<json.RawJson>(trial.desk.reporter, "/records?", 100)
+  while not trial.model.links.is_empty() { _ = trial.undo() }
+  expect all_pages<json.RawJson>(trial.desk.reporter, "/records?", 100) == records
+  all_pages<Undone>(trial.desk.reporter, "/merges?", 100)
+}
+
+test "undos name the records that a model does, and change none" (seed: u64) {
+  set_time_limit(5m)
+  with_server(() => _ = run_undoing_trial(seed))
+}
+
+test "the drawn undos name records for every kind of merge" {
+  set_time_limit(120s)
+  with_server(() => {
+    naming = run_undoing_trial(1).filter(merge => not merge.records_to_recheck.is_empty())
+    expect Set.of(naming.map(merge => merge.kind)).size == 3
   })
 }
 

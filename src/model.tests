@@ -8,7 +8,9 @@ import ./samples { last_day, tenures_allowed_by }
 pub data Entity is Json { id: Int, kind: Text, name: Text, also_known_as: List<Text> = [] }
 pub data Term is Json { id: Int, person_id: Int, organization_id: Int }
 pub data Award is Json { id: Int, agency_id: Int, company_id: Int }
-pub data Record { subject_id: Int, statement: Statement, status: Text }
+
+// `merge_ids` has the merges that stood when it was entered.
+pub data Record { subject_id: Int, statement: Statement, status: Text, merge_ids: List<Int> }
 
 // A standing merge has one of these, and another for each pair of its `same_terms`.
 pub data Link { merge_id: Int, kind: Text, duplicate_id: Int, into_id: Int }
@@ -159,6 +161,23 @@ pub fn Model.merge(edit self, links: [Link], separate: Bool) -> Refusal? {
   if not separate and not together.is_empty() { return :term_exists(copy together.first_items(10)) }
   @links = after.links
   none
+}
+
+// What undoing a standing merge would have an editor recheck.
+pub fn Model.records_to_recheck(self, merge_id: Int) -> List<Int> {
+  own = @links.first_where(link => link.merge_id == merge_id) else panic("it stands")
+  joined = @kept(own.kind, own.duplicate_id)
+  @records
+    .filter(record => record.merge_ids.has(merge_id) and ["pending", "accepted"].has(record.status))
+    .filter(record => {
+      kind = if record.statement.says.is_about_award { "award" } else { "term" }
+      if own.kind != "entity" {
+        return kind == own.kind and @kept(kind, record.subject_id) == joined
+      }
+
+      @parties(kind, record.subject_id) is some((one, other)) and [one, other].has(joined)
+    })
+    .map(record => record.statement.record_id)
 }
 
 // Returns the merges that are in the way. There are none if it's undone.
