@@ -17,6 +17,7 @@ None.
 11. Undoing a merge leaves every finding as if that merge had never been made.
 12. Only an editor or an admin can merge or undo. Neither changes any record, a refused request changes nothing, and a merge is never reworded or deleted.
 13. One statement by a source is one record. A finding cites it once, and retracting it takes back all that it established.
+14. An undo names every record that it should have an editor recheck, and changes none.
 
 ## Other rules
 - The whole desk shares its research. Anyone who's signed in can read all of it.
@@ -48,6 +49,7 @@ None.
 - Only alike things are merged: entities of one kind, terms that share a person and an organization, or awards that share an agency and a company, counting standing merges. An undo is refused if it would leave another merge joining things that aren't alike.
 - A duplicate's id means the kept one everywhere but in a new merge, which refuses it. Records and merges show the ids that they were entered with.
 - Whatever is entered during a merge belongs to the id that its request named, and goes with that id after an undo.
+- A record counts as entered during a merge if its `entered_at` is no earlier than the merge's `merged_at`. That includes one that came in while the merge was being made.
 - A pair in `same_terms` may be two terms from the same side, where the other side has a term there too. Anywhere else it gets 400.
 - The first thing wrong with a merge decides its refusal: `same_terms` with another kind, its own ids, each pair of `same_terms` in order, terms that would remain together, and then the limit.
 - If several terms would remain in more than one place, the refusal has the ten lowest ids of them all.

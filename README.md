@@ -48,6 +48,7 @@ The company register also has an "A. Vale", who left that board in 2017. An edit
     # {"verdict":"blocked",…"conflicting_record_ids":[3,4,6,7],…"also_known_as":["A. Vale"]},…"merge_ids":[1],…
 
     api /merges/1/undo --json '{"reason":"A. Vale is her brother"}'
+    # {…"status":"undone",…"records_to_recheck":[]}
     api /awards/1/findings/1
     # {"verdict":"certain",…
 
@@ -87,6 +88,10 @@ While a merge stands, the duplicate's id means the kept one in every other route
 Merging entities can bring terms from both sides together, as one person's at one organization. List those that are one spell in `same_terms`, as up to 100 of `{"duplicate_id", "into_id"}`, which are merged in order. If several would remain, the merge gets 409 `term_exists` with up to ten of their ids, unless it says `"separate": true`.
 
 An undo takes back a merge and its `same_terms`. Whatever was entered meanwhile goes with the id that its request named. If another merge would be left joining terms or awards that aren't alike, the undo gets 409 `merge_in_use`, so undo the one that it names first.
+
+**After an undo, read each of its `records_to_recheck`.** While the merge stood, a reporter may have entered one side's evidence about the other's term or award. The undo moves and retracts nothing, so that can leave the wrong person `certain`. Check each record's source against what it's now about. If it belongs elsewhere, retract it, or reject it if it's pending, and enter it again about the right term or award, adding that if need be.
+
+The list has the ids, ascending, of the records that were entered while the merge stood, were pending or accepted at the undo, and are about what it joined. That's the kept term or award, or any term or award of the kept entity, counting all the merges that stood just before the undo. It's in the undo's reply, even if it's empty, and stays the same in `GET /merges`. A standing merge doesn't show it, and nor does one that an earlier release undid.
 
 **To correct a name,** enter the right one, and merge the wrong one into it. The wrong one stays in `also_known_as`. This won't mend only a name's case, spaces or style of quotes, since the right one then counts as taken.
 
@@ -168,7 +173,7 @@ The database checks these on every write, whoever makes it, and tests try to bre
 - A record is never reworded or deleted, and a retraction keeps who accepted it and when.
 - Entities, terms and awards are never deleted, and what was entered of them never changes. A term or an award is entered with the right kinds of entity, and belongs to the kept entities that those ids now mean.
 - Another term is added for a person at an organization only if it's marked as separate, counting across merged entities.
-- A merge is never reworded or deleted, and is undone at most once. Each merge and undo has its time, its reason, and the account of an editor or an admin.
+- A merge is never reworded or deleted, and is undone at most once. Its `records_to_recheck` never changes after that. Each merge and undo has its time, its reason, and the account of an editor or an admin.
 - Nothing is a duplicate unless a standing merge says so, and it means the same as what it was merged into.
 - A record's `says` begins with `awarded` just when it's about an award. The proof about blocked findings relies on that, so the server checks it again as it reads them.
 - No token is stored for account 1.
@@ -179,7 +184,7 @@ Only the server checks the rest of `says`, and `period`. So enter records throug
 - The days of a month, a day or a season, the rest of a range whose second end begins first, and which words are refused, such as a backward range or a month or a range that could be of fiscal years.
 - Which days `serving_throughout` establishes for a month, a day, a season or a range.
 - Everything between the database and the reasoning: who has a finding, that it gets all the accepted records about its award and terms and no others, and the JSON of the reply, with its lists in order and without repeats. The server is compared with a slow model (src/model.tests) after drawn entries, acceptances, rejections and retractions among several people, agencies and companies. The model's sources name only five days, so years and seasons go through the routes in fixed stories alone.
-- That findings under merges are as if everything had been entered under the kept ids, and that an undo leaves them as if its merge had never been made. The server is compared with the same model after drawn merges and undos, which also covers their refusals, `merge_ids` and `also_known_as`.
+- That findings under merges are as if everything had been entered under the kept ids, and that an undo leaves them as if its merge had never been made. The server is compared with the same model after drawn merges and undos, which also covers their refusals, `merge_ids`, `also_known_as` and `records_to_recheck`.
 - Paging and filters.
 - Which names count as the same.
 - That a term is marked as separate only when its request says so, and which terms a refusal names.

@@ -403,5 +403,13 @@ pub Migrations is db.Schema {
               jsonb_build_object('duplicate_id', duplicate.id, 'into_id', duplicate.into_id)))))
         """,
     ),
+    db.step(
+      "add_records_to_recheck",
+      """
+        alter table merger
+          add records_to_recheck bigint[],
+          add constraint recheck_follows_undo check (status = 'undone' or records_to_recheck is null)
+        """,
+    ),
   ]
 }

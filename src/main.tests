@@ -1398,6 +1398,7 @@ test "the database refuses to reword or delete a merge, or to credit a reporter 
     }
 
     expect breaks("undo_fits_status", "update merger set status = 'undone', undone_by = 3")
+    expect breaks("recheck_follows_undo", "update merger set records_to_recheck = array[1]")
     expect breaks(
       "merge_is_undone_by_editor",
       "update merger set status = 'undone', undone_by = 2, undone_at = now(), undo_reason = 'x'",
@@ -1409,6 +1410,7 @@ test "the database refuses to reword or delete a merge, or to credit a reporter 
 
     expect desk.undo(id).status() == 200
     expect breaks("merge_is_only_undone", "update merger set undo_reason = 'x'")
+    expect breaks("merge_is_only_undone", "update merger set records_to_recheck = array[1]")
     expect breaks("merge_is_kept", "delete from merger")
   })
 }

@@ -37,6 +37,7 @@ data Merge is Json, Row {
   undone_by: Int?,
   undone_at: Moment?,
   undo_reason: Text?,
+  records_to_recheck: List<Int>?,  // As of its undo. One from an earlier release has none.
 }
 
 fn list_merges(member: Member, paging: Paging) -> Page<Merge> {
@@ -163,6 +164,35 @@ fn check_still_alike(member: Member, edit tx: Tx, kind: Kind) {
   fail error.conflict("Merge {merge_id} depends on that one. Undo it first.", code: "merge_in_use")
 }
 
+// The terms and awards that a standing merge has joined, or that belong to the entity that it has.
+fn joined_by(member: Member, edit tx: Tx, merge: Merge) -> (List<Int>, List<Int>) {
+  match merge.kind {
+    :term => (duplicates.same_ids(member, edit tx, :term, merge.into_id), [])
+    :award => ([], duplicates.same_ids(member, edit tx, :award, merge.into_id))
+    :entity => {
+      id = duplicates.kept_id(member, edit tx, :entity, merge.into_id)
+      (
+        tx.all<Int>(
+          "select id from {access.terms(member)} where {id} in (person_id, organization_id)"
+        ),
+        tx.all<Int>("select id from {access.awards(member)} where {id} in (agency_id, company_id)"),
+      )
+    }
+  }
+}
+
+// While a merge stands, a reporter may enter one side's evidence under the other's id. Only an
+// editor can tell whose it is.
+fn records_to_recheck(member: Member, edit tx: Tx, merge: Merge) -> List<Int> {
+  (term_ids, award_ids) = joined_by(member, edit tx, merge)
+  tx.all<Int>("""
+    select id from {access.records(member)}
+    where (term_id = any({term_ids}) or award_id = any({award_ids}))
+      and entered_at >= {merge.merged_at} and status not in ('rejected', 'retracted')
+    order by id
+    """)
+}
+
 fn undo(editor: Editor, edit tx: Tx, id: Int, why: Why) -> Merge {
   rows = access.edited_merges(editor)
   merge = error.found(tx.find<Merge>(rows, id))
@@ -170,6 +200,7 @@ fn undo(editor: Editor, edit tx: Tx, id: Int, why: Why) -> Merge {
     fail error.conflict("That merge is already undone.", code: "wrong_status")
   }
 
+  to_recheck = records_to_recheck(editor.member, edit tx, merge)
   duplicates.split(editor, edit tx, id)
   if merge.kind is :entity {
     for kind in [Kind.term, Kind.award] { check_still_alike(editor.member, edit tx, kind) }
@@ -178,7 +209,7 @@ fn undo(editor: Editor, edit tx: Tx, id: Int, why: Why) -> Merge {
   row.required(tx.execute_one<Merge>("""
     update {rows}
     set status = 'undone', undone_by = {editor.member.account_id}, undone_at = now(),
-      undo_reason = {why.reason}
+      undo_reason = {why.reason}, records_to_recheck = {to_recheck}::int8[]
     where id = {id} returning *
     """))
 }
