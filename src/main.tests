@@ -1927,6 +1927,40 @@ test "an undo names what was entered about merged awards, or about a company's t
   })
 }
 
+data Entered is Json { id: Int, entered_at: Moment }
+data Undone is Json { kind: Text, undone_at: Moment, records_to_recheck: List<Int> }
+
+test "a record that races with an undo is named if anything shows that it came first" {
+  set_time_limit(120s)
+  kind = each("term", "entity")
+  with_server(() => {
+    desk = open_split_career()
+    (duplicate, kept) = if kind == "term" {
+      (desk.add_directorship(ada), directorship)
+    } else {
+      (a_vale, ada)
+    }
+
+    body = record_body("term_id", directorship, "serving_in", "2019")
+    for head_start in -10..10 {
+      merge = desk.merge(kind, duplicate, kept, separate: true).int_at("id")
+      replies: List<List<Reply>> = tasks.map_index(2, at => if at == 0 {
+        wait(5ms * max(head_start, 0))
+        [desk.undo(merge)]
+      } else {
+        wait(5ms * max(-head_start, 0))
+        [desk.reporter.post("/records", body), desk.reporter.get("/merges")]
+      })
+
+      undone = json.decode<Undone>(replies[0][0].body)
+      record = json.decode<Entered>(replies[1][0].body)
+      if record.entered_at < undone.undone_at or replies[1][1].contains("standing") {
+        expect undone.records_to_recheck == [record.id]
+      }
+    }
+  })
+}
+
 test "an earlier release's merge names records to recheck only if it's undone after the upgrade" {
   rows: Sql = """
     insert into entity (kind, name, name_key) values ('agency', 'x', 'x'), ('company', 'x', 'x');
@@ -2415,8 +2449,6 @@ test "the drawn merges reach every kind of merge, and every refusal that the mod
       == "already_merged award bad_request entity merge_in_use same_terms term term_exists undone"
   })
 }
-
-data Undone is Json { kind: Text, records_to_recheck: List<Int> }
 
 // Much is entered and reviewed while merges pile up, and then all of them are undone.
 fn run_undoing_trial(seed: u64) -> List<Undone> {
