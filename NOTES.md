@@ -50,6 +50,7 @@ None.
 - A duplicate's id means the kept one everywhere but in a new merge, which refuses it. Records and merges show the ids that they were entered with.
 - Whatever is entered during a merge belongs to the id that its request named, and goes with that id after an undo.
 - A record counts as entered during a merge if its `entered_at` is no earlier than the merge's `merged_at`. That includes one that came in while the merge was being made.
+- Entering or reviewing a record waits for an undo that's under way, which takes seconds for a large agency.
 - A pair in `same_terms` may be two terms from the same side, where the other side has a term there too. Anywhere else it gets 400.
 - The first thing wrong with a merge decides its refusal: `same_terms` with another kind, its own ids, each pair of `same_terms` in order, terms that would remain together, and then the limit.
 - If several terms would remain in more than one place, the refusal has the ten lowest ids of them all.

@@ -189,6 +189,6 @@ Only the server checks the rest of `says`, and `period`. So enter records throug
 - Which names count as the same.
 - That a term is marked as separate only when its request says so, and which terms a refusal names.
 - That the list of accounts has no token or hash.
-- Roles, retries, reviews, merges and undos that race, and a token that's replaced during a request.
+- Roles, retries, records, reviews, merges and undos that race, and a token that's replaced during a request.
 - Upgrading a database that has pasted names, twins to merge, a doubled term, a fiscal year, a backward range or a token for account 1.
 - The limit of 200 accepted records, and the largest findings and merges, on the built server.

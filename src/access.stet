@@ -171,3 +171,9 @@ Duplicates is tables.Shared { name = "duplicate" }
 
 pub fn duplicates(_: Member) -> sql.Rows<Duplicates> { Duplicates.rows().read_only() }
 pub fn edited_duplicates(_: Editor) -> sql.Writable<Duplicates, sql.Everyone> { Duplicates.rows() }
+
+pub type UndoLock {}
+UndoLock is tables.Shared { name = "undo_lock" }
+
+pub fn undo_lock(_: Member) -> sql.Rows<UndoLock> { UndoLock.rows().read_only() }
+pub fn edited_undo_lock(_: Editor) -> sql.Writable<UndoLock, sql.Everyone> { UndoLock.rows() }

@@ -411,5 +411,14 @@ pub Migrations is db.Schema {
           add constraint recheck_follows_undo check (status = 'undone' or records_to_recheck is null)
         """,
     ),
+
+    // Its one row has the key of an advisory lock, which differs for each schema of a database.
+    db.step(
+      "create_undo_lock",
+      """
+        create table undo_lock (key bigint primary key, undos bigint not null default 0);
+        insert into undo_lock (key) values (hashtext(current_schema() || '.undo_lock'))
+        """,
+    ),
   ]
 }

@@ -13,6 +13,7 @@ import ./fields { Paging, Passage, Why }
 import ./meetings { Refusal }
 import ./reviews { max_accepted }
 import ./terms
+import ./undo_lock
 
 pub fn add_routes(edit router: access.Router) {
   router.change("POST /merges", add_merge)
@@ -200,6 +201,7 @@ fn undo(editor: Editor, edit tx: Tx, id: Int, why: Why) -> Merge {
     fail error.conflict("That merge is already undone.", code: "wrong_status")
   }
 
+  undo_lock.hold(editor, edit tx)
   to_recheck = records_to_recheck(editor.member, edit tx, merge)
   duplicates.split(editor, edit tx, id)
   if merge.kind is :entity {

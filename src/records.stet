@@ -12,6 +12,7 @@ import ./duplicates
 import ./fields { Paging, Passage }
 import ./narrowing { AwardStatements, Says, Statement }
 import ./periods { NewPeriod, Period }
+import ./undo_lock
 
 pub fn add_routes(edit router: access.Router) {
   router.change("POST /records", add_record)
@@ -68,6 +69,7 @@ fn check_subject(member: Member, edit tx: Tx, new: NewRecord) {
 
 fn add_record(member: Member, edit tx: Tx, new: NewRecord) -> Created<Record> {
   check_subject(member, edit tx, new)
+  undo_lock.share(member, edit tx)
   Created(row.required(tx.execute_one<Record>("""
     insert into {access.records(member)} (term_id, award_id, says, period, source, quote, entered_by)
     values ({new.term_id}, {new.award_id}, {new.says}, {new.period}, {new.source}, {new.quote},

@@ -9,6 +9,7 @@ import ./access { Editor, Member, Records }
 import ./duplicates
 import ./fields { Why }
 import ./records { Record, Status }
+import ./undo_lock
 
 pub fn add_routes(edit router: access.Router) {
   router.change("POST /records/:id/accept", accept)
@@ -29,6 +30,7 @@ fn review(
     fail error.conflict("That record is {record.status}, and not {from}.", code: "wrong_status")
   }
 
+  undo_lock.share(editor.member, edit tx)
   row.required(tx.execute_one<Record>("update {rows} set {changes} where id = {id} returning *"))
 }
 
