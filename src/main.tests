@@ -214,6 +214,37 @@ test "an upgrade tells twins apart within each kind, and a search sees only thei
   })
 }
 
+test "a Turkish name in capitals is the same name, but other accents still count" {
+  with_server(() => {
+    rae = add_account("rae", "reporter")
+    for name in ["Ayşe Yılmaz", "Ayse Yilmaz", "Ali Demir", "Νίκος Παπάς", "ΝΙΚΟΣ ΠΑΠΑΣ"] {
+      expect add_entity(rae, "person", name).text_at("name") == name
+    }
+
+    for name in ["AYŞE YILMAZ", "Ayşe Yilmaz", "ALİ DEMİR", "ALI\u{307} DEMI\u{307}R"] {
+      expect conflict(add_entity(rae, "person", name)) == "name_taken"
+    }
+
+    for part in ["YILMAZ", "Yılmaz"] { expect search(part) == ["Ayşe Yılmaz", "Ayse Yilmaz"] }
+  })
+}
+
+test "Turkish names that an earlier release stored are found, and can't be entered again" {
+  rows: Sql = """
+    insert into entity (kind, name, name_key) values
+      ('person', 'Ayşe Yılmaz', 'ayşe yılmaz'), ('person', 'AYŞE YILMAZ', 'ayşe yilmaz'),
+      ('person', 'ALİ DEMİR', 'ali\u{307} demi\u{307}r')
+    """
+  with_upgraded_server(rows, migrations: 48, () => {
+    expect search("yilmaz") == ["Ayşe Yılmaz", "AYŞE YILMAZ"] and search("demir") == ["ALİ DEMİR"]
+    for name in ["Ayşe Yilmaz", "Ali Demir"] {
+      expect conflict(add_entity(admin(), "person", name)) == "name_taken"
+    }
+
+    expect Desk { reporter: admin(), editor: admin() }.merge("entity", 2, 1).status() == 201
+  })
+}
+
 // ## Terms and awards
 
 // A desk that has entered one official, with an appointment, a directorship and an award to ask
