@@ -58,7 +58,7 @@ fn as_typed(char: Char) -> Char {
 }
 
 // Keys are stored, so a change to this needs a migration.
-fn name_key(name: Str) -> Text {
+pub fn name_key(name: Str) -> Text {
   var key = ""
   for char in unicode.name_key(fields.as_seen(name)).chars { key.push_char(as_typed(char)) }
   key

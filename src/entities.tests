@@ -44,6 +44,34 @@ test "a mark makes the same name as the others in its group, and as no other cha
   }
 }
 
+test "no letter's case makes a name another name" {
+  for letter in all_with("Cased") {
+    name = "A{letter}a"
+    for recased in [unicode.upper(name), unicode.lower(name), "A{unicode.title_char(letter)}a"] {
+      expect name_key(recased) == name_key(name)
+    }
+  }
+}
+
+test "every way of writing an i is one letter, with any accent, and the accent still counts" {
+  for code in 0x300..=0x36f {
+    accent = Char.of(u32(code)) else panic("it's below the surrogates")
+    key = name_key("Ali{accent}n")
+    for letter in ["I", "ı", "İ", "i\u{307}", "I\u{307}", "ı\u{307}", "I\u{ad}\u{307}"] {
+      name = "Al{letter}{accent}n"
+      expect name_key(name) == key and name_key(unicode.nfc(name)) == key
+    }
+
+    expect (key == "alin") == (accent == '\u{307}' or invisibles.has(accent))
+  }
+}
+
+test "a dot counts on every other letter, even one that follows an i" {
+  for letter in 'a'..='z' {
+    expect (name_key("i{Char(letter)}\u{307}") == name_key("i{Char(letter)}")) == (letter == 'i')
+  }
+}
+
 test "a name or a source has to have something that can be seen" {
   for unseen in spaces + invisibles {
     expect Label.of(" {unseen}") is none and fields.Passage.of(" {unseen}") is none

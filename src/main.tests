@@ -4,6 +4,7 @@ import keys { FakeKeys }
 import random
 import sql
 import tasks
+import unicode
 import server/access_test { Customer }
 import server/db { Schema }
 import server/scenarios {
@@ -242,6 +243,47 @@ test "Turkish names that an earlier release stored are found, and can't be enter
     }
 
     expect Desk { reporter: admin(), editor: admin() }.merge("entity", 2, 1).status() == 201
+  })
+}
+
+// The key that the release with 48 migrations gave a name that has no typeset marks.
+fn earlier_key(name: Str) -> Text {
+  visible = name.char_list().filter(char => not unicode.is_default_ignorable(char))
+  unicode.name_key(unicode.words(visible.map(char => "{char}").join("")).join(" "))
+}
+
+data StoredName is sql.Row { name: Text, name_key: Text }
+
+test "an upgrade gives every stored name the key that a new one would get" {
+  set_time_limit(120s)
+  pieces = ["", " ", "i", "I", "ı", "İ", "į", "z", "\u{307}", "\u{301}", "\u{323}", "\u{345}"]
+  names = pieces
+    .flat_map(one => pieces.flat_map(two => pieces.map(three => "{one}{two}{three}")))
+    .filter(name => not earlier_key(name).is_empty())
+
+  // Twins that were already stored differ by tabs.
+  var twins = Map<Text, Int>(), earlier_keys = List<Text>()
+  for name in names {
+    edit count = twins.get_or_insert(earlier_key(name), 0)
+    earlier_keys.push(earlier_key(name) + "\t".repeat(count))
+    count += 1
+  }
+
+  test_db.run(main, database.Migrations.steps[..48], autostart: false, () => {
+    _ = run_sql("""
+      insert into entity (kind, name, name_key)
+      select 'person', * from unnest({names}::text[], {earlier_keys}::text[])
+      """)
+    start([])
+    with db.Pool = db.new_pool(), db.Db = test_db.of_scene() {
+      stored = db.all<StoredName>("select name, name_key from entity order by id")
+      expect stored.map(one => one.name) == names
+      taken = Set.of(stored.map(one => one.name_key))
+      for one in stored {
+        key = entities.name_key(one.name)
+        expect one.name_key.cut('\t').0 == key and taken.has(key)
+      }
+    }
   })
 }
 
