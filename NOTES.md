@@ -18,6 +18,7 @@ None.
 12. Only an editor or an admin can merge or undo. Neither changes any record, a refused request changes nothing, and a merge is never reworded or deleted.
 13. One statement by a source is one record. A finding cites it once, and retracting it takes back all that it established.
 14. An undo names every record that it should have an editor recheck, and changes none.
+15. Names that differ only in case or invisible characters are one name, and each is shown as it was entered.
 
 ## Other rules
 - The whole desk shares its research. Anyone who's signed in can read all of it.
@@ -41,7 +42,8 @@ None.
 - Only a pending record can be accepted or rejected, and only an accepted one retracted. Anything else gets 409. To bring a record back, enter it again.
 - Entities, terms and awards can't be changed or deleted. To drop a mistaken term or award from findings, retract its records. To join a copy to its original, merge it.
 - Two entities of one kind can't have the same name, ignoring case, invisible characters such as a soft hyphen, and the kind and number of spaces between words. A search ignores the same. Tell namesakes apart in the name, as in "Ada Vale (born 1961)".
-- In comparing and searching names, each of these groups is one character: the apostrophes U+0027, U+2018, U+2019 and U+02BC; the quotation marks U+0022, U+201C and U+201D; and the hyphens and dashes U+002D, U+2010 to U+2015 and U+2212. Accents and other punctuation count, and a name is shown as it was entered.
+- In comparing and searching names, each of these groups is one character: the apostrophes U+0027, U+2018, U+2019 and U+02BC; the quotation marks U+0022, U+201C and U+201D; and the hyphens and dashes U+002D, U+2010 to U+2015 and U+2212. Other punctuation counts.
+- An i may have its separate dot (U+0307) before or after its other accents (U+0300 to U+036F), and the dot never counts. On any other letter it does.
 - Two entities that were stored before their names counted as the same both stay, and a search finds both. Their terms aren't weighed together until an editor merges them.
 - A name, a title, a source, a quote or a reason can't be only spaces and invisible characters.
 - At most 200 records can be accepted at once about one award, or about one person's terms at one organization, counting across merges. Accepting another gets 409, and so does a merge that would pass that.

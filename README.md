@@ -77,6 +77,11 @@ Every route but `GET /healthz` needs a bearer token. An `editor` can do all that
 | `GET /findings` | reporter | Filters: `award_id`, `person_id`, `agency_id`, `company_id`, `verdict`. With `verdict` a page may be empty and still have a `next` |
 | `GET /awards/:award_id/findings/:person_id` | reporter | Nothing. It has the finding, and its `records` in full |
 
+### Names
+A name that's already entered for that kind gets 409 `name_taken`, whatever its case, spaces, invisible characters or style of quotes. A search ignores the same. The letters i, I, ı and İ are all one, also where the dot is a separate mark (U+0307), so `AYŞE YILMAZ` is `Ayşe Yılmaz`.
+
+**Other accents count, even where capitals drop them,** as Greek ones do. So `ΝΙΚΟΣ ΠΑΠΑΣ` can be entered beside `Νίκος Παπάς`, and a search for one misses the other. Search for both spellings first, and merge any that's entered twice.
+
 ### A second term
 If the person already has a term at that organization, whatever its title, `POST /terms` gets 409 `term_exists` with the ids of those terms, or of the first ten. If it's the same spell, enter your records about the term that's there. If it's a different one, send `"separate": true`. **Terms that are entered as separate are never checked against each other,** so a copy that's entered that way can hide a contradiction until it's merged.
 

@@ -420,5 +420,29 @@ pub Migrations is db.Schema {
         insert into undo_lock (key) values (hashtext(current_schema() || '.undo_lock'))
         """,
     ),
+
+    // This gives stored keys the letters that `entities.with_plain_i` does. Twins whose keys don't
+    // change keep their tabs, and new twins come after them.
+    db_rules.drop("entity_remains_fixed"),
+    db.step(
+      "rekey_letters",
+      """
+        with stored as (
+          select id, kind, split_part(name_key, chr(9), 1) as old_key from entity
+        ), plain as (
+          select *, normalize(regexp_replace(
+            replace(normalize(old_key, nfd), '\u{131}', 'i'),
+            '(?<=i[\\x300-\\x36f]*)\\x307', '', 'g')) as new_key
+          from stored
+        ), ranked as (
+          select *,
+            row_number() over (partition by kind, new_key order by old_key <> new_key, id) as place
+          from plain
+        )
+        update entity set name_key = new_key || repeat(chr(9), place::int - 1)
+        from ranked where ranked.id = entity.id and old_key <> new_key
+        """,
+    ),
+    db_rules.on_update("entity_is_still_fixed", "entity", "false"),
   ]
 }

@@ -57,10 +57,25 @@ fn as_typed(char: Char) -> Char {
   }
 }
 
+// Turkish pairs i with İ and ı with I, so all four are one letter. This takes text in lower case,
+// where İ is an i and a dot, perhaps with an accent between them.
+fn with_plain_i(text: Str) -> Text {
+  var plain = "", is_on_i = false
+  for char in unicode.nfd(text).replace("ı", "i").chars {
+    if char is not '\u{300}'..='\u{36f}' { is_on_i = char == 'i' }
+    if not (is_on_i and char == '\u{307}') { plain.push_char(char) }
+  }
+
+  unicode.nfc(plain)
+}
+
 // Keys are stored, so a change to this needs a migration.
 pub fn name_key(name: Str) -> Text {
   var key = ""
-  for char in unicode.name_key(fields.as_seen(name)).chars { key.push_char(as_typed(char)) }
+  for char in with_plain_i(unicode.name_key(fields.as_seen(name))).chars {
+    key.push_char(as_typed(char))
+  }
+
   key
 }
 

@@ -275,6 +275,7 @@ test "an upgrade gives every stored name the key that a new one would get" {
       select 'person', * from unnest({names}::text[], {earlier_keys}::text[])
       """)
     start([])
+    expect becomes_true(1m, () => anonymous().get("/healthz").end is :status(200))
     with db.Pool = db.new_pool(), db.Db = test_db.of_scene() {
       stored = db.all<StoredName>("select name, name_key from entity order by id")
       expect stored.map(one => one.name) == names
@@ -593,7 +594,7 @@ test "the database keeps entities, terms and awards as they were entered" {
   with_server(() => {
     desk = open_desk()
     other = add_entity(desk.reporter, "person", "Bo Lund").int_at("id")
-    expect breaks("entity_remains_fixed", "update entity set name = 'Cy Moss' where id = {ada}")
+    expect breaks("entity_is_still_fixed", "update entity set name = 'Cy Moss' where id = {ada}")
     expect breaks("entity_is_kept", "delete from entity where id = {other}")
     expect breaks("term_is_kept", "delete from term")
     expect breaks("award_is_kept", "delete from award")
