@@ -246,6 +246,72 @@ test "Turkish names that an earlier release stored are found, and can't be enter
   })
 }
 
+test "a name that's pasted with a control character or a Braille blank is the same name" {
+  with_server(() => {
+    rae = add_account("rae", "reporter")
+    for name in ["Cy Moreland", "Bo Lu\u{2}nd"] {
+      expect add_entity(rae, "person", name).text_at("name") == name
+    }
+
+    for name in ["Cy More\u{2}land", "Cy Moreland\u{7f}", "Cy\u{2800}Moreland", "Cy\tMoreland"] {
+      expect conflict(add_entity(rae, "person", name)) == "name_taken"
+    }
+
+    expect search("Lund") == ["Bo Lu\u{2}nd"]
+    expect add_entity(rae, "person", "Cy More\u{0}land").status() == 400
+  })
+}
+
+test "no name, title, source, quote or reason can be only control characters and blanks" {
+  with_server(() => {
+    desk = open_desk()
+    pending = desk.enter(appointment, "serving_in", "2019")
+    accepted = desk.establish(appointment, "serving_in", "2019")
+    expect desk.merge("term", desk.add_directorship(ada), directorship).int_at("id") == 1
+    expect desk.add_directorship(ada) == 4
+
+    // Each has a path, a field, and the rest of a body.
+    record = `"term_id":1,"says":"serving_in","period":"2019",`
+    writes: List<(Text, Text, Text)> = [
+      ("/accounts", "name", `"role":"editor",`),
+      ("/entities", "name", `"kind":"person",`),
+      (
+        "/terms",
+        "title",
+        `"kind":"appointment","person_id":1,"organization_id":2,"separate":true,`,
+      ),
+      ("/awards", "title", `"agency_id":2,"company_id":3,`),
+      ("/records", "source", record),
+      ("/records", "quote", record + `"source":"x",`),
+      ("/records/{pending}/reject", "reason", ""),
+      ("/records/{accepted}/retract", "reason", ""),
+      ("/merges", "reason", `"kind":"term","duplicate_id":4,"into_id":2,`),
+      ("/merges/1/undo", "reason", ""),
+    ]
+    for (path, field, rest) in writes {
+      for text in ["\u{1}", "\u{2800}", " \u{9d}"] {
+        refusal = admin().post(path, "\{{rest}\"{field}\":{json.quote(text)}}")
+        expect refusal.status() == 400 and refusal.text_at("field") == field
+      }
+
+      expect admin().post(path, "\{{rest}\"{field}\":\"x\\u0001\"}").status() <= 201
+    }
+  })
+}
+
+test "names with control characters that an earlier release stored are listed, found and taken" {
+  rows: Sql = """
+    insert into entity (kind, name, name_key)
+    select 'person', name, lower(name) from unnest(array['Cy More' || chr(2) || 'land', chr(1)]) name
+    """
+  with_upgraded_server(rows, migrations: 48, () => {
+    expect all_pages<model.Entity>(admin(), "/entities?", 10).map(entity => entity.name)
+      == ["Cy More\u{2}land", "\u{1}"]
+    expect search("moreland") == ["Cy More\u{2}land"]
+    expect conflict(add_entity(admin(), "person", "Cy Moreland")) == "name_taken"
+  })
+}
+
 // The key that the release with 48 migrations gave a name that has no typeset marks.
 fn earlier_key(name: Str) -> Text {
   visible = name.char_list().filter(char => not unicode.is_default_ignorable(char))
