@@ -13,8 +13,11 @@ fn all_with(property: Str) -> List<Char> {
   found
 }
 
-const spaces = all_with("White_Space")
+const spaces = all_with("White_Space") + ['\u{2800}']
+
+// U+0000 is refused outright.
 const invisibles = all_with("Default_Ignorable_Code_Point")
+  + all_with("Control").filter(char => Int(char) != 0 and not spaces.has(char))
 
 test "no kind of space makes a name another name" {
   for space in spaces {
@@ -29,6 +32,14 @@ test "nothing invisible makes a name another name, wherever it is" {
     for at in [0, 1, 2, 4, 6, 7, name.size] {
       expect name_key("{name[..at]}{invisible}{name[at..]}") == "zoë vale"
     }
+  }
+}
+
+test "every other character can be seen, and is enough for a name" {
+  unseen = Set.of(spaces + invisibles)
+  for code in 1..0x3100 {
+    char = Char.of(u32(code)) else panic("it's below the surrogates")
+    expect (Label.of("{char}") is none) == unseen.has(char)
   }
 }
 

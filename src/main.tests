@@ -320,12 +320,17 @@ fn earlier_key(name: Str) -> Text {
 
 data StoredName is sql.Row { name: Text, name_key: Text }
 
+fn triples_of(pieces: [Text]) -> List<Text> {
+  pieces.flat_map(one => pieces.flat_map(two => pieces.map(three => "{one}{two}{three}")))
+}
+
 test "an upgrade gives every stored name the key that a new one would get" {
   set_time_limit(120s)
-  pieces = ["", " ", "i", "I", "ı", "İ", "į", "z", "\u{307}", "\u{301}", "\u{323}", "\u{345}"]
-  names = pieces
-    .flat_map(one => pieces.flat_map(two => pieces.map(three => "{one}{two}{three}")))
-    .filter(name => not earlier_key(name).is_empty())
+  letters =
+    triples_of(["", " ", "i", "I", "ı", "İ", "į", "z", "\u{307}", "\u{301}", "\u{323}", "\u{345}"])
+  blanks = triples_of(["", " ", "\u{2800}", "\u{2}", "\u{9d}", "I", "z", "\u{307}", "\u{301}"])
+  latin = List.filled_by(0xff, at => Char(u8(at + 1))).map(char => "{char}a{char}b {char} c{char}")
+  names = (letters + blanks + latin).filter(name => not earlier_key(name).is_empty())
 
   // Twins that were already stored differ by tabs.
   var twins = Map<Text, Int>(), earlier_keys = List<Text>()
