@@ -42,10 +42,11 @@ None.
 - Only a pending record can be accepted or rejected, and only an accepted one retracted. Anything else gets 409. To bring a record back, enter it again.
 - Entities, terms and awards can't be changed or deleted. To drop a mistaken term or award from findings, retract its records. To join a copy to its original, merge it.
 - Two entities of one kind can't have the same name, ignoring case, invisible characters such as a soft hyphen, and the kind and number of spaces between words. A search ignores the same. Tell namesakes apart in the name, as in "Ada Vale (born 1961)".
+- The control characters U+0001 to U+001F and U+007F to U+009F are invisible, except U+0009 to U+000D and U+0085, which are spaces. U+2800 is a space too. Text with U+0000 is refused.
 - In comparing and searching names, each of these groups is one character: the apostrophes U+0027, U+2018, U+2019 and U+02BC; the quotation marks U+0022, U+201C and U+201D; and the hyphens and dashes U+002D, U+2010 to U+2015 and U+2212. Other punctuation counts.
 - An i may have its separate dot (U+0307) before or after its other accents (U+0300 to U+036F), and the dot never counts. On any other letter it does.
 - Two entities that were stored before their names counted as the same both stay, and a search finds both. Their terms aren't weighed together until an editor merges them.
-- A name, a title, a source, a quote or a reason can't be only spaces and invisible characters.
+- A name, a title, a source, a quote or a reason can't be only spaces and invisible characters. One that's already stored stays readable.
 - At most 200 records can be accepted at once about one award, or about one person's terms at one organization, counting across merges. Accepting another gets 409, and so does a merge that would pass that.
 - An account's name has up to 100 characters, another name or a title 200, and a source, a quote or a reason 2,000. A page has up to 50 findings, or 100 of anything else.
 - Only alike things are merged: entities of one kind, terms that share a person and an organization, or awards that share an agency and a company, counting standing merges. An undo is refused if it would leave another merge joining things that aren't alike.

@@ -78,7 +78,7 @@ Every route but `GET /healthz` needs a bearer token. An `editor` can do all that
 | `GET /awards/:award_id/findings/:person_id` | reporter | Nothing. It has the finding, and its `records` in full |
 
 ### Names
-A name that's already entered for that kind gets 409 `name_taken`, whatever its case, spaces, invisible characters or style of quotes. A search ignores the same. The letters i, I, ı and İ are all one, also where the dot is a separate mark (U+0307), so `AYŞE YILMAZ` is `Ayşe Yılmaz`.
+A name that's already entered for that kind gets 409 `name_taken`, whatever its case, spaces, invisible or control characters, or style of quotes. A search ignores the same. The letters i, I, ı and İ are all one, also where the dot is a separate mark (U+0307), so `AYŞE YILMAZ` is `Ayşe Yılmaz`.
 
 **Other accents count, even where capitals drop them,** as Greek ones do. So `ΝΙΚΟΣ ΠΑΠΑΣ` can be entered beside `Νίκος Παπάς`, and a search for one misses the other. Search for both spellings first, and merge any that's entered twice.
 

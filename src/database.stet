@@ -421,19 +421,25 @@ pub Migrations is db.Schema {
         """,
     ),
 
-    // This gives stored keys the letters that `entities.with_plain_i` does. Twins whose keys don't
+    // This takes control characters and Braille blanks out of stored keys, as `fields.as_seen`
+    // does, and gives them the letters that `entities.with_plain_i` does. Twins whose keys don't
     // change keep their tabs, and new twins come after them.
     db_rules.drop("entity_remains_fixed"),
     db.step(
-      "rekey_letters",
+      "rekey_controls_and_letters",
       """
         with stored as (
           select id, kind, split_part(name_key, chr(9), 1) as old_key from entity
+        ), seen as (
+          select *, btrim(regexp_replace(
+            regexp_replace(old_key, '[\\x1-\\x1f\\x7f-\\x9f]', '', 'g'),
+            '[ \\x2800]+', ' ', 'g')) as seen_key
+          from stored
         ), plain as (
           select *, normalize(regexp_replace(
-            replace(normalize(old_key, nfd), '\u{131}', 'i'),
+            replace(normalize(seen_key, nfd), '\u{131}', 'i'),
             '(?<=i[\\x300-\\x36f]*)\\x307', '', 'g')) as new_key
-          from stored
+          from seen
         ), ranked as (
           select *,
             row_number() over (partition by kind, new_key order by old_key <> new_key, id) as place

@@ -3,11 +3,21 @@ import json { Json }
 import unicode
 import server/owned
 
+// U+0000 is left out, since text that has it is refused.
+fn is_invisible(char: Char) -> Bool {
+  is_control = char is '\u{1}'..='\u{1f}' | '\u{7f}'..='\u{9f}'
+  (is_control and not char.is_space()) or unicode.is_default_ignorable(char)
+}
+
+const braille_blank = '\u{2800}'
+
 // Text that's pasted from a page or a PDF often has no-break spaces, soft hyphens and the like.
 pub fn as_seen(text: Str) -> Text {
   var visible = ""
   for char in text.chars {
-    if not unicode.is_default_ignorable(char) { visible.push_char(char) }
+    if not is_invisible(char) {
+      visible.push_char(if char == braille_blank { ' ' } else { char })
+    }
   }
 
   unicode.words(visible).join(" ")
