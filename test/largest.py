@@ -1,48 +1,18 @@
 #!/usr/bin/env python3
 """Asks the built server for the largest findings and merges that its limits allow."""
 import datetime
-import json
-import os
 import re
-import subprocess
-import time
-import urllib.error
-import urllib.request
 from concurrent.futures import ThreadPoolExecutor
 from functools import partial
 
-TOKEN = "the-admin-token-for-this-script"
+from api import add, call, get, running_server
+
 MAX_ACCEPTED = 200
 MAX_PAIRS = 100
 CHAIN = 200  # Nothing limits a chain of merges.
 PAGE_SIZE = 50
 LABEL = "\U0001d160" * 200  # Each takes four bytes, and twelve once it's normalized.
 PASSAGE = LABEL * 10
-
-
-def call(method, path, body=None):
-    data = None if body is None else json.dumps(body).encode()
-    headers = {"authorization": f"Bearer {TOKEN}", "content-type": "application/json"}
-    request = urllib.request.Request(os.environ["URL"] + path, data, headers, method=method)
-    try:
-        with urllib.request.urlopen(request, timeout=60) as reply:
-            return reply.status, json.load(reply)
-    except urllib.error.HTTPError as refusal:
-        return refusal.code, json.load(refusal)
-
-
-def get(path):
-    started = time.monotonic()
-    status, body = call("GET", path)
-    assert status == 200, (path, status, body)
-    print(f"{path} took {time.monotonic() - started:.2f} s")
-    return body
-
-
-def add(path, **fields):
-    status, body = call("POST", path, fields)
-    assert status == 201, (path, status, body)
-    return body["id"]
 
 
 def enter(**fields):
@@ -185,23 +155,8 @@ def check_merges_that_race(label):
     assert statuses in ([200, 400], [409, 201]), statuses
 
 
-def wait_until_ready(server):
-    for _ in range(600):
-        assert server.poll() is None, "the server stopped"
-        try:
-            urllib.request.urlopen(os.environ["URL"] + "/healthz", timeout=5).close()
-            return
-        except OSError:
-            time.sleep(0.1)
-    raise AssertionError("the server didn't start")
-
-
-with subprocess.Popen([os.environ["PROGRAM"]], env={**os.environ, "ADMIN_TOKEN": TOKEN}) as server:
-    try:
-        wait_until_ready(server)
-        check_largest_findings()
-        check_largest_merges()
-        for n in range(20):
-            check_merges_that_race(f"Race {n}")
-    finally:
-        server.terminate()
+with running_server():
+    check_largest_findings()
+    check_largest_merges()
+    for n in range(20):
+        check_merges_that_race(f"Race {n}")
