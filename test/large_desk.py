@@ -5,6 +5,7 @@ import random
 import subprocess
 import time
 from collections import defaultdict
+from itertools import combinations
 
 from api import add, call, get, running_server
 
@@ -30,6 +31,7 @@ class Desk:
         self.term_count = 0
         self.holders = defaultdict(set)  # The people at each organization.
         self.awards = []
+        self.all_leads = []
         self.entity_count = 0
 
     def import_entities(self, kind, count):
@@ -68,18 +70,18 @@ class Desk:
         self.awards += [(agency, company) for agency, company, _ in awards]
         for _, person, organization, _ in terms:
             self.holders[organization].add(person)
+        self.all_leads = [
+            dict(award_id=award, person_id=person, agency_id=agency, company_id=company)
+            for award, (agency, company) in enumerate(self.awards, 1)
+            for person in sorted(self.holders[agency] & self.holders[company])
+        ]
 
     def add_agency(self, name):
         self.entity_count = add("/entities", kind="agency", name=name)
         return self.entity_count
 
     def leads(self, **filters):
-        found = (
-            dict(award_id=award, person_id=person, agency_id=agency, company_id=company)
-            for award, (agency, company) in enumerate(self.awards, 1)
-            for person in sorted(self.holders[agency] & self.holders[company])
-        )
-        return [lead for lead in found if filters.items() <= lead.items()]
+        return [lead for lead in self.all_leads if filters.items() <= lead.items()]
 
 
 def get_quickly(path):
@@ -95,11 +97,26 @@ def listed(**query):
     return [(item["award"]["id"], item["person"]["id"], item["verdict"]) for item in page["items"]]
 
 
+def pairs(leads):
+    return [(lead["award_id"], lead["person_id"]) for lead in leads]
+
+
 def check_first_page(desk, **filters):
     page = listed(**filters)
-    expected = [(lead["award_id"], lead["person_id"]) for lead in desk.leads(**filters)[:50]]
-    assert page and [finding[:2] for finding in page] == expected, filters
+    assert page and [finding[:2] for finding in page] == pairs(desk.leads(**filters)[:50]), filters
     return page
+
+
+def check_every_filter(desk):
+    """Asks by each set of the ids in the newest finding, which the statistics know least about."""
+    lead = desk.leads()[-1]
+    for count in range(len(lead) + 1):
+        for names in combinations(lead, count):
+            check_first_page(desk, **{name: lead[name] for name in names})
+
+    get_quickly(f"/awards/{lead['award_id']}/findings/{lead['person_id']}")
+    after = get_quickly("/findings")["next"]
+    assert [finding[:2] for finding in listed(after=after)] == pairs(desk.leads()[50:100])
 
 
 def check_renaming(desk, agency):
@@ -117,11 +134,18 @@ with running_server():
     run_sql("".join(f"alter table {name} set (autovacuum_enabled = off);" for name in TABLES))
     desk = Desk()
     agencies, companies = desk.import_entities("agency", 12), desk.import_entities("company", 10_000)
+
+    # Postgres learns that the tables are tiny and their rows all alike, and keeps plans that suit.
+    desk.import_work(agencies[:1], companies[:1], person_count=5, award_count=30)
+    run_sql(f"analyze {', '.join(TABLES)}")
+    check_every_filter(desk)
+
     desk.import_work(agencies, companies, person_count=20_000, award_count=200_000)
+    check_every_filter(desk)
 
     run_sql(f"vacuum analyze {', '.join(TABLES)}")
     check_renaming(desk, agencies[0])
 
     thirteenth = desk.add_agency("The thirteenth")
     desk.import_work([thirteenth], companies, person_count=1_671, award_count=16_598)
-    check_first_page(desk, agency_id=thirteenth)
+    check_every_filter(desk)
