@@ -197,3 +197,4 @@ Only the server checks the rest of `says`, and `period`. So enter records throug
 - Roles, retries, records, reviews, merges and undos that race, and a token that's replaced during a request.
 - Upgrading a database that has pasted names, twins to merge, a doubled term, a fiscal year, a backward range or a token for account 1.
 - The limit of 200 accepted records, and the largest findings and merges, on the built server.
+- That findings are listed within 2 s on a desk of 200,000 awards, straight after a merge, an undo or an import, with no upkeep of the database. That script needs `psql`.

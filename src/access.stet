@@ -150,9 +150,10 @@ pub Records is row_ids.Table {
 
 pub fn records(_: Member) -> sql.Writable<Records, sql.Everyone> { Records.rows() }
 
-// The only records that count as evidence.
+// The only records that count as evidence. They're looked up by what they're about, and `is true`
+// keeps Postgres from going by the index of statuses when it thinks that few are accepted.
 pub fn accepted_records(_: Member) -> sql.Rows<Records> {
-  Records.rows().where("status = 'accepted'").read_only()
+  Records.rows().where("(status = 'accepted') is true").read_only()
 }
 
 pub type Merges {}

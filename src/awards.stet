@@ -13,6 +13,7 @@ import ./duplicates
 import ./entities
 import ./fields { Label, Paging }
 import ./narrowing { AwardStatements, cites, is_disputed, disputed, record_ids }
+import ./plans
 import ./records
 import ./windows { Window }
 
@@ -87,6 +88,7 @@ pub fn Award.dated_by(self, statements: AwardStatements) -> DatedAward {
 }
 
 fn show_award(member: Member, edit tx: Tx, id: Int) -> DatedAward {
+  plans.use_indexes(edit tx)  // Findings reuse these statements' plans.
   kept_id = duplicates.kept_id(member, edit tx, :award, id)
   award = error.found(tx.find<Award>(access.awards(member), kept_id))
   award.dated_by(records.about_award(member, edit tx, kept_id))

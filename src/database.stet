@@ -450,5 +450,14 @@ pub Migrations is db.Schema {
         """,
     ),
     db_rules.on_update("entity_is_still_fixed", "entity", "false"),
+
+    // Findings look awards up with the same `+ 0`, so that Postgres can't pick another index.
+    db.step(
+      "index_award_by_parties",
+      """
+        create index concurrently if not exists award_by_parties
+          on award ((agency_id + 0), (company_id + 0))
+        """,
+    ),
   ]
 }

@@ -10,12 +10,13 @@ import server/http
 import server/owned
 import server/row
 import server/verbs { Verbs }
-import ./access { Member, Terms }
+import ./access { Awards, Member, Terms }
 import ./awards { Award, DatedAward }
 import ./conclusions { Conclusion }
 import ./duplicates
 import ./entities { Entity }
 import ./evidence { Evidence, TermEvidence, Verdict }
+import ./plans
 import ./records { Record }
 import ./terms { DatedTerm, Term }
 
@@ -25,36 +26,102 @@ pub fn add_routes(edit router: access.Router) {
 }
 
 // ## Whom there are findings about
-// A term or an award is only a reporter's word until an editor accepts a record about it.
+// After a merge or an import, Postgres may take an agency for empty, and pair all of its awards
+// with all of its terms. So these statements leave it no choice of joins. Each step looks up by an
+// index, and `offset 0` keeps it apart from the others.
 
+// A term or an award is only a reporter's word until an editor accepts a record about it.
 fn sourced_terms(member: Member) -> sql.Rows<Terms> {
   accepted = access.accepted_records(member)
   access.terms(member)
     .read_only()
-    .where("exists (select 1 from {accepted} where record.term_id = term.id)")
+    .where("exists (select 1 from {accepted} where record.term_id = term.id offset 0)")
+}
+
+data Filter is http.Query {
+  award_id: Int? = none,
+  person_id: Int? = none,
+  agency_id: Int? = none,
+  company_id: Int? = none,
+  verdict: Verdict? = none,
 }
 
 data Lead is Row { award_id: Int, person_id: Int, agency_id: Int, company_id: Int }
 
-// Those for one award, or else for all. Merged terms or awards name the same entities, so a record
-// about any of them gives the same lead.
-fn leads(member: Member, edit tx: Tx, award_id: Int?) -> sql.Rows<Lead> {
-  var wanted = access.awards(member)
-  if award_id is some(id) {
-    wanted = wanted.where("id = any({duplicates.same_ids(member, edit tx, :award, id)})")
-  }
-
+// Goes from each of these terms to its person's terms of the other kind, and on to the awards
+// between the two organizations. It doesn't look at any records.
+fn reached_from(
+  member: Member,
+  terms: sql.Rows<Terms>,
+  awards: sql.Rows<Awards>,
+) -> sql.Rows<Lead> {
   """
-    select distinct
-      coalesce(duplicate.kept_id, award.id) as award_id,
-      office.person_id, award.agency_id, award.company_id
-    from {wanted}
-    left join {duplicates.of_kind(member, :award)} on duplicate.id = award.id
-    join {sourced_terms(member)} office on office.organization_id = award.agency_id
-    where exists (select 1 from {access.accepted_records(member)} where record.award_id = award.id)
+    select given.id as award_id, career.*
+    from (
+      select distinct one.person_id,
+        case one.kind when 'appointment' then one.organization_id else other.organization_id end
+          as agency_id,
+        case one.kind when 'appointment' then other.organization_id else one.organization_id end
+          as company_id
+      from (select * from {terms} offset 0) one, lateral (
+        select organization_id from {access.terms(member)}
+        where person_id = one.person_id and kind <> one.kind offset 0) other
+    ) career, lateral (
+      select id from {awards}
+      where agency_id + 0 = career.agency_id and company_id + 0 = career.company_id offset 0) given
+    """
+}
+
+// All that fit the filter's ids, whether or not anything is accepted about them.
+fn candidates(member: Member, edit tx: Tx, filter: Filter) -> sql.Rows<Lead> {
+  award_id = filter.award_id.map(id => duplicates.kept_id(member, edit tx, :award, id))
+  person_id = filter.person_id.map(id => duplicates.kept_id(member, edit tx, :entity, id))
+  agency_id = filter.agency_id.map(id => duplicates.kept_id(member, edit tx, :entity, id))
+  company_id = filter.company_id.map(id => duplicates.kept_id(member, edit tx, :entity, id))
+
+  var awards = access.awards(member).read_only()
+  if award_id is some(id) { awards = awards.where("id = {id}") }
+
+  // The first of these that applies is likely to have the fewest terms.
+  terms = access.terms(member)
+    .read_only()
+    .where(
+      if person_id is some(id) {
+        "person_id = {id} and kind = 'appointment'"
+      } else if award_id is not none {
+        "organization_id = (select award.company_id from {awards})"
+      } else if (company_id else agency_id) is some(id) {
+        "organization_id = {id}"
+      } else {
+        "kind = 'appointment'"
+      }
+    )
+
+  var rows = reached_from(member, terms, awards)
+  if agency_id is some(id) { rows = rows.where("agency_id = {id}") }
+  if company_id is some(id) { rows = rows.where("company_id = {id}") }
+  rows
+}
+
+// The candidates are sorted first, so that a page only looks up records until it's full. Merged
+// awards name the same entities, so a record about any of them gives a lead for the kept one.
+fn leads(member: Member, edit tx: Tx, filter: Filter) -> sql.Rows<Lead> {
+  (rows, terms) = (candidates(member, edit tx, filter), sourced_terms(member))
+  merged = duplicates.of_kind(member, :award)
+  """
+    select * from (select * from {rows} candidate order by award_id, person_id offset 0) lead
+    where not exists (select 1 from {merged} where id = lead.award_id offset 0)
       and exists (
-        select 1 from {sourced_terms(member)} seat
-        where seat.organization_id = award.company_id and seat.person_id = office.person_id)
+        select 1 from {access.accepted_records(member)}
+        where award_id = any(
+          lead.award_id || array(select id from {merged} where kept_id = lead.award_id))
+        offset 0)
+      and exists (
+        select 1 from {terms}
+        where organization_id = lead.agency_id and person_id = lead.person_id offset 0)
+      and exists (
+        select 1 from {terms}
+        where organization_id = lead.company_id and person_id = lead.person_id offset 0)
     """
 }
 
@@ -84,10 +151,10 @@ data Seat { term_ids: List<Int>, shown: List<DatedTerm>, evidence: List<TermEvid
 fn read_seat(member: Member, edit tx: Tx, person_id: Int, organization_id: Int) -> Seat {
   held = tx.all<Term>("""
     select * from {access.terms(member)}
-    where id in (
+    where id = any(array(
       select coalesce(duplicate.kept_id, sourced.id) from {sourced_terms(member)} sourced
       left join {duplicates.of_kind(member, :term)} on duplicate.id = sourced.id
-      where sourced.organization_id = {organization_id} and sourced.person_id = {person_id})
+      where sourced.organization_id = {organization_id} and sourced.person_id = {person_id}))
     order by id
     """)
   term_ids = held.map(term => term.id.value)
@@ -128,14 +195,6 @@ fn investigate(member: Member, edit tx: Tx, lead: Lead) -> Finding {
 
 // ## Routes
 
-data Filter is http.Query {
-  award_id: Int? = none,
-  person_id: Int? = none,
-  agency_id: Int? = none,
-  company_id: Int? = none,
-  verdict: Verdict? = none,
-}
-
 // The database doesn't know the verdicts, so a page that's filtered by one may be short or empty
 // and still have a `next`.
 fn list_findings(
@@ -144,20 +203,9 @@ fn list_findings(
   filter: Filter,
   paging: owned.Wanted<50>,
 ) -> Page<Finding> {
-  var rows = leads(member, edit tx, filter.award_id)
-  if filter.person_id is some(id) {
-    rows = rows.where("person_id = {duplicates.kept_id(member, edit tx, :entity, id)}")
-  }
-
-  if filter.agency_id is some(id) {
-    rows = rows.where("agency_id = {duplicates.kept_id(member, edit tx, :entity, id)}")
-  }
-
-  if filter.company_id is some(id) {
-    rows = rows.where("company_id = {duplicates.kept_id(member, edit tx, :entity, id)}")
-  }
-
-  page = tx.page<Lead>(rows, "award_id, person_id", paging.page())
+  plans.use_indexes(edit tx)
+  rows = leads(member, edit tx, filter)
+  page = plans.afresh(edit tx, same => same.page<Lead>(rows, "award_id, person_id", paging.page()))
   var items = page.items.map(lead => investigate(member, edit tx, lead))
   if filter.verdict is some(verdict) {
     items.retain(finding => finding.conclusion.value.verdict == verdict)
@@ -169,9 +217,9 @@ fn list_findings(
 data CitedFinding is Json { finding: Flat<Finding>, records: List<Record> }
 
 fn show_finding(member: Member, edit tx: Tx, award_id: Int, person_id: Int) -> CitedFinding {
-  rows = leads(member, edit tx, award_id)
-  kept_id = duplicates.kept_id(member, edit tx, :entity, person_id)
-  lead = error.found(tx.one<Lead>("select * from {rows} lead where person_id = {kept_id}"))
+  plans.use_indexes(edit tx)
+  rows = leads(member, edit tx, Filter { award_id, person_id })
+  lead = error.found(plans.afresh(edit tx, same => same.one<Lead>("select * from {rows} lead")))
   finding = investigate(member, edit tx, lead)
   ids = finding.conclusion.value.record_ids
   cited = tx.all<Record>(

@@ -14,6 +14,7 @@ import ./duplicates
 import ./entities
 import ./fields { Label, Paging }
 import ./narrowing { Statement, cites, is_disputed, disputed, record_ids }
+import ./plans
 import ./records
 import ./windows { Window }
 
@@ -140,6 +141,7 @@ pub fn Term.dated_by(self, statements: [Statement]) -> DatedTerm {
 }
 
 fn show_term(member: Member, edit tx: Tx, id: Int) -> DatedTerm {
+  plans.use_indexes(edit tx)  // Findings reuse these statements' plans.
   kept_id = duplicates.kept_id(member, edit tx, :term, id)
   term = error.found(tx.find<Term>(access.terms(member), kept_id))
   term.dated_by(records.about_terms(member, edit tx, [kept_id])[kept_id])

@@ -138,6 +138,8 @@ with running_server():
     # Postgres learns that the tables are tiny and their rows all alike, and keeps plans that suit.
     desk.import_work(agencies[:1], companies[:1], person_count=5, award_count=30)
     run_sql(f"analyze {', '.join(TABLES)}")
+    for path in ["/terms/1", "/awards/1", "/findings?limit=1", "/findings?agency_id=1&limit=1"] * 30:
+        assert call("GET", path)[0] == 200
     check_every_filter(desk)
 
     desk.import_work(agencies, companies, person_count=20_000, award_count=200_000)
