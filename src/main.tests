@@ -1995,19 +1995,21 @@ test "a merge and an acceptance that come at once can't pass the limit" {
 }
 
 test "an undo can't race with a merge that needs it, or leave behind what's being entered" {
-  (first, is_undo_late) = (each(0..3), each(false, true))
+  (first, undo_delay, others_delay) = (each(0..3), each(0ms, 100ms), each(0ms, 30ms))
   with_server(() => {
     desk = open_desk()
     harbour = add_entity(desk.reporter, "agency", "Harbour Authority").int_at("id")
     second = desk.add_award(harbour, dredging_company).int_at("id")
     merge = desk.merge("entity", harbour, harbor_authority).int_at("id")
-    replies = tasks.map_index(3, at => match (at + first) % 3 {
-      0 => {
-        if is_undo_late { wait(100ms) }
-        desk.undo(merge)
+    replies = tasks.map_index(3, at => {
+      request = (at + first) % 3
+      delay = if request == 0 { undo_delay } else { others_delay }
+      if delay > 0ms { wait(delay) }
+      match request {
+        0 => desk.undo(merge)
+        1 => desk.merge("award", second, contract)
+        else => desk.add_award(harbour, dredging_company)
       }
-      1 => desk.merge("award", second, contract)
-      else => desk.add_award(harbour, dredging_company)
     })
 
     statuses = replies.map(reply => reply.status()).sorted()
