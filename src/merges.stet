@@ -11,6 +11,7 @@ import ./access { Editor, Member, Merges }
 import ./duplicates { Kind, Pair }
 import ./fields { Paging, Passage, Why }
 import ./meetings { Refusal }
+import ./plans
 import ./reviews { max_accepted }
 import ./terms
 import ./undo_lock
@@ -186,12 +187,14 @@ fn joined_by(member: Member, edit tx: Tx, merge: Merge) -> (List<Int>, List<Int>
 // editor can tell whose it is.
 fn records_to_recheck(member: Member, edit tx: Tx, merge: Merge) -> List<Int> {
   (term_ids, award_ids) = joined_by(member, edit tx, merge)
-  tx.all<Int>("""
+
+  // A plan that's kept from when the table was tiny would try each record against each id.
+  plans.afresh(edit tx, same => same.all<Int>("""
     select id from {access.records(member)}
     where (term_id = any({term_ids}) or award_id = any({award_ids}))
       and entered_at >= {merge.merged_at} and status not in ('rejected', 'retracted')
     order by id
-    """)
+    """))
 }
 
 fn undo(editor: Editor, edit tx: Tx, id: Int, why: Why) -> Merge {

@@ -1,10 +1,12 @@
 #!/usr/bin/env python3
-"""Lists findings on a desk of 200,000 awards, while Postgres's statistics are out of date."""
+"""Lists findings and undoes merges on a desk of 200,000 awards, whose statistics are stale."""
 import os
 import random
 import subprocess
 import time
 from collections import defaultdict
+from concurrent.futures import ThreadPoolExecutor
+from datetime import datetime
 from itertools import combinations
 
 from api import add, call, get, running_server
@@ -119,6 +121,28 @@ def check_every_filter(desk):
     assert [finding[:2] for finding in listed(after=after)] == pairs(desk.leads()[50:100])
 
 
+def undo(merge):
+    status, undone = call("POST", f"/merges/{merge}/undo", {"reason": "Not the same"})
+    assert status == 200, (status, undone)
+    return undone
+
+
+def undo_while_busy(merge, award):
+    """Records keep coming in about an award that the merge joined. None may slip past the undo."""
+    with ThreadPoolExecutor(1) as pool:
+        undoing, entered = pool.submit(undo, merge), []
+        while not undoing.done():
+            fields = dict(award_id=award, says="awarded_in", period="2019", source="x")
+            status, record = call("POST", "/records", fields)
+            assert status == 201, (status, record)
+            entered.append(record)
+
+    undone = undoing.result()
+    ended = datetime.fromisoformat(undone["undone_at"])
+    before = {one["id"] for one in entered if datetime.fromisoformat(one["entered_at"]) < ended}
+    assert before <= set(undone["records_to_recheck"]) <= {one["id"] for one in entered}
+
+
 def check_renaming(desk, agency):
     before = check_first_page(desk, agency_id=agency)
     renamed = desk.add_agency("The right name")
@@ -126,7 +150,7 @@ def check_renaming(desk, agency):
     for id in [agency, renamed]:
         assert listed(agency_id=id) == before and listed(agency_id=id, limit=1) == before[:1]
 
-    assert call("POST", f"/merges/{merge}/undo", {"reason": "It was right"})[0] == 200
+    undo_while_busy(merge, award=before[0][0])
     assert listed(agency_id=agency) == before and listed(agency_id=renamed) == []
 
 
@@ -148,6 +172,12 @@ with running_server():
     run_sql(f"vacuum analyze {', '.join(TABLES)}")
     check_renaming(desk, agencies[0])
 
-    thirteenth = desk.add_agency("The thirteenth")
+    thirteenth, twin = desk.add_agency("The thirteenth"), desk.add_agency("Its twin")
+    merge = add("/merges", kind="entity", duplicate_id=twin, into_id=thirteenth, reason="Same")
     desk.import_work([thirteenth], companies, person_count=1_671, award_count=16_598)
     check_every_filter(desk)
+
+    # Its awards and appointments all came in while the merge stood.
+    to_recheck = undo(merge)["records_to_recheck"]
+    assert len(set(to_recheck)) == 16_598 + 1_671 and to_recheck == sorted(to_recheck)
+    assert get_quickly("/merges")["items"][-1]["records_to_recheck"] == to_recheck
