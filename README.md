@@ -11,7 +11,7 @@ It needs an empty Postgres database (14 or later, with the encoding UTF8), whose
     export ADMIN_TOKEN=$(openssl rand -hex 16)
     tmp/main &
 
-It migrates its database when it starts. Stop an older release first, since that would go on storing names by its own rules. Don't go back to one while any merge stands, or once a `serving_throughout` record has been entered.
+It migrates its database when it starts. Stop an older release first, since that would go on storing names by its own rules. Don't go back to one, since it would misread the stored names, and may ignore merges, fail on `serving_throughout`, or undo a merge without naming its records to recheck.
 
 ## An example
 Was Ada Vale on Brightwater's board when her agency gave it a contract? The admin can do everything, so this uses only that token.
@@ -195,6 +195,6 @@ Only the server checks the rest of `says`, and `period`. So enter records throug
 - That a term is marked as separate only when its request says so, and which terms a refusal names.
 - That the list of accounts has no token or hash.
 - Roles, retries, records, reviews, merges and undos that race, and a token that's replaced during a request.
-- Upgrading a database that has pasted names, twins to merge, a doubled term, a fiscal year, a backward range or a token for account 1.
+- Upgrading a database that has pasted or Turkish names, twins to merge, standing and undone merges, a doubled term, fiscal years, a backward range or a token for account 1.
 - The limit of 200 accepted records, and the largest findings and merges, on the built server.
 - That findings are listed within 2 s on a desk of 200,000 awards, straight after a merge, an undo or an import, with no upkeep of the database. That script needs `psql`.
