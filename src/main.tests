@@ -1,51 +1,35 @@
 // These tests run the real server beside an empty database, on a simulated network and clock.
 import json { Json }
-import keys { FakeKeys }
 import random
 import sql
 import tasks
 import unicode
 import server/access_test { Customer }
 import server/db { Schema }
-import server/scenarios {
-  Reply, TestClient, anonymous, as_user, becomes_true, day, kill, start, wait,
-}
+import server/scenarios { Reply, TestClient, anonymous, becomes_true, kill, start, wait }
 import server/test_db
 import ./days { Span }
-import ./duplicates { Pair }
 import ./model { Link, Model, Named }
 import ./narrowing { Says, Statement, Tenure }
 import ./samples { mark_groups, tenures_allowed_by }
+import ./scenes/helpers {
+  Desk, Entered, MergeBody, Undone, a_vale, accepted_by_editor, ada, add_account, add_entity, admin,
+  admin_setting, all_pages, appointment, breaks, conflict, contract, directorship, dredging_company,
+  harbor_authority, open_desk, open_long_career, open_split_career, open_story, record_body, review,
+  run_sql, search, terms_in_the_way, undone_by_editor, vales_directorship, with_server, with_token,
+}
 
 with scenarios
 
-const admin_token: Str = "the admin's token for tests"
-
-// The test database accepts any client, so its password is empty.
-with Keys, KeyChecks =
-  FakeKeys.with_keys([("DATABASE_URL", "".bytes), ("ADMIN_TOKEN", admin_token.bytes)])
-
-fn with_server(scene: fn()) { test_db.run(main, database.Migrations.steps, scene) }
-
 // Starts on a database in which an earlier release, with that many migrations, left these rows.
 fn with_upgraded_server(rows: Sql, migrations: Size, scene: fn()) {
-  test_db.run(main, database.Migrations.steps[..migrations], inserts: [rows], scene)
-}
-
-fn with_token(name: Str, token: Str) -> TestClient {
-  as_user(name).with_header("authorization", "Bearer {token}")
-}
-
-fn admin() -> TestClient { with_token("admin", admin_token) }
-
-fn add_account(name: Str, role: Str) -> TestClient {
-  body = json.object().put("name", name).put("role", role).finish()
-  id = admin().post("/accounts", body).int_at("id")
-  with_token(name, admin().post("/accounts/{id}/token", "").text_at("token"))
-}
-
-fn add_entity(client: TestClient, kind: Str, name: Str) -> Reply {
-  client.post("/entities", json.object().put("kind", kind).put("name", name).finish())
+  test_db.run(
+    main,
+    database.Migrations.steps[..migrations],
+    settings: [admin_setting],
+    inserts: [rows],
+    scene,
+  )
 }
 
 test "only an admin hands out tokens, and a new token ends the last one" {
@@ -137,12 +121,6 @@ test "pasted names that an earlier release stored are found, and can't be entere
 
     expect admin().get("/entities").text_at("items.0.name") == "Ada\u{a0}Vale"
   })
-}
-
-// The names that a search finds.
-fn search(part: Str) -> List<Text> {
-  page = admin().get("/entities?name={part.percent_encode()}")
-  json.parse(page.body).at("items").items().map(item => item.at("name").text())
 }
 
 test "a name that's pasted with curly quotes or dashes is the same name" {
@@ -340,74 +318,32 @@ test "an upgrade gives every stored name the key that a new one would get" {
     count += 1
   }
 
-  test_db.run(main, database.Migrations.steps[..48], autostart: false, () => {
-    _ = run_sql("""
-      insert into entity (kind, name, name_key)
-      select 'person', * from unnest({names}::text[], {earlier_keys}::text[])
-      """)
-    start([])
-    expect becomes_true(1m, () => anonymous().get("/healthz").end is :status(200))
-    with db.Pool = db.new_pool(), db.Db = test_db.of_scene() {
-      stored = db.all<StoredName>("select name, name_key from entity order by id")
-      expect stored.map(one => one.name) == names
-      taken = Set.of(stored.map(one => one.name_key))
-      for one in stored {
-        key = entities.name_key(one.name)
-        expect one.name_key.cut('\t').0 == key and taken.has(key)
+  test_db.run(
+    main,
+    database.Migrations.steps[..48],
+    autostart: false,
+    settings: [admin_setting],
+    () => {
+      _ = run_sql("""
+        insert into entity (kind, name, name_key)
+        select 'person', * from unnest({names}::text[], {earlier_keys}::text[])
+        """)
+      start([])
+      expect becomes_true(1m, () => anonymous().get("/healthz").end is :status(200))
+      with db.Pool = db.new_pool(), db.Db = test_db.of_scene() {
+        stored = db.all<StoredName>("select name, name_key from entity order by id")
+        expect stored.map(one => one.name) == names
+        taken = Set.of(stored.map(one => one.name_key))
+        for one in stored {
+          key = entities.name_key(one.name)
+          expect one.name_key.cut('\t').0 == key and taken.has(key)
+        }
       }
-    }
-  })
+    },
+  )
 }
 
 // ## Terms and awards
-
-// A desk that has entered one official, with an appointment, a directorship and an award to ask
-// about.
-data Desk { reporter: TestClient, editor: TestClient }
-
-const ada = 1
-const harbor_authority = 2
-const dredging_company = 3
-const appointment = 1
-const directorship = 2
-const contract = 1
-
-data TermBody is Json {
-  kind: Text,
-  person_id: Int,
-  organization_id: Int,
-  title: Text,
-  separate: Bool?,
-}
-
-fn Desk.add_term(
-  self,
-  kind: Str,
-  person_id: Int,
-  organization_id: Int,
-  title: Str = "Member",
-  separate: Bool? = none,
-) -> Reply {
-  body = TermBody { kind, person_id, organization_id, title, separate }
-  @reporter.post("/terms", json.encode(body))
-}
-
-fn Desk.add_award(self, agency_id: Int, company_id: Int) -> Reply {
-  body = json.object().put("agency_id", agency_id).put("company_id", company_id)
-  @reporter.post("/awards", body.put("title", "Channel dredging").finish())
-}
-
-fn open_desk() -> Desk {
-  desk = Desk { reporter: add_account("rae", "reporter"), editor: add_account("ed", "editor") }
-  expect add_entity(desk.reporter, "person", "Ada Vale").int_at("id") == ada
-  expect add_entity(desk.reporter, "agency", "Harbor Authority").int_at("id") == harbor_authority
-  expect add_entity(desk.reporter, "company", "Brightwater Dredging").int_at("id")
-    == dredging_company
-  expect desk.add_term("appointment", ada, harbor_authority).int_at("id") == appointment
-  expect desk.add_term("directorship", ada, dredging_company).int_at("id") == directorship
-  expect desk.add_award(harbor_authority, dredging_company).int_at("id") == contract
-  desk
-}
 
 test "a term or an award has to name the right kinds of entity" {
   with_server(() => {
@@ -434,20 +370,6 @@ test "terms and awards are listed by whom they involve" {
 }
 
 // ## Records
-
-fn record_body(subject: Str, id: Int, says: Str, period: Str, source: Str = "The Gazette") -> Text {
-  json.object()
-    .put(subject, id)
-    .put("says", says)
-    .put("period", period)
-    .put("source", source)
-    .finish()
-}
-
-fn Desk.enter(self, id: Int, says: Str, period: Str) -> Int {
-  subject = if says.starts_with("awarded") { "award_id" } else { "term_id" }
-  @reporter.post("/records", record_body(subject, id, says, period)).int_at("id")
-}
 
 test "a record waits for review, and keeps its bare year through a restart" {
   with_server(() => {
@@ -502,13 +424,6 @@ test "a retry doesn't enter a record twice, even if a reply is lost" {
 
 // ## Reviews
 
-fn review(client: TestClient, id: Int, action: Str) -> Reply {
-  client.post(
-    "/records/{id}/{action}",
-    if action == "accept" { "" } else { `{"reason":"Misread"}` },
-  )
-}
-
 test "only an editor reviews a record, and only once" {
   with_server(() => {
     desk = open_desk()
@@ -549,20 +464,7 @@ test "when two editors review a record at once, one decision stands" {
 // ## What the database refuses
 // These statements go around the routes, as a mistaken new route or a script might.
 
-fn run_sql(statement: sql.Statement) -> Int {
-  with db.Pool = db.new_pool(), db.Db = test_db.of_scene() { db.execute(statement) }
-}
-
-// Naming the rule keeps a test from passing because something else refused the statement.
-fn breaks(rule: Str, statement: sql.Statement) -> Bool {
-  _ = run_sql(statement) catch e { return "{e.detail()}".contains(rule) }
-  false
-}
-
 type Tampering {}
-
-// The admin's account is 1, the reporter's is 2 and the editor's is 3.
-const accepted_by_editor: Sql = "status = 'accepted', reviewed_by = 3, reviewed_at = now()"
 
 const retracted_by_admin: Sql =
   "status = 'retracted', retracted_by = 1, retracted_at = now(), reason = 'Misread'"
@@ -760,10 +662,6 @@ test "the database refuses a second term at an organization unless it's marked a
 
 // ## Narrowed dates
 
-fn Desk.establish(self, id: Int, says: Str, period: Str) -> Int {
-  review(@editor, @enter(id, says, period), "accept").int_at("id")
-}
-
 test "a term's dates are narrowed by its accepted records, and each bound names its source" {
   with_server(() => {
     desk = open_desk()
@@ -802,19 +700,6 @@ test "an award has a date until its sources disagree" {
 }
 
 // ## Findings
-
-fn Desk.finding(self) -> Reply { @reporter.get("/awards/{contract}/findings/{ada}") }
-
-// Records 1 to 5 leave one thing open: whether Ada had joined the board by the day of the award.
-fn open_story() -> Desk {
-  desk = open_desk()
-  _ = desk.establish(appointment, "started_in", "2015")
-  _ = desk.establish(appointment, "ended_in", "2022")
-  _ = desk.establish(directorship, "started_in", "2019")
-  _ = desk.establish(directorship, "serving_in", "2021")
-  _ = desk.establish(contract, "awarded_in", "2019-09-12")
-  desk
-}
 
 test "a finding follows the evidence as it's accepted and retracted" {
   with_server(() => {
@@ -993,17 +878,6 @@ test "findings are filtered and paged" {
   })
 }
 
-// Follows `next` to the end of a list, whose path already has a query.
-fn all_pages<T: Json + Owned + Copy>(client: TestClient, path: Str, limit: Int) -> List<T> {
-  var items = List<T>(), after = ""
-  loop {
-    page = json.decode<db.Page<T>>(client.get("{path}&limit={limit}&after={after}").body)
-    expect page.items.size <= limit
-    items += page.items
-    after = page.next else return items
-  }
-}
-
 data Listed is Json { award: Named, person: Named }
 
 test "findings about several people, agencies and companies are each listed once" {
@@ -1088,23 +962,6 @@ test "a finding that's read during a retraction agrees with the records that it 
 }
 
 // ## A second term at one organization
-
-// Ada was in office from 2005 to 2024. Nothing is known of her directorship yet.
-fn open_long_career(awarded_in: Str) -> Desk {
-  desk = open_desk()
-  _ = desk.establish(appointment, "started_in", "2005")
-  _ = desk.establish(appointment, "ended_in", "2024")
-  _ = desk.establish(contract, "awarded_in", awarded_in)
-  desk
-}
-
-// The ids in the message of a reply that refuses a second term.
-fn terms_in_the_way(refusal: Reply) -> List<Int> {
-  expect refusal.status() == 409 and refusal.text_at("code") == "term_exists"
-  refusal.text_at("error")
-    .words()
-    .filter_map(word => word.trim_suffix(",").trim_suffix(".").to_int())
-}
 
 test "a spell can't be entered again under another title, so its sources meet" {
   with_server(() => {
@@ -1323,40 +1180,6 @@ test "a doubled term and a fiscal year that an earlier release stored mean what 
 
 // ## Merging terms and awards
 
-data MergeBody is Json {
-  kind: Text,
-  duplicate_id: Int,
-  into_id: Int,
-  reason: Text = "Entered twice",
-  same_terms: List<Pair>? = none,
-  separate: Bool? = none,
-}
-
-fn Desk.merge(self, kind: Str, duplicate_id: Int, into_id: Int, separate: Bool? = none) -> Reply {
-  @editor.post("/merges", json.encode(MergeBody { kind, duplicate_id, into_id, separate }))
-}
-
-// The code of a reply that has to be a 409.
-fn conflict(refusal: Reply) -> Text {
-  expect refusal.status() == 409
-  refusal.text_at("code")
-}
-
-// The ids in a list, whose path already has a query.
-fn Desk.ids_listed(self, path: Str) -> List<Int> {
-  all_pages<Named>(@reporter, path, 10).map(item => item.id)
-}
-
-// Returns the id of the record about the end.
-fn Desk.date_term(self, id: Int, started_in: Str, ended_in: Str) -> Int {
-  _ = @establish(id, "started_in", started_in)
-  @establish(id, "ended_in", ended_in)
-}
-
-fn Desk.add_directorship(self, person_id: Int, company_id: Int = dredging_company) -> Int {
-  @add_term("directorship", person_id, company_id, "Director", separate: true).int_at("id")
-}
-
 test "merged terms are one spell, which either id names" {
   with_server(() => {
     desk = open_long_career(awarded_in: "2019-09-12")
@@ -1457,10 +1280,6 @@ test "a merge of terms or awards needs two that are alike, and aren't duplicates
 
 // ## Undoing a merge
 
-fn Desk.undo(self, merge_id: Int) -> Reply {
-  @editor.post("/merges/{merge_id}/undo", `{"reason":"Not the same"}`)
-}
-
 test "only an editor merges or undoes, and an undone merge is still listed" {
   with_server(() => {
     desk = open_desk()
@@ -1523,9 +1342,6 @@ test "undoing the middle of a chain leaves both of its ends merged" {
   })
 }
 
-const undone_by_editor: Sql =
-  "status = 'undone', undone_by = 3, undone_at = now(), undo_reason = 'Not the same'"
-
 test "the database refuses to reword or delete a merge, or to credit a reporter with one" {
   with_server(() => {
     desk = open_desk()
@@ -1571,22 +1387,6 @@ test "the database keeps a duplicate's kept id at the end of its chain" {
 }
 
 // ## Merging entities
-
-const a_vale = 4
-const vales_directorship = 3
-
-// Ada has also been entered as A. Vale, with another directorship at the same company.
-fn open_split_career() -> Desk {
-  desk = open_long_career(awarded_in: "2019-09-12")
-  expect add_entity(desk.reporter, "person", "A. Vale").int_at("id") == a_vale
-  expect desk.add_term("directorship", a_vale, dredging_company).int_at("id") == vales_directorship
-  desk
-}
-
-// All that a merge could affect.
-fn Desk.research(self) -> List<Text> {
-  ["/entities", "/terms", "/awards", "/records", "/findings"].map(path => @reporter.get(path).body)
-}
 
 test "merging a person who was entered twice finds her overlap, and an undo leaves no trace" {
   with_server(() => {
@@ -1673,10 +1473,6 @@ test "a merge can't be undone while another needs it" {
     expect desk.undo(of_awards).status() == 200 and desk.undo(of_agencies).status() == 200
     expect desk.verdicts() == ["certain"]
   })
-}
-
-fn Desk.verdicts(self) -> List<Text> {
-  all_pages<model.Finding>(@reporter, "/findings?", 50).map(finding => finding.verdict)
 }
 
 test "a merge of entities needs two of one kind, and a reason" {
@@ -1783,19 +1579,6 @@ test "the database refuses a term or an award that's left with a duplicate entit
 }
 
 // ## Terms that meet
-
-fn Desk.merge_with(
-  self,
-  duplicate_id: Int,
-  into_id: Int,
-  pairs: [(Int, Int)],
-  separate: Bool? = none,
-  kind: Str = "entity",
-) -> Reply {
-  same_terms = pairs.map(pair => Pair { duplicate_id: pair.0, into_id: pair.1 })
-  body = MergeBody { kind, duplicate_id, into_id, same_terms, separate }
-  @editor.post("/merges", json.encode(body))
-}
 
 test "terms that are merged along with their people are undone with them" {
   with_server(() => {
@@ -2074,9 +1857,6 @@ test "an undo names what was entered about merged awards, or about a company's t
   })
 }
 
-data Entered is Json { id: Int, entered_at: Moment }
-data Undone is Json { kind: Text, undone_at: Moment, records_to_recheck: List<Int> }
-
 test "a record that races with an undo is named if anything shows that it came first" {
   set_time_limit(120s)
   kind = each("term", "entity")
@@ -2130,20 +1910,6 @@ test "an earlier release's merge names records to recheck only if it's undone af
 }
 
 // ## Serving throughout a period
-
-// Adds an award, and returns the verdict on it and each date to confirm.
-fn Desk.weigh_award_in(self, period: Str) -> Text {
-  id = @add_award(harbor_authority, dredging_company).int_at("id")
-  _ = @establish(id, "awarded_in", period)
-  finding = json.decode<model.Finding>(@reporter.get("/awards/{id}/findings/{ada}").body)
-  open = finding.to_confirm.map(date => if date.term_id is some(term_id) {
-    "{date.event} of {term_id}"
-  } else {
-    date.event
-  })
-
-  ([finding.verdict] + open).join(", ")
-}
 
 test "serving throughout a year is one record, which sets two bounds until it's retracted" {
   with_server(() => {
