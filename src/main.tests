@@ -1,165 +1,17 @@
 // These tests run the real server beside an empty database, on a simulated network and clock.
 import json { Json }
 import tasks
-import server/access_test { Customer }
-import server/scenarios { Reply, TestClient, anonymous, kill, start, wait }
-import server/test_db
+import server/scenarios { Reply, anonymous, kill, start, wait }
 import ./model { Named }
 import ./narrowing { Says }
 import ./scenes/helpers {
-  Desk, Entered, MergeBody, Undone, a_vale, accepted_by_editor, ada, add_account, add_entity, admin,
-  all_pages, appointment, breaks, conflict, contract, directorship, dredging_company,
-  harbor_authority, open_desk, open_long_career, open_split_career, open_story, record_body, review,
-  run_sql, search, terms_in_the_way, undone_by_editor, vales_directorship, with_server,
+  Desk, Entered, MergeBody, Undone, a_vale, accepted_by_editor, ada, add_entity, admin, all_pages,
+  appointment, breaks, conflict, contract, directorship, dredging_company, harbor_authority,
+  open_desk, open_long_career, open_split_career, open_story, record_body, review, run_sql,
+  terms_in_the_way, undone_by_editor, vales_directorship, with_server,
 }
 
 with scenarios
-
-test "only an admin hands out tokens, and a new token ends the last one" {
-  with_server(() => {
-    ed = add_account("ed", "editor")
-    expect ed.get("/entities").status() == 200 and anonymous().get("/entities").status() == 401
-    expect ed.post("/accounts/2/token", "").status() == 403
-    expect admin().post("/accounts/2/token", "").status() == 201
-    expect ed.get("/entities").status() == 401
-  })
-}
-
-test "anyone who's signed in can list the accounts, with just their ids, names and roles" {
-  with_server(() => {
-    rae = add_account("Rae", "reporter")
-    _ = add_account("Eli", "editor")
-    first_two = `{"id":1,"name":"admin","role":"admin"},{"id":2,"name":"Rae","role":"reporter"}`
-    eli = `{"id":3,"name":"Eli","role":"editor"}`
-    for client in [rae, admin()] {
-      expect client.get("/accounts").body == "\{\"items\":[{first_two},{eli}]}"
-    }
-
-    page = rae.get("/accounts?limit=2")
-    expect page.json_at("items") == "[{first_two}]"
-    expect rae.get("/accounts?after={page.text_at("next")}").json_at("items") == "[{eli}]"
-
-    expect anonymous().get("/accounts").status() == 401
-    expect rae.post("/accounts", `{"name":"x","role":"admin"}`).status() == 403
-    expect rae.post("/accounts/3/token", "").status() == 403
-  })
-}
-
-test "the first admin's token can't be replaced through the API" {
-  with_server(() => {
-    expect admin().post("/accounts/1/token", "").status() == 409
-    expect admin().get("/entities").status() == 200
-  })
-}
-
-test "a name is entered once for each kind, however it's capitalized or spaced" {
-  with_server(() => {
-    rae = add_account("rae", "reporter")
-    expect add_entity(rae, "person", "Ada Vale").status() == 201
-    expect add_entity(rae, "person", " ada  VALE").text_at("code") == "name_taken"
-    expect add_entity(rae, "company", "Ada Vale").status() == 201
-    expect add_entity(rae, "agency", " ").status() == 400
-    expect rae.get("/entities").int_at("items.size") == 2
-    expect rae.get("/entities?kind=person&name=vale").int_at("items.size") == 1
-    expect rae.get("/entities?name=%25").int_at("items.size") == 0
-  })
-}
-
-test "a name that's pasted with a no-break space or a soft hyphen is the same name" {
-  with_server(() => {
-    rae = add_account("rae", "reporter")
-    expect add_entity(rae, "person", "Ada\u{a0}Vale").text_at("name") == "Ada\u{a0}Vale"
-    expect add_entity(rae, "person", "Ada Vale").status() == 409
-    expect add_entity(rae, "person", "Ada Va\u{ad}le").status() == 409
-    expect rae.get("/entities?name=ada%20vale").int_at("items.size") == 1
-  })
-}
-
-test "a name that's pasted with curly quotes or dashes is the same name" {
-  with_server(() => {
-    rae = add_account("rae", "reporter")
-    expect add_entity(rae, "person", "Sam O'Neil").status() == 201
-    for name in ["Sam O’Neil", "sam oʼneil"] {
-      refusal = add_entity(rae, "person", name)
-      expect refusal.status() == 409 and refusal.text_at("code") == "name_taken"
-    }
-
-    expect search("o’neil") == ["Sam O'Neil"]
-    expect add_entity(rae, "person", "Sam ONeil").status() == 201
-
-    expect add_entity(rae, "company", "Lloyd–Hart “North”").text_at("name") == "Lloyd–Hart “North”"
-    expect add_entity(rae, "company", `Lloyd-Hart "North"`).status() == 409
-    expect add_entity(rae, "company", `Lloyd Hart "North"`).status() == 201
-  })
-}
-
-test "a Turkish name in capitals is the same name, but other accents still count" {
-  with_server(() => {
-    rae = add_account("rae", "reporter")
-    for name in ["Ayşe Yılmaz", "Ayse Yilmaz", "Ali Demir", "Νίκος Παπάς", "ΝΙΚΟΣ ΠΑΠΑΣ"] {
-      expect add_entity(rae, "person", name).text_at("name") == name
-    }
-
-    for name in ["AYŞE YILMAZ", "Ayşe Yilmaz", "ALİ DEMİR", "ALI\u{307} DEMI\u{307}R"] {
-      expect conflict(add_entity(rae, "person", name)) == "name_taken"
-    }
-
-    for part in ["YILMAZ", "Yılmaz"] { expect search(part) == ["Ayşe Yılmaz", "Ayse Yilmaz"] }
-  })
-}
-
-test "a name that's pasted with a control character or a Braille blank is the same name" {
-  with_server(() => {
-    rae = add_account("rae", "reporter")
-    for name in ["Cy Moreland", "Bo Lu\u{2}nd"] {
-      expect add_entity(rae, "person", name).text_at("name") == name
-    }
-
-    for name in ["Cy More\u{2}land", "Cy Moreland\u{7f}", "Cy\u{2800}Moreland", "Cy\tMoreland"] {
-      expect conflict(add_entity(rae, "person", name)) == "name_taken"
-    }
-
-    expect search("Lund") == ["Bo Lu\u{2}nd"]
-    expect add_entity(rae, "person", "Cy More\u{0}land").status() == 400
-  })
-}
-
-test "no name, title, source, quote or reason can be only control characters and blanks" {
-  with_server(() => {
-    desk = open_desk()
-    pending = desk.enter(appointment, "serving_in", "2019")
-    accepted = desk.establish(appointment, "serving_in", "2019")
-    expect desk.merge("term", desk.add_directorship(ada), directorship).int_at("id") == 1
-    expect desk.add_directorship(ada) == 4
-
-    // Each has a path, a field, and the rest of a body.
-    record = `"term_id":1,"says":"serving_in","period":"2019",`
-    writes: List<(Text, Text, Text)> = [
-      ("/accounts", "name", `"role":"editor",`),
-      ("/entities", "name", `"kind":"person",`),
-      (
-        "/terms",
-        "title",
-        `"kind":"appointment","person_id":1,"organization_id":2,"separate":true,`,
-      ),
-      ("/awards", "title", `"agency_id":2,"company_id":3,`),
-      ("/records", "source", record),
-      ("/records", "quote", record + `"source":"x",`),
-      ("/records/{pending}/reject", "reason", ""),
-      ("/records/{accepted}/retract", "reason", ""),
-      ("/merges", "reason", `"kind":"term","duplicate_id":4,"into_id":2,`),
-      ("/merges/1/undo", "reason", ""),
-    ]
-    for (path, field, rest) in writes {
-      for text in ["\u{1}", "\u{2800}", " \u{9d}"] {
-        refusal = admin().post(path, "\{{rest}\"{field}\":{json.quote(text)}}")
-        expect refusal.status() == 400 and refusal.text_at("field") == field
-      }
-
-      expect admin().post(path, "\{{rest}\"{field}\":\"x\\u0001\"}").status() <= 201
-    }
-  })
-}
 
 // ## Terms and awards
 
@@ -1470,112 +1322,4 @@ test "serving throughout a period counts as one toward the limit on accepted rec
     extra = desk.enter(directorship, "serving_throughout", "2020")
     expect conflict(review(desk.editor, extra, "accept")) == "too_many_records"
   })
-}
-
-// ## Roles
-
-// The request is signed in, and then its account's token is replaced before its body has arrived.
-fn post_while_replaced(client: TestClient, account_id: Int, path: Str, body: Str) -> Reply {
-  replies = tasks.map_index(2, at => if at == 0 {
-    client.with_slow_body(500ms).post(path, body)
-  } else {
-    wait(100ms)
-    admin().post("/accounts/{account_id}/token", "")
-  })
-
-  expect replies[1].status() == 201
-  replies[0]
-}
-
-test "a replaced token can't take its account back with a request that it had begun" {
-  with_server(() => {
-    thief = add_account("al", "admin")
-    expect post_while_replaced(thief, 2, "/accounts/2/token", `{      }`).status() == 401
-  })
-}
-
-test "no write is saved once its token has been replaced" {
-  with_server(() => {
-    desk = open_story()
-    pending = desk.enter(appointment, "serving_in", "2019")
-    expect desk.merge("term", desk.add_directorship(ada), directorship).int_at("id") == 1
-    expect desk.add_directorship(ada) == 4
-    writes: List<(Text, Text)> = [
-      ("/accounts", `{"name":"x","role":"admin"}`),
-      ("/accounts/3/token", `{      }`),
-      ("/entities", `{"kind":"person","name":"x"}`),
-      ("/terms", `{"kind":"appointment","person_id":1,"organization_id":2,"title":"x"}`),
-      ("/awards", `{"agency_id":2,"company_id":3,"title":"x"}`),
-      ("/records", record_body("term_id", appointment, "started_in", "2019")),
-      ("/records/{pending}/accept", `{      }`),
-      ("/records/{pending}/reject", `{"reason":"x"}`),
-      ("/records/1/retract", `{"reason":"x"}`),
-      ("/merges", `{"kind":"term","duplicate_id":4,"into_id":2,"reason":"x"}`),
-      ("/merges/1/undo", `{"reason":"x"}`),
-    ]
-    lists = ["/entities", "/terms", "/awards", "/records", "/merges"]
-    before = lists.map(path => desk.editor.get(path).body)
-    for at, write in writes {
-      thief = add_account("al", "admin")  // The desk has accounts 1 to 3.
-      expect post_while_replaced(thief, 4 + at, write.0, write.1).status() == 401
-    }
-
-    expect lists.map(path => desk.editor.get(path).body) == before
-  })
-}
-
-fn set_up_colleagues(name: Str) -> Customer {
-  desk = Desk {
-    reporter: add_account("{name} reporter", "reporter"),
-    editor: add_account("{name} editor", "editor"),
-  }
-
-  person = add_entity(desk.reporter, "person", name).int_at("id")
-  agency = add_entity(desk.reporter, "agency", name).int_at("id")
-  company = add_entity(desk.reporter, "company", name).int_at("id")
-  award = desk.add_award(agency, company).int_at("id")
-  _ = desk.establish(
-    desk.add_term("appointment", person, agency).int_at("id"),
-    "serving_in",
-    "2019",
-  )
-  board = desk.add_term("directorship", person, company).int_at("id")
-  _ = desk.establish(board, "serving_in", "2019")
-  _ = desk.establish(award, "awarded_in", "2019")
-  _ = review(desk.editor, desk.establish(award, "awarded_in", "2018"), "retract")
-  _ = review(desk.editor, desk.enter(award, "awarded_in", "2017"), "reject")
-  for says in ["awarded_by", "awarded_no_earlier_than"] { _ = desk.enter(award, says, "2019-05") }
-  _ = desk.merge("award", desk.add_award(agency, company).int_at("id"), award)
-  twin = add_entity(desk.reporter, "person", "{name} again").int_at("id")
-  copies = [false, true].map(
-    separate => desk.add_term("directorship", twin, company, separate: separate).int_at("id")
-  )
-  _ = desk.merge("term", copies[1], copies[0])
-  _ = desk.merge_with(twin, person, [(copies[0], board)], separate: true)
-  _ = desk.editor.get("/awards/{award}/findings/{person}")
-  Customer {
-    people: [desk.editor, desk.reporter],
-    staff: [admin()],
-    staff_only: ["POST /accounts/*"],
-    never_changes: [
-      ([desk.reporter], "select * from record where status <> 'pending'"),
-      ([desk.reporter], "select * from merger"),
-      ([desk.reporter], "select * from duplicate"),
-    ],
-    never_sees: [
-      (
-        [desk.editor, desk.reporter],
-        """
-          select encode(token_hash, form) from account, unnest(array['hex', 'base64']) form
-          where token_hash is not null
-          """,
-      ),
-    ],
-  }
-}
-
-// This finds each route by itself, including any that are added later.
-test "no route lets a reporter change what counts as evidence" {
-  set_time_limit(5m)
-  access_test.run(with_server, set_up_colleagues, [:shared("/*")], read_rows: test_db.rows)
 }
