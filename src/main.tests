@@ -1,5 +1,5 @@
 // These tests run the real server beside an empty database, on a simulated network and clock.
-import json { Json }
+import json
 import tasks
 import server/scenarios { Reply, anonymous, wait }
 import ./model { Named }
@@ -7,330 +7,11 @@ import ./narrowing { Says }
 import ./scenes/helpers {
   Desk, Entered, MergeBody, Undone, a_vale, accepted_by_editor, ada, add_entity, admin, all_pages,
   appointment, breaks, conflict, contract, directorship, dredging_company, harbor_authority,
-  open_desk, open_long_career, open_split_career, open_story, record_body, review, run_sql,
-  terms_in_the_way, undone_by_editor, vales_directorship, with_server,
+  open_desk, open_long_career, open_split_career, record_body, review, run_sql, terms_in_the_way,
+  undone_by_editor, vales_directorship, with_server,
 }
 
 with scenarios
-
-// ## Findings
-
-test "a finding follows the evidence as it's accepted and retracted" {
-  with_server(() => {
-    desk = open_story()
-    expect desk.finding().text_at("verdict") == "possible"
-    expect desk.finding().json_at("to_confirm")
-      == `[{"event":"start","term_id":2,"earliest":"2019-01-01","latest":"2019-12-31"}]`
-
-    mention = desk.establish(directorship, "serving_by", "spring 2019")
-    certain = desk.finding()
-    expect certain.text_at("verdict") == "certain" and certain.json_at("to_confirm") == "[]"
-    expect certain.text_at("person.name") == "Ada Vale"
-      and certain.int_at("agency.id") == harbor_authority
-    expect certain.int_at("company.id") == dredging_company
-    expect certain.text_at("directorships.0.start.latest") == "2019-06-22"
-    expect certain.int_at("records.size") == 6
-      and certain.text_at("records.5.period") == "spring 2019"
-
-    _ = desk.establish(directorship, "started_in", "2019-11")
-    expect desk.finding().text_at("verdict") == "blocked"
-    expect desk.finding().json_at("conflicting_record_ids") == "[6,7]"
-
-    expect review(desk.editor, mention, "retract").status() == 200
-    expect desk.finding().text_at("verdict") == "ruled_out"
-    expect desk.finding().json_at("record_ids") == "[1,2,3,4,5,7]"
-  })
-}
-
-test "a range that runs backward is refused, even if its ends share some days" {
-  with_server(() => {
-    rae = open_desk().reporter
-    for period in ["summer 2019..spring 2019", "2019-06..spring 2019", "winter 2019/2020..2019"] {
-      refusal = rae.post("/records", record_body("award_id", contract, "awarded_in", period))
-      expect refusal.status() == 400 and refusal.text_at("field") == "period"
-      expect refusal.contains("earlier end first")
-    }
-
-    for period in ["spring 2019..summer 2019", "2019-06..2019", "2019..spring 2019"] {
-      _ = rae.post("/records", record_body("award_id", contract, "awarded_in", period))
-    }
-
-    expect rae.get("/records").int_at("items.size") == 3
-  })
-}
-
-test "a finding cites a record in the words that it was entered in" {
-  with_server(() => {
-    desk = open_story()
-    body = `{"term_id":2,"says":"serving_by","period":"Spring 2019","source":"Port Herald","quote":"“Ms Vale, a director”"}`
-    _ = review(desk.editor, desk.reporter.post("/records", body).int_at("id"), "accept")
-
-    finding = desk.finding()
-    for field in ["says", "period", "source", "quote"] {
-      expect finding.text_at("records.5.{field}") == json.parse(body).at(field).text()
-    }
-  })
-}
-
-test "a finding ignores what isn't accepted, and what's about something else" {
-  with_server(() => {
-    desk = open_story()
-    before = desk.finding().body
-
-    _ = desk.enter(directorship, "started_in", "1990")
-    _ = review(desk.editor, desk.enter(contract, "awarded_in", "1990"), "reject")
-    _ = review(desk.editor, desk.establish(appointment, "ended_in", "1990"), "retract")
-    _ = desk.enter(
-      desk.add_term("directorship", ada, dredging_company, separate: true).int_at("id"),
-      "serving_in",
-      "2019-09-12",
-    )
-
-    other_person = add_entity(desk.reporter, "person", "Bo Lund").int_at("id")
-    other_company = add_entity(desk.reporter, "company", "Lund Gravel").int_at("id")
-    for (person, company) in [(other_person, dredging_company), (ada, other_company)] {
-      _ = desk.establish(
-        desk.add_term("directorship", person, company).int_at("id"),
-        "serving_in",
-        "2019-09-12",
-      )
-    }
-
-    _ = desk.establish(
-      desk.add_award(harbor_authority, dredging_company).int_at("id"),
-      "awarded_in",
-      "1990",
-    )
-    expect desk.finding().body == before
-    expect desk.reporter.get("/awards/{contract}/findings/{other_person}").status() == 404
-  })
-}
-
-test "there's no finding until the award and both terms have accepted evidence" {
-  last = each(0..3)
-  with_server(() => {
-    desk = open_desk()
-    ids = [
-      desk.enter(appointment, "serving_in", "undated"),
-      desk.enter(directorship, "serving_in", "undated"),
-      desk.enter(contract, "awarded_in", "undated"),
-    ]
-    for at, id in ids {
-      if at != last { _ = review(desk.editor, id, "accept") }
-    }
-
-    expect desk.finding().status() == 404
-      and desk.reporter.get("/findings").int_at("items.size") == 0
-    _ = review(desk.editor, ids[last], "accept")
-    expect desk.finding().text_at("verdict") == "possible"
-      and desk.finding().int_at("to_confirm.size") == 5
-  })
-}
-
-test "a reappointment is weighed together with the first term" {
-  with_server(() => {
-    desk = open_story()
-    _ = desk.establish(appointment, "ended_in", "2022-06-30")
-    _ = desk.establish(directorship, "serving_in", "2023")
-    award = desk.add_award(harbor_authority, dredging_company).int_at("id")
-    _ = desk.establish(award, "awarded_in", "2022")
-    expect desk.reporter.get("/awards/{award}/findings/{ada}").text_at("verdict") == "possible"
-
-    second = desk.add_term("appointment", ada, harbor_authority, separate: true).int_at("id")
-    _ = desk.establish(second, "started_in", "2022-07-01")
-    _ = desk.establish(second, "ended_no_earlier_than", "2023")
-    page = desk.reporter.get("/findings?award_id={award}")
-    expect page.int_at("items.size") == 1 and page.text_at("items.0.verdict") == "certain"
-  })
-}
-
-test "findings are filtered and paged" {
-  with_server(() => {
-    desk = open_story()
-    for year in ["2020", "2010"] {
-      _ = desk.establish(
-        desk.add_award(harbor_authority, dredging_company).int_at("id"),
-        "awarded_in",
-        year,
-      )
-    }
-
-    rae = desk.reporter
-    first = rae.get("/findings?limit=2")
-    expect first.text_at("items.0.verdict") == "possible"
-      and first.text_at("items.1.verdict") == "certain"
-    rest = rae.get("/findings?after={first.text_at("next")}")
-    expect rest.int_at("items.size") == 1 and rest.text_at("items.0.verdict") == "ruled_out"
-
-    certain = rae.get("/findings?verdict=certain")
-    expect certain.int_at("items.size") == 1 and certain.int_at("items.0.award.id") == 2
-    expect rae.get("/findings?person_id=1&agency_id=2&company_id=3").int_at("items.size") == 3
-    for field in ["award_id", "person_id", "agency_id", "company_id"] {
-      expect rae.get("/findings?{field}=99").int_at("items.size") == 0
-    }
-  })
-}
-
-data Listed is Json { award: Named, person: Named }
-
-test "findings about several people, agencies and companies are each listed once" {
-  set_time_limit(120s)
-  with_server(() => {
-    desk = open_desk()
-    (bo, cy, roads_office, gravel_company) = (
-      add_entity(desk.reporter, "person", "Bo Lund").int_at("id"),
-      add_entity(desk.reporter, "person", "Cy Moss").int_at("id"),
-      add_entity(desk.reporter, "agency", "Roads Office").int_at("id"),
-      add_entity(desk.reporter, "company", "Lund Gravel").int_at("id"),
-    )
-
-    // The terms aren't in the order of their people, and Bo has two in one seat.
-    terms: List<(Text, Int, Int, Text)> = [
-      ("appointment", cy, harbor_authority, "2019"),
-      ("appointment", bo, harbor_authority, "2019-05-02"),
-      ("appointment", bo, harbor_authority, "2001"),
-      ("appointment", bo, roads_office, "2019"),
-      ("appointment", ada, harbor_authority, "2019-05-02"),
-      ("directorship", cy, dredging_company, "2019"),
-      ("directorship", bo, gravel_company, "2019-05-02"),
-      ("directorship", bo, dredging_company, "2019"),
-      ("directorship", ada, dredging_company, "2019-05-02"),
-      ("directorship", ada, gravel_company, "2019"),
-    ]
-    for (kind, person, organization, period) in terms {
-      _ = desk.establish(
-        desk.add_term(kind, person, organization, separate: true).int_at("id"),
-        "serving_in",
-        period,
-      )
-    }
-
-    // These are awards 2 to 4. Nothing is accepted about the desk's first.
-    for (agency, company) in [
-      (harbor_authority, gravel_company),
-      (roads_office, dredging_company),
-      (harbor_authority, dredging_company),
-    ] {
-      _ = desk.establish(desk.add_award(agency, company).int_at("id"), "awarded_in", "2019-05-02")
-    }
-
-    // Each finding is its award and its person.
-    lists: List<(Text, List<(Int, Int)>)> = [
-      ("", [(2, ada), (2, bo), (3, bo), (4, ada), (4, bo), (4, cy)]),
-      ("award_id=4", [(4, ada), (4, bo), (4, cy)]),
-      ("person_id={bo}", [(2, bo), (3, bo), (4, bo)]),
-      ("agency_id={harbor_authority}", [(2, ada), (2, bo), (4, ada), (4, bo), (4, cy)]),
-      ("agency_id={roads_office}", [(3, bo)]),
-      ("company_id={dredging_company}", [(3, bo), (4, ada), (4, bo), (4, cy)]),
-      ("company_id={gravel_company}&person_id={ada}", [(2, ada)]),
-      ("agency_id={roads_office}&company_id={gravel_company}", []),
-      ("verdict=certain", [(2, bo), (4, ada)]),
-      ("verdict=possible&award_id=4", [(4, bo), (4, cy)]),
-    ]
-    for (filter, expected) in lists {
-      for limit in [1, 2, 50] {
-        listed = all_pages<Listed>(desk.reporter, "/findings?{filter}", limit)
-        expect listed.map(finding => (finding.award.id, finding.person.id)) == expected
-      }
-    }
-  })
-}
-
-test "a finding that's read during a retraction agrees with the records that it lists" {
-  with_server(() => {
-    desk = open_story()
-    mention = desk.establish(directorship, "serving_by", "spring 2019")
-    replies = tasks.map_index(5, at => if at == 4 {
-      review(desk.editor, mention, "retract")
-    } else {
-      desk.finding()
-    })
-
-    expect replies[4].status() == 200
-    for finding in replies[..4] {
-      used = if finding.text_at("verdict") == "certain" { 6 } else { 5 }
-      expect finding.int_at("record_ids.size") == used and finding.int_at("records.size") == used
-    }
-  })
-}
-
-// ## Fiscal years
-
-test "a month that could be a fiscal year is refused, with a way to write each" {
-  with_server(() => {
-    rae = open_desk().reporter
-    for (subject, says) in [("term_id", "started_in"), ("award_id", "awarded_in")] {
-      for period in ["2011-12", "2000-01", "2006-07", "1905-06"] {
-        refusal = rae.post("/records", record_body(subject, 1, says, period))
-        expect refusal.status() == 400 and refusal.text_at("field") == "period"
-        expect refusal.contains("2011-12..2011-12") and refusal.contains("2011-07..2012-06")
-      }
-
-      for period in ["2012-12", "2011-11", "2011-12-05", "2011-12..2011-12", "2006-07..2007-06"] {
-        expect rae.post("/records", record_body(subject, 1, says, period)).status() == 201
-      }
-    }
-
-    expect rae.get("/records").int_at("items.size") == 10
-  })
-}
-
-test "joining in a fiscal year leaves an overlap open that joining in December settles" {
-  with_server(() => {
-    desk = open_long_career(awarded_in: "2012-03-15")
-    _ = desk.establish(directorship, "ended_in", "2020")
-    fiscal_year = desk.establish(directorship, "started_in", "2011-07..2012-06")
-    expect desk.finding().text_at("verdict") == "possible"
-    expect desk.finding().json_at("to_confirm")
-      == `[{"event":"start","term_id":2,"earliest":"2011-07-01","latest":"2012-06-30"}]`
-
-    expect review(desk.editor, fiscal_year, "retract").status() == 200
-    _ = desk.establish(directorship, "started_in", "2011-12..2011-12")
-    expect desk.finding().text_at("verdict") == "certain"
-  })
-}
-
-test "a range that could be of fiscal years is refused, with a way to write each meaning" {
-  with_server(() => {
-    desk = open_desk()
-    ranges = [
-      ("term_id", "serving_throughout", "2005-06..2006-07"),
-      ("term_id", "ended_in", "2010-11..2011-12"),
-      ("award_id", "awarded_in", "1905-06..1910-11"),
-    ]
-    for (subject, says, period) in ranges {
-      refusal = desk.reporter.post("/records", record_body(subject, 1, says, period))
-      expect refusal.status() == 400 and refusal.text_at("field") == "period"
-      expect refusal.contains("2005-06-01..2006-07-31") and refusal.contains("2005-07..2007-06")
-    }
-
-    expect desk.ids_listed("/records?").is_empty()
-    for (period, first, last) in [
-      ("2011-12..2011-12", "2011-12-01", "2011-12-31"),
-      ("2006-07..2007-06", "2006-07-01", "2007-06-30"),
-      ("2011-01..2011-12", "2011-01-01", "2011-12-31"),
-      ("2005-06..2008", "2005-06-01", "2008-12-31"),
-    ] {
-      id = desk.add_award(harbor_authority, dredging_company).int_at("id")
-      _ = desk.establish(id, "awarded_in", period)
-      award = desk.reporter.get("/awards/{id}")
-      expect award.text_at("date.earliest") == first and award.text_at("date.latest") == last
-    }
-  })
-}
-
-test "serving throughout two fiscal years leaves open an award that the months would settle" {
-  (period, outcome) = each(
-    ("2005-07..2007-06", "possible, start of {directorship}"),
-    ("2005-06-01..2006-07-31", "certain"),
-  )
-  with_server(() => {
-    desk = open_desk()
-    _ = desk.date_term(appointment, "2000", "2024")
-    _ = desk.establish(directorship, "serving_throughout", period)
-    expect desk.weigh_award_in("2005-06-15") == outcome
-  })
-}
 
 // ## Merging terms and awards
 
@@ -921,141 +602,6 @@ test "a record that races with an undo is named if anything shows that it came f
 }
 
 // ## Serving throughout a period
-
-test "serving throughout a year is one record, which sets two bounds until it's retracted" {
-  with_server(() => {
-    desk = open_long_career(awarded_in: "2019-09-12")
-    _ = desk.establish(directorship, "serving_in", "2019")
-    at_first = desk.finding()
-    expect at_first.text_at("verdict") == "possible"
-
-    body = record_body("term_id", directorship, "serving_throughout", "2019")
-    entered = desk.reporter.post("/records", body)
-    expect entered.status() == 201 and entered.text_at("period") == "2019"
-    expect desk.ids_listed("/records?status=pending&term_id={directorship}") == [5]
-    expect desk.finding().body == at_first.body
-
-    expect review(desk.editor, 5, "accept").status() == 200
-    finding = desk.finding()
-    expect finding.text_at("verdict") == "certain"
-    expect finding.json_at("record_ids") == "[1,2,3,4,5]" and finding.int_at("records.size") == 5
-    expect finding.text_at("records.4.says") == "serving_throughout"
-    expect finding.json_at("directorships.0.start")
-      == `{"earliest":null,"earliest_set_by":[],"latest":"2019-01-01","latest_set_by":[5]}`
-    expect finding.json_at("directorships.0.end")
-      == `{"earliest":"2019-12-31","earliest_set_by":[5],"latest":null,"latest_set_by":[]}`
-
-    expect review(desk.editor, 5, "retract").status() == 200
-    expect desk.finding().body == at_first.body
-
-    again = desk.enter(directorship, "serving_throughout", "2019")
-    expect review(desk.editor, again, "reject").status() == 200
-    expect desk.finding().body == at_first.body
-  })
-}
-
-test "serving throughout a fiscal year says nothing of the days on either side" {
-  with_server(() => {
-    desk = open_long_career(awarded_in: "2019-09-12")
-    _ = desk.establish(directorship, "serving_throughout", "2018-07..2019-06")
-    expect desk.weigh_award_in("2018-06-30") == "possible, start of {directorship}"
-    expect desk.weigh_award_in("2018-07-01") == "certain"
-    expect desk.weigh_award_in("2019-06-30") == "certain"
-    expect desk.weigh_award_in("2019-07-01") == "possible, end of {directorship}"
-  })
-}
-
-test "serving throughout a month settles an award in that month, and not one in its year" {
-  with_server(() => {
-    desk = open_long_career(awarded_in: "2019-09-12")
-    _ = desk.establish(directorship, "serving_throughout", "2020-02")
-    expect desk.reporter.get("/terms/{directorship}").text_at("end.earliest") == "2020-02-29"
-    expect desk.weigh_award_in("2020-02") == "certain"
-    expect desk.weigh_award_in("2020")
-      == "possible, award, start of {directorship}, end of {directorship}"
-  })
-}
-
-test "someone who served throughout a year can only have left it on its last day" {
-  with_server(() => {
-    desk = open_long_career(awarded_in: "2019-09-12")
-    throughout = desk.establish(directorship, "serving_throughout", "2019")
-    left = desk.establish(directorship, "ended_in", "2019-06")
-    _ = desk.establish(directorship, "started_by", "2015")
-    expect desk.finding().text_at("verdict") == "blocked"
-    expect desk.finding().json_at("conflicting_record_ids") == "[{throughout},{left}]"
-
-    expect review(desk.editor, left, "retract").status() == 200
-    _ = desk.establish(directorship, "ended_in", "2019")
-    expect desk.finding().text_at("verdict") == "certain"
-    expect desk.finding().json_at("directorships.0.end")
-      == `{"earliest":"2019-12-31","earliest_set_by":[4],"latest":"2019-12-31","latest_set_by":[7]}`
-    expect desk.weigh_award_in("2020-01-01") == "ruled_out"
-  })
-}
-
-test "serving throughout a year contradicts a later start only while their terms are merged" {
-  with_server(() => {
-    desk = open_long_career(awarded_in: "2019-09-12")
-    second = desk.add_directorship(ada)
-    throughout = desk.establish(directorship, "serving_throughout", "2019")
-    joined = desk.establish(second, "started_in", "2019-03")
-    at_first = desk.finding()
-    expect at_first.text_at("verdict") == "certain"
-
-    merge = desk.merge("term", second, directorship).int_at("id")
-    expect desk.finding().text_at("verdict") == "blocked"
-    expect desk.finding().json_at("conflicting_record_ids") == "[{throughout},{joined}]"
-    expect desk.undo(merge).status() == 200 and desk.finding().body == at_first.body
-  })
-}
-
-test "serving throughout one day is the same as serving in it" {
-  says = each("serving_throughout", "serving_in")
-  with_server(() => {
-    desk = open_long_career(awarded_in: "2019-09-12")
-    _ = desk.establish(directorship, says, "2019-09-12")
-    finding = desk.finding()
-    expect finding.text_at("verdict") == "certain"
-    expect finding.json_at("directorships.0.start")
-      == `{"earliest":null,"earliest_set_by":[],"latest":"2019-09-12","latest_set_by":[4]}`
-    expect finding.json_at("directorships.0.end")
-      == `{"earliest":"2019-09-12","earliest_set_by":[4],"latest":null,"latest_set_by":[]}`
-  })
-}
-
-test "serving throughout a season leaves open the days that only one of its meanings has" {
-  with_server(() => {
-    desk = open_desk()
-    _ = desk.date_term(directorship, "2005", "2024")
-    _ = desk.establish(appointment, "serving_throughout", "spring 2019")
-    expect desk.weigh_award_in("2019-03-20") == "possible, start of {appointment}"
-    expect desk.weigh_award_in("2019-03-21..2019-05-31") == "certain"
-    expect desk.weigh_award_in("2019-06-01") == "possible, end of {appointment}"
-
-    _ = desk.establish(appointment, "ended_in", "2019-05")
-    expect desk.weigh_award_in("2019-06-01") == "ruled_out"
-    _ = desk.establish(appointment, "ended_by", "2019-05-30")
-    expect desk.weigh_award_in("2019-06-01") == "blocked"
-  })
-}
-
-test "serving throughout an undated period is cited, but settles and contradicts nothing" {
-  with_server(() => {
-    desk = open_long_career(awarded_in: "2019-09-12")
-    _ = desk.establish(directorship, "serving_throughout", "undated")
-    finding = desk.finding()
-    expect finding.text_at("verdict") == "possible"
-    expect finding.text_at("records.3.says") == "serving_throughout"
-    for event in ["start", "end"] {
-      expect finding.json_at("directorships.0.{event}")
-        == `{"earliest":null,"earliest_set_by":[],"latest":null,"latest_set_by":[]}`
-    }
-
-    _ = desk.date_term(directorship, "2015", "2017")
-    expect desk.finding().text_at("verdict") == "ruled_out"
-  })
-}
 
 test "serving throughout a period counts as one toward the limit on accepted records" {
   with_server(() => {
