@@ -58,7 +58,6 @@ pub fn all_pages<T: Json + Owned + Copy>(client: TestClient, path: Str, limit: I
   }
 }
 
-pub data Entered is Json { id: Int, entered_at: Moment }
 pub data Undone is Json { kind: Text, undone_at: Moment, records_to_recheck: List<Int> }
 
 // ## Entering research
