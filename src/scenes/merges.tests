@@ -1,9 +1,9 @@
-// These tests run the real server beside an empty database, on a simulated network and clock.
+// Merging what was entered twice.
 import json
 import tasks
 import server/scenarios
-import ./model { Named }
-import ./scenes/helpers {
+import ../model { Named }
+import ./helpers {
   Desk, MergeBody, a_vale, ada, add_entity, all_pages, appointment, breaks, conflict, contract,
   directorship, dredging_company, harbor_authority, open_desk, open_long_career, open_split_career,
   review, terms_in_the_way, undone_by_editor, vales_directorship, with_server,
@@ -11,7 +11,7 @@ import ./scenes/helpers {
 
 with scenarios
 
-// ## Merging terms and awards
+// ## Terms and awards
 
 test "merged terms are one spell, which either id names" {
   with_server(() => {
@@ -111,7 +111,7 @@ test "a merge of terms or awards needs two that are alike, and aren't duplicates
   })
 }
 
-// ## Merging entities
+// ## Entities
 
 test "merging a person who was entered twice finds her overlap, and an undo leaves no trace" {
   with_server(() => {
@@ -277,7 +277,7 @@ test "a refused merge names the first ten terms, even if they have no records" {
   })
 }
 
-// ## The limit, and merges that race
+// ## Merges that race
 
 test "when sixteen requests merge two people at once, half each way, one merge stands" {
   with_server(() => {
