@@ -16,16 +16,45 @@ import ./helpers {
 
 with scenarios
 
-// Starts on a database in which an earlier release, with that many migrations, left these rows.
-fn with_upgraded_server(rows: Sql, migrations: Size, scene: fn()) {
-  test_db.run(
-    main.main,
-    database.Migrations.steps[..migrations],
-    settings: [admin_setting],
-    inserts: [rows],
-    scene,
-  )
+// The earlier releases, and how many of the migrations each had. One that's higher in the list also
+// lacked all that those below it did.
+table Release           | migration_count: Size {
+  // A no-break space or a soft hyphen made a name another name. It accepted a backward range, and
+  // could store a token for the first admin.
+  before_pasted_names   | 21
+
+  // It added a second term without being told that it's separate. It accepted "2011-12", and a
+  // curly quote or a dash made a name another name.
+  before_separate_terms | 25
+
+  // Nothing could be merged.
+  before_merges         | 30
+
+  // An undo named no records to recheck. It accepted "2010-11..2011-12", and a control character or
+  // a Turkish i made a name another name.
+  before_rechecks       | 48
 }
+
+// Starts on a database in which that release left these rows.
+fn with_upgraded_server(from: Release, rows: Sql, scene: fn()) {
+  migrations = database.Migrations.steps[..from.migration_count]
+  test_db.run(main.main, migrations, settings: [admin_setting], inserts: [rows], scene)
+}
+
+fn admins_desk() -> Desk { Desk { reporter: admin(), editor: admin() } }
+
+// An official, an agency, a company, an appointment and an award, with the ids that `open_desk`
+// gives those. Records 1 and 2 are pending, and have the official in office from 2005 to 2024.
+const one_official: Sql = """
+  insert into entity (kind, name, name_key)
+    values ('person', 'Sam O''Neil', 'sam o''neil'), ('agency', 'x', 'x'), ('company', 'x', 'x');
+  insert into term (kind, person_id, organization_id, title) values ('appointment', 1, 2, 'x');
+  insert into award (agency_id, company_id, title) values (2, 3, 'x');
+  insert into record (term_id, says, period, source, entered_by)
+    values (1, 'started_in', '2005', 'x', 1), (1, 'ended_in', '2024', 'x', 1)
+  """
+
+const accepted_by_admin: Sql = "status = 'accepted', reviewed_by = 1, reviewed_at = now()"
 
 // ## Tokens
 
@@ -34,7 +63,7 @@ test "a second token that an earlier release gave the first admin stops working"
     update account set token_hash = sha256('a second token for the admin');
     insert into account (name, role, token_hash) values ('al', 'admin', sha256('the token of another'))
     """
-  with_upgraded_server(rows, migrations: 21, () => {
+  with_upgraded_server(:before_pasted_names, rows, () => {
     expect with_token("admin", "a second token for the admin").get("/entities").status() == 401
     expect with_token("al", "the token of another").get("/entities").status() == 200
   })
@@ -49,7 +78,7 @@ test "pasted names that an earlier release stored are found, and can't be entere
       'Ada\u{a0}Vale', 'Ada Vale', '\u{200e} Ada Va\u{ad}le',
       'Bo\u{202f}Lund', 'Bo \u{3000}Lund\u{e0001}', 'Zoe\u{200b}\u{308} Moss']) name
     """
-  with_upgraded_server(rows, migrations: 21, () => {
+  with_upgraded_server(:before_pasted_names, rows, () => {
     for (part, count) in [("ada%20vale", 3), ("bo%C2%A0lund", 2), ("zo%C3%AB", 1)] {
       expect admin().get("/entities?name={part}").int_at("items.size") == count
     }
@@ -68,7 +97,7 @@ test "curly names that an earlier release stored are found, and can't be entered
     select 'person', name, lower(name)
     from unnest(array['Sam O''Neil', 'Sam O’Neil', 'Jo D’Arcy']) name
     """
-  with_upgraded_server(rows, migrations: 25, () => {
+  with_upgraded_server(:before_separate_terms, rows, () => {
     for part in ["O'Neil", "O’Neil"] { expect search(part) == ["Sam O'Neil", "Sam O’Neil"] }
     for name in ["Sam O'Neil", "Sam O’Neil", "Jo D'Arcy"] {
       expect add_entity(admin(), "person", name).status() == 409
@@ -87,7 +116,7 @@ test "a stored name is found by each mark of its group, in every kind, and can't
       unnest(array[' ', '\u{a0}', '\u{202f}']) space,
       concat('no.', space, place, chr(code), 'x', chr(code)) name
     """
-  with_upgraded_server(rows, migrations: 21, () => {
+  with_upgraded_server(:before_pasted_names, rows, () => {
     var place = 0
     for group in mark_groups {
       for stored in group.chars {
@@ -108,7 +137,7 @@ test "an upgrade tells twins apart within each kind, and a search sees only thei
     select kind, name, lower(name) from (values
       ('person', 'Bo Lund'), ('company', 'Bo\u{a0}Lund'), ('person', 'Bo\u{202f}Lund')) old (kind, name)
     """
-  with_upgraded_server(rows, migrations: 21, () => {
+  with_upgraded_server(:before_pasted_names, rows, () => {
     expect add_entity(admin(), "company", "Bo Lund").status() == 409
     expect search("bo lund").size == 3 and search("2").is_empty() and search("3").is_empty()
   })
@@ -120,7 +149,7 @@ test "Turkish names that an earlier release stored are found, and can't be enter
       ('person', 'Ayşe Yılmaz', 'ayşe yılmaz'), ('person', 'AYŞE YILMAZ', 'ayşe yilmaz'),
       ('person', 'ALİ DEMİR', 'ali\u{307} demi\u{307}r')
     """
-  with_upgraded_server(rows, migrations: 48, () => {
+  with_upgraded_server(:before_rechecks, rows, () => {
     expect search("yilmaz") == ["Ayşe Yılmaz", "AYŞE YILMAZ"] and search("demir") == ["ALİ DEMİR"]
     for name in ["Ayşe Yilmaz", "Ali Demir"] {
       expect conflict(add_entity(admin(), "person", name)) == "name_taken"
@@ -135,7 +164,7 @@ test "names with control characters that an earlier release stored are listed, f
     insert into entity (kind, name, name_key)
     select 'person', name, lower(name) from unnest(array['Cy More' || chr(2) || 'land', chr(1)]) name
     """
-  with_upgraded_server(rows, migrations: 48, () => {
+  with_upgraded_server(:before_rechecks, rows, () => {
     expect all_pages<model.Entity>(admin(), "/entities?", 10).map(entity => entity.name)
       == ["Cy More\u{2}land", "\u{1}"]
     expect search("moreland") == ["Cy More\u{2}land"]
@@ -143,7 +172,7 @@ test "names with control characters that an earlier release stored are listed, f
   })
 }
 
-// The key that the release with 48 migrations gave a name that has no typeset marks.
+// The key that the release `before_rechecks` gave a name that has no typeset marks.
 fn earlier_key(name: Str) -> Text {
   visible = name.char_list().filter(char => not unicode.is_default_ignorable(char))
   unicode.name_key(unicode.words(visible.map(char => "{char}").join("")).join(" "))
@@ -171,49 +200,39 @@ test "an upgrade gives every stored name the key that a new one would get" {
     count += 1
   }
 
-  test_db.run(
-    main.main,
-    database.Migrations.steps[..48],
-    autostart: false,
-    settings: [admin_setting],
-    () => {
-      _ = run_sql("""
-        insert into entity (kind, name, name_key)
-        select 'person', * from unnest({names}::text[], {earlier_keys}::text[])
-        """)
-      start([])
-      expect becomes_true(1m, () => anonymous().get("/healthz").end is :status(200))
-      with db.Pool = db.new_pool(), db.Db = test_db.of_scene() {
-        stored = db.all<StoredName>("select name, name_key from entity order by id")
-        expect stored.map(one => one.name) == names
-        taken = Set.of(stored.map(one => one.name_key))
-        for one in stored {
-          key = entities.name_key(one.name)
-          expect one.name_key.cut('\t').0 == key and taken.has(key)
-        }
+  migrations = database.Migrations.steps[..Release.before_rechecks.migration_count]
+  test_db.run(main.main, migrations, autostart: false, settings: [admin_setting], () => {
+    _ = run_sql("""
+      insert into entity (kind, name, name_key)
+      select 'person', * from unnest({names}::text[], {earlier_keys}::text[])
+      """)
+    start([])
+    expect becomes_true(1m, () => anonymous().get("/healthz").end is :status(200))
+    with db.Pool = db.new_pool(), db.Db = test_db.of_scene() {
+      stored = db.all<StoredName>("select name, name_key from entity order by id")
+      expect stored.map(one => one.name) == names
+      taken = Set.of(stored.map(one => one.name_key))
+      for one in stored {
+        key = entities.name_key(one.name)
+        expect one.name_key.cut('\t').0 == key and taken.has(key)
       }
-    },
-  )
+    }
+  })
 }
 
 // ## Terms and periods
 
 test "a backward range that an earlier release stored doesn't make an overlap certain" {
   rows: Sql = """
-    insert into entity (kind, name, name_key)
-      values ('person', 'x', 'x'), ('agency', 'x', 'x'), ('company', 'x', 'x');
-    insert into term (kind, person_id, organization_id, title)
-      values ('appointment', 1, 2, 'x'), ('directorship', 1, 3, 'x');
-    insert into award (agency_id, company_id, title) values (2, 3, 'x');
+    {one_official};
+    insert into term (kind, person_id, organization_id, title) values ('directorship', 1, 3, 'x');
     insert into record (term_id, award_id, says, period, source, entered_by) values
-      (1, null, 'serving_in', '2015', 'x', 1),
-      (1, null, 'serving_in', '2022', 'x', 1),
       (2, null, 'serving_in', '2015', 'x', 1),
       (2, null, 'ended_in', '2019-06-30', 'x', 1),
       (null, 1, 'awarded_in', 'summer 2019..spring 2019', 'x', 1);
-    update record set status = 'accepted', reviewed_by = 1, reviewed_at = now()
+    update record set {accepted_by_admin}
     """
-  with_upgraded_server(rows, migrations: 21, () => {
+  with_upgraded_server(:before_pasted_names, rows, () => {
     expect admin().get("/awards/1/findings/1").text_at("verdict") == "possible"
     expect review(admin(), 5, "retract").text_at("period") == "summer 2019..spring 2019"
   })
@@ -226,7 +245,7 @@ test "a range of fiscal years that an earlier release stored means its months, a
     insert into record (term_id, says, period, source, entered_by)
       values (1, 'ended_in', '2010-11..2011-12', chr(2), 1)
     """
-  with_upgraded_server(rows, migrations: 30, () => {
+  with_upgraded_server(:before_merges, rows, () => {
     listed = admin().get("/records?status=pending")
     expect listed.text_at("items.0.period") == "2010-11..2011-12"
     expect listed.text_at("items.0.source") == "\u{2}"
@@ -239,22 +258,18 @@ test "a range of fiscal years that an earlier release stored means its months, a
 
 test "a doubled term and a fiscal year that an earlier release stored mean what they did" {
   rows: Sql = """
-    insert into entity (kind, name, name_key)
-      values ('person', 'x', 'x'), ('agency', 'x', 'x'), ('company', 'x', 'x');
+    {one_official};
     insert into term (kind, person_id, organization_id, title)
-      values ('appointment', 1, 2, 'x'), ('directorship', 1, 3, 'x'), ('directorship', 1, 3, 'x');
-    insert into award (agency_id, company_id, title) values (2, 3, 'x');
+      values ('directorship', 1, 3, 'x'), ('directorship', 1, 3, 'x');
     insert into record (term_id, award_id, says, period, source, entered_by) values
-      (1, null, 'started_in', '2005', 'x', 1),
-      (1, null, 'ended_in', '2024', 'x', 1),
       (2, null, 'started_in', '2011-12', 'x', 1),
       (2, null, 'ended_in', '2020', 'x', 1),
       (3, null, 'ended_in', '2011', 'x', 1),
       (null, 1, 'awarded_in', '2012-03-15', 'x', 1),
       (2, null, 'started_in', '2011-12', 'x', 1);
-    update record set status = 'accepted', reviewed_by = 1, reviewed_at = now() where id < 7
+    update record set {accepted_by_admin} where id < 7
     """
-  with_upgraded_server(rows, migrations: 25, () => {
+  with_upgraded_server(:before_separate_terms, rows, () => {
     desk = Desk { reporter: admin(), editor: admin() }
     finding = desk.finding()
     expect finding.text_at("verdict") == "certain" and finding.int_at("directorships.size") == 2
@@ -274,21 +289,16 @@ test "a doubled term and a fiscal year that an earlier release stored mean what 
 test "twins that an earlier release stored can be merged, either way round" {
   (duplicate, kept) = each((1, 4), (4, 1))
   rows: Sql = """
-    insert into entity (kind, name, name_key) values
-      ('person', 'Sam O''Neil', 'sam o''neil'), ('agency', 'x', 'x'), ('company', 'x', 'x'),
-      ('person', 'Sam O’Neil', 'sam o''neil' || chr(9));
-    insert into term (kind, person_id, organization_id, title)
-      values ('appointment', 1, 2, 'x'), ('directorship', 4, 3, 'x');
-    insert into award (agency_id, company_id, title) values (2, 3, 'x');
+    {one_official};
+    insert into entity (kind, name, name_key) values ('person', 'Sam O’Neil', 'sam o''neil' || chr(9));
+    insert into term (kind, person_id, organization_id, title) values ('directorship', 4, 3, 'x');
     insert into record (term_id, award_id, says, period, source, entered_by) values
-      (1, null, 'started_in', '2005', 'x', 1),
-      (1, null, 'ended_in', '2024', 'x', 1),
       (2, null, 'started_in', '2015', 'x', 1),
       (2, null, 'ended_in', '2022', 'x', 1),
       (null, 1, 'awarded_in', '2019-09-12', 'x', 1);
-    update record set status = 'accepted', reviewed_by = 1, reviewed_at = now()
+    update record set {accepted_by_admin}
     """
-  with_upgraded_server(rows, migrations: 30, () => {
+  with_upgraded_server(:before_merges, rows, () => {
     desk = Desk { reporter: admin(), editor: admin() }
     expect search("o'neil").size == 2 and desk.verdicts().is_empty()
     expect desk.merge("entity", duplicate, kept).status() == 201
@@ -308,7 +318,7 @@ test "an earlier release's merge names records to recheck only if it's undone af
     insert into record (award_id, says, period, source, entered_by, entered_at) values
       (1, 'awarded_in', '2019', 'x', 1, '2020-06-01'), (1, 'awarded_in', '2019', 'x', 1, '2022-06-01')
     """
-  with_upgraded_server(rows, migrations: 48, () => {
+  with_upgraded_server(:before_rechecks, rows, () => {
     desk = Desk { reporter: admin(), editor: admin() }
     listed = admin().get("/merges")
     expect listed.int_at("items.size") == 2 and not listed.contains("records_to_recheck")
