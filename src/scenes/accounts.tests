@@ -128,7 +128,7 @@ fn set_up_colleagues(name: Str) -> Customer {
     separate => desk.add_term("directorship", twin, company, separate: separate).int_at("id")
   )
   _ = desk.merge("term", copies[1], copies[0])
-  _ = desk.merge_with(twin, person, [(copies[0], board)], separate: true)
+  _ = desk.merge("entity", twin, person, [(copies[0], board)], separate: true)
   _ = desk.editor.get("/awards/{award}/findings/{person}")
   Customer {
     people: [desk.editor, desk.reporter],

@@ -276,6 +276,17 @@ test "the database refuses to reword or delete a merge, or to credit a reporter 
   })
 }
 
+test "the database keeps a merge's same_terms when it's undone" {
+  with_server(() => {
+    desk = open_split_career()
+    expect desk.merge("entity", a_vale, ada, [(vales_directorship, directorship)]).status() == 201
+    expect breaks(
+      "merge_keeps_same_terms",
+      "update merger set {undone_by_editor}, same_terms = null",
+    )
+  })
+}
+
 test "the database keeps a duplicate's kept id at the end of its chain" {
   with_server(() => {
     desk = open_desk()
@@ -289,7 +300,7 @@ test "the database keeps a duplicate's kept id at the end of its chain" {
 test "the database has no duplicate that a standing merge doesn't name" {
   with_server(() => {
     desk = open_split_career()
-    expect desk.merge_with(a_vale, ada, [(vales_directorship, directorship)]).status() == 201
+    expect desk.merge("entity", a_vale, ada, [(vales_directorship, directorship)]).status() == 201
     rule = "duplicate_has_standing_merge"
     expect breaks(rule, "update merger set {undone_by_editor}")
 

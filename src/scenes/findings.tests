@@ -74,11 +74,7 @@ test "a finding ignores what isn't accepted, and what's about something else" {
       )
     }
 
-    _ = desk.establish(
-      desk.add_award(harbor_authority, dredging_company).int_at("id"),
-      "awarded_in",
-      "1990",
-    )
+    _ = desk.establish(desk.add_contract(), "awarded_in", "1990")
     expect desk.finding().body == before
     expect desk.reporter.get("/awards/{contract}/findings/{other_person}").status() == 404
   })
@@ -110,7 +106,7 @@ test "a reappointment is weighed together with the first term" {
     desk = open_story()
     _ = desk.establish(appointment, "ended_in", "2022-06-30")
     _ = desk.establish(directorship, "serving_in", "2023")
-    award = desk.add_award(harbor_authority, dredging_company).int_at("id")
+    award = desk.add_contract()
     _ = desk.establish(award, "awarded_in", "2022")
     expect desk.reporter.get("/awards/{award}/findings/{ada}").text_at("verdict") == "possible"
 
@@ -145,13 +141,7 @@ test "a finding that's read during a retraction agrees with the records that it 
 test "findings are filtered and paged" {
   with_server(() => {
     desk = open_story()
-    for year in ["2020", "2010"] {
-      _ = desk.establish(
-        desk.add_award(harbor_authority, dredging_company).int_at("id"),
-        "awarded_in",
-        year,
-      )
-    }
+    for year in ["2020", "2010"] { _ = desk.establish(desk.add_contract(), "awarded_in", year) }
 
     rae = desk.reporter
     first = rae.get("/findings?limit=2")

@@ -104,6 +104,11 @@ pub fn Desk.add_award(self, agency_id: Int, company_id: Int) -> Reply {
   @reporter.post("/awards", body.put("title", "Channel dredging").finish())
 }
 
+// Adds another award that's like `contract`, and returns its id.
+pub fn Desk.add_contract(self) -> Int {
+  @add_award(harbor_authority, dredging_company).int_at("id")
+}
+
 pub fn record_body(
   subject: Str,
   id: Int,
@@ -145,35 +150,27 @@ pub fn Desk.date_term(self, id: Int, started_in: Str, ended_in: Str) -> Int {
 
 // ## Merging
 
-pub data MergeBody is Json {
+data MergeBody is Json {
   kind: Text,
   duplicate_id: Int,
   into_id: Int,
-  reason: Text = "Entered twice",
-  same_terms: List<Pair>? = none,
-  separate: Bool? = none,
+  reason: Text,
+  same_terms: List<Pair>?,
+  separate: Bool?,
 }
 
+// Each of `same_terms` is a duplicate's id, and then the id that it's merged into.
 pub fn Desk.merge(
   self,
   kind: Str,
   duplicate_id: Int,
   into_id: Int,
+  same_terms: List<(Int, Int)>? = none,
   separate: Bool? = none,
+  reason: Str = "Entered twice",
 ) -> Reply {
-  @editor.post("/merges", json.encode(MergeBody { kind, duplicate_id, into_id, separate }))
-}
-
-pub fn Desk.merge_with(
-  self,
-  duplicate_id: Int,
-  into_id: Int,
-  pairs: [(Int, Int)],
-  separate: Bool? = none,
-  kind: Str = "entity",
-) -> Reply {
-  same_terms = pairs.map(pair => Pair { duplicate_id: pair.0, into_id: pair.1 })
-  body = MergeBody { kind, duplicate_id, into_id, same_terms, separate }
+  pairs = same_terms.map(all => all.map(pair => Pair { duplicate_id: pair.0, into_id: pair.1 }))
+  body = MergeBody { kind, duplicate_id, into_id, reason, same_terms: pairs, separate }
   @editor.post("/merges", json.encode(body))
 }
 
@@ -196,7 +193,7 @@ pub fn Desk.verdicts(self) -> List<Text> {
 
 // Adds an award, and returns the verdict on it and each date to confirm.
 pub fn Desk.weigh_award_in(self, period: Str) -> Text {
-  id = @add_award(harbor_authority, dredging_company).int_at("id")
+  id = @add_contract()
   _ = @establish(id, "awarded_in", period)
   finding = json.decode<model.Finding>(@reporter.get("/awards/{id}/findings/{ada}").body)
   open = finding.to_confirm.map(date => if date.term_id is some(term_id) {
@@ -215,6 +212,11 @@ pub fn Desk.research(self) -> List<Text> {
 
 // ## Desks to start from
 
+// The admin's account is 1, so the reporter's is 2 and the editor's is 3.
+pub fn open_empty_desk() -> Desk {
+  Desk { reporter: add_account("rae", "reporter"), editor: add_account("ed", "editor") }
+}
+
 pub const ada = 1
 pub const harbor_authority = 2
 pub const dredging_company = 3
@@ -225,14 +227,14 @@ pub const contract = 1
 // A desk that has entered one official, with an appointment, a directorship and an award to ask
 // about. They have the ids above.
 pub fn open_desk() -> Desk {
-  desk = Desk { reporter: add_account("rae", "reporter"), editor: add_account("ed", "editor") }
+  desk = open_empty_desk()
   expect add_entity(desk.reporter, "person", "Ada Vale").int_at("id") == ada
   expect add_entity(desk.reporter, "agency", "Harbor Authority").int_at("id") == harbor_authority
   expect add_entity(desk.reporter, "company", "Brightwater Dredging").int_at("id")
     == dredging_company
   expect desk.add_term("appointment", ada, harbor_authority).int_at("id") == appointment
   expect desk.add_term("directorship", ada, dredging_company).int_at("id") == directorship
-  expect desk.add_award(harbor_authority, dredging_company).int_at("id") == contract
+  expect desk.add_contract() == contract
   desk
 }
 
@@ -279,7 +281,7 @@ pub fn breaks(rule: Str, statement: sql.Statement) -> Bool {
   false
 }
 
-// The admin's account is 1, the reporter's is 2 and the editor's is 3.
+// Account 3 is the desk's editor.
 pub const accepted_by_editor: Sql = "status = 'accepted', reviewed_by = 3, reviewed_at = now()"
 
 pub const undone_by_editor: Sql =

@@ -4,9 +4,9 @@ import tasks
 import server/scenarios
 import ../model { Named }
 import ./helpers {
-  Desk, MergeBody, a_vale, ada, add_entity, all_pages, appointment, breaks, conflict, contract,
-  directorship, dredging_company, harbor_authority, open_desk, open_long_career, open_split_career,
-  review, terms_in_the_way, undone_by_editor, vales_directorship, with_server,
+  Desk, a_vale, ada, add_entity, all_pages, appointment, conflict, contract, directorship,
+  dredging_company, harbor_authority, open_desk, open_long_career, open_split_career, review,
+  terms_in_the_way, vales_directorship, with_server,
 }
 
 with scenarios
@@ -50,8 +50,8 @@ test "merged awards are one award, whose records may contradict each other" {
   with_server(() => {
     desk = open_long_career(awarded_in: "2019-09-12")
     _ = desk.date_term(directorship, "2015", "2022")
-    second = desk.add_award(harbor_authority, dredging_company).int_at("id")
-    third = desk.add_award(harbor_authority, dredging_company).int_at("id")
+    second = desk.add_contract()
+    third = desk.add_contract()
     _ = desk.establish(second, "awarded_in", "2018")
     expect desk.merge("award", second, contract).status() == 201
     expect desk.merge("award", contract, third).status() == 201
@@ -88,7 +88,7 @@ test "a merge of terms or awards needs two that are alike, and aren't duplicates
       (
         "award",
         contract,
-        desk.add_award(harbor_authority, dredging_company).int_at("id"),
+        desk.add_contract(),
         [
           desk.add_award(agency, dredging_company).int_at("id"),
           desk.add_award(harbor_authority, company).int_at("id"),
@@ -123,7 +123,7 @@ test "merging a person who was entered twice finds her overlap, and an undo leav
 
     expect Desk { ..desk, editor: desk.reporter }.merge("entity", a_vale, ada).status() == 403
     for separate in [none, some(false)] {
-      expect terms_in_the_way(desk.merge("entity", a_vale, ada, separate))
+      expect terms_in_the_way(desk.merge("entity", a_vale, ada, separate: separate))
         == [directorship, vales_directorship]
     }
 
@@ -180,8 +180,7 @@ test "a merge of entities needs two of one kind, and a reason" {
   with_server(() => {
     desk = open_split_career()
     for id in [ada, dredging_company, 99] { expect desk.merge("entity", ada, id).status() == 400 }
-    blank = MergeBody { kind: "entity", duplicate_id: a_vale, into_id: ada, reason: " \u{ad}" }
-    expect desk.editor.post("/merges", json.encode(blank)).status() == 400
+    expect desk.merge("entity", a_vale, ada, reason: " \u{ad}").status() == 400
     expect desk.merge("person", a_vale, ada).status() == 400
     expect desk.ids_listed("/merges?").is_empty()
   })
@@ -196,7 +195,7 @@ test "terms that are merged along with their people are undone with them" {
     early_end = desk.date_term(vales_directorship, "2015", "2017")
     expect desk.verdicts() == ["certain"]
 
-    merge = desk.merge_with(a_vale, ada, [(vales_directorship, directorship)])
+    merge = desk.merge("entity", a_vale, ada, [(vales_directorship, directorship)])
     expect merge.status() == 201
     expect merge.json_at("same_terms") == `[{"duplicate_id":3,"into_id":2}]`
     finding = desk.finding()
@@ -211,10 +210,6 @@ test "terms that are merged along with their people are undone with them" {
 
     expect review(desk.editor, early_end, "retract").status() == 200
     expect desk.verdicts() == ["certain"]
-    expect breaks(
-      "merge_keeps_same_terms",
-      "update merger set {undone_by_editor}, same_terms = null",
-    )
     expect desk.undo(1).json_at("same_terms") == merge.json_at("same_terms")
     expect desk.ids_listed("/terms?person_id={a_vale}") == [vales_directorship]
     expect desk.ids_listed("/records?status=retracted") == [early_end]
@@ -231,24 +226,25 @@ test "same_terms are merged in order, and may only name terms that meet" {
     before = desk.research()
 
     for pair in [elsewhere, (office, first), (first, first), (99, first), (first, 99)] {
-      refusal = desk.merge_with(a_vale, ada, [(second, first), pair], separate: true)
+      refusal = desk.merge("entity", a_vale, ada, [(second, first), pair], separate: true)
       expect refusal.status() == 400 and refusal.text_at("field") == "same_terms"
     }
 
-    expect desk.merge_with(third, second, [], kind: "term").status() == 400
-    expect desk.merge_with(a_vale, ada, List.filled(101, (second, first))).status() == 400
+    expect desk.merge("term", third, second, same_terms: []).status() == 400
+    expect desk.merge("entity", a_vale, ada, List.filled(101, (second, first))).status() == 400
     for pair in [(second, first), (first, second), (third, second)] {
-      expect conflict(desk.merge_with(a_vale, ada, [(second, first), pair])) == "already_merged"
+      expect conflict(desk.merge("entity", a_vale, ada, [(second, first), pair]))
+        == "already_merged"
     }
 
-    expect terms_in_the_way(desk.merge_with(a_vale, ada, [(third, second)]))
+    expect terms_in_the_way(desk.merge("entity", a_vale, ada, [(third, second)]))
       == [appointment, first, second, office]
-    expect terms_in_the_way(desk.merge_with(a_vale, ada, [(third, second), (second, first)]))
+    expect terms_in_the_way(desk.merge("entity", a_vale, ada, [(third, second), (second, first)]))
       == [appointment, office]
     expect desk.research() == before and desk.ids_listed("/merges?").is_empty()
 
     all = [(third, second), (second, first), (appointment, office)]
-    expect desk.merge_with(a_vale, ada, all).status() == 201
+    expect desk.merge("entity", a_vale, ada, all).status() == 201
     expect desk.ids_listed("/terms?") == [first, office, elsewhere.0, elsewhere.1]
     expect desk.undo(1).status() == 200 and desk.research() == before
   })
@@ -259,11 +255,11 @@ test "a pair of same_terms may be from one side, if the other side has a term th
     desk = open_split_career()
     company = add_entity(desk.reporter, "company", "Lund Gravel").int_at("id")
     elsewhere = (desk.add_directorship(a_vale, company), desk.add_directorship(a_vale, company))
-    refusal = desk.merge_with(a_vale, ada, [elsewhere], separate: true)
+    refusal = desk.merge("entity", a_vale, ada, [elsewhere], separate: true)
     expect refusal.status() == 400 and refusal.text_at("field") == "same_terms"
 
     beside_adas = (desk.add_directorship(a_vale), vales_directorship)
-    expect desk.merge_with(a_vale, ada, [beside_adas], separate: true).status() == 201
+    expect desk.merge("entity", a_vale, ada, [beside_adas], separate: true).status() == 201
     expect desk.ids_listed("/terms?organization_id={dredging_company}")
       == [directorship, vales_directorship]
   })

@@ -1,8 +1,8 @@
 // Periods that are refused because they could be misread, and what to write instead.
 import server/scenarios
 import ./helpers {
-  appointment, contract, directorship, dredging_company, harbor_authority, open_desk,
-  open_long_career, record_body, review, with_server,
+  appointment, contract, directorship, open_desk, open_long_career, record_body, review,
+  with_server,
 }
 
 with scenarios
@@ -81,7 +81,7 @@ test "a range that could be of fiscal years is refused, with a way to write each
       ("2011-01..2011-12", "2011-01-01", "2011-12-31"),
       ("2005-06..2008", "2005-06-01", "2008-12-31"),
     ] {
-      id = desk.add_award(harbor_authority, dredging_company).int_at("id")
+      id = desk.add_contract()
       _ = desk.establish(id, "awarded_in", period)
       award = desk.reporter.get("/awards/{id}")
       expect award.text_at("date.earliest") == first and award.text_at("date.latest") == last

@@ -3,8 +3,8 @@ import tasks
 import server/scenarios
 import ../narrowing { Says }
 import ./helpers {
-  a_vale, accepted_by_editor, ada, conflict, contract, directorship, dredging_company,
-  harbor_authority, open_desk, open_split_career, review, run_sql, vales_directorship, with_server,
+  a_vale, accepted_by_editor, ada, conflict, contract, directorship, open_desk, open_split_career,
+  review, run_sql, vales_directorship, with_server,
 }
 
 with scenarios
@@ -54,8 +54,8 @@ test "the limit on accepted records counts across merged people" {
 test "the limit on accepted records counts across merged awards" {
   with_server(() => {
     desk = open_desk()
-    second = desk.add_award(harbor_authority, dredging_company).int_at("id")
-    third = desk.add_award(harbor_authority, dredging_company).int_at("id")
+    second = desk.add_contract()
+    third = desk.add_contract()
     spare = desk.establish(contract, "awarded_in", "2019")
     for id in [second, third] { accept_mentions(100, award_id: id) }
     expect desk.merge("award", second, contract).status() == 201

@@ -7,7 +7,8 @@ import ../model { Link, Model, Named }
 import ../narrowing { Says, Statement, Tenure }
 import ../samples { tenures_allowed_by }
 import ./helpers {
-  Desk, Undone, add_account, add_entity, all_pages, conflict, review, terms_in_the_way, with_server,
+  Desk, Undone, add_entity, all_pages, conflict, open_empty_desk, review, terms_in_the_way,
+  with_server,
 }
 
 with scenarios
@@ -28,7 +29,7 @@ fn add_entities(desk: Desk, kind: Str, count: Size) -> List<Int> {
 }
 
 fn Trial.new(seed: u64) -> Trial {
-  desk = Desk { reporter: add_account("rae", "reporter"), editor: add_account("ed", "editor") }
+  desk = open_empty_desk()
   Trial {
     desk,
     rng: random.new(seed),
@@ -149,11 +150,8 @@ fn Trial.merge(edit self) -> Text {
   var pairs = List<(Int, Int)>()
   while not met.is_empty() and @rng.chance(0.55) { pairs.push(@draw_pair("term", met)) }
   separate = @rng.chance(0.7)
-  reply = if pairs.is_empty() {
-    @desk.merge(kind, duplicate_id, into_id, separate)
-  } else {
-    @desk.merge_with(duplicate_id, into_id, pairs, separate)
-  }
+  same_terms = if pairs.is_empty() { none } else { some(pairs) }
+  reply = @desk.merge(kind, duplicate_id, into_id, same_terms, separate)
 
   merge_id = if reply.status() == 201 { reply.int_at("id") } else { 0 }
   links = [Link { merge_id, kind, duplicate_id, into_id }]

@@ -63,7 +63,7 @@ test "undoing the middle of a chain leaves both of its ends merged" {
   with_server(() => {
     desk = open_desk()
     for id in 1..6 {
-      next = desk.add_award(harbor_authority, dredging_company).int_at("id")
+      next = desk.add_contract()
       expect desk.merge("award", id, next).int_at("id") == id
     }
 
@@ -105,8 +105,8 @@ test "a merge can't be undone while another's same_terms need it" {
     person = add_entity(desk.reporter, "person", "A. Vale").int_at("id")
     company = add_entity(desk.reporter, "company", "BW Dredging").int_at("id")
     term = desk.add_directorship(person, company)
-    expect desk.merge_with(person, ada, []).json_at("same_terms") == "[]"
-    expect desk.merge_with(company, dredging_company, [(term, directorship)]).int_at("id") == 2
+    expect desk.merge("entity", person, ada, []).json_at("same_terms") == "[]"
+    expect desk.merge("entity", company, dredging_company, [(term, directorship)]).int_at("id") == 2
 
     refusal = desk.undo(1)
     expect conflict(refusal) == "merge_in_use" and refusal.contains("Merge 2 ")
@@ -176,7 +176,7 @@ test "an undo names the evidence that went to the wrong person, and changes none
 test "an undo names what was entered about merged awards, or about a company's terms and awards" {
   with_server(() => {
     desk = open_desk()
-    second = desk.add_award(harbor_authority, dredging_company).int_at("id")
+    second = desk.add_contract()
     expect desk.merge("award", second, contract).int_at("id") == 1
     for id in [second, contract] { _ = desk.establish(id, "awarded_in", "2019") }
     expect desk.undo(1).json_at("records_to_recheck") == "[1,2]"

@@ -155,7 +155,7 @@ test "Turkish names that an earlier release stored are found, and can't be enter
       expect conflict(add_entity(admin(), "person", name)) == "name_taken"
     }
 
-    expect Desk { reporter: admin(), editor: admin() }.merge("entity", 2, 1).status() == 201
+    expect admins_desk().merge("entity", 2, 1).status() == 201
   })
 }
 
@@ -270,7 +270,7 @@ test "a doubled term and a fiscal year that an earlier release stored mean what 
     update record set {accepted_by_admin} where id < 7
     """
   with_upgraded_server(:before_separate_terms, rows, () => {
-    desk = Desk { reporter: admin(), editor: admin() }
+    desk = admins_desk()
     finding = desk.finding()
     expect finding.text_at("verdict") == "certain" and finding.int_at("directorships.size") == 2
     expect finding.json_at("record_ids") == "[1,2,3,4,5,6]"
@@ -299,7 +299,7 @@ test "twins that an earlier release stored can be merged, either way round" {
     update record set {accepted_by_admin}
     """
   with_upgraded_server(:before_merges, rows, () => {
-    desk = Desk { reporter: admin(), editor: admin() }
+    desk = admins_desk()
     expect search("o'neil").size == 2 and desk.verdicts().is_empty()
     expect desk.merge("entity", duplicate, kept).status() == 201
     expect desk.ids_listed("/entities?name=o'neil") == [kept] and desk.verdicts() == ["certain"]
@@ -319,7 +319,7 @@ test "an earlier release's merge names records to recheck only if it's undone af
       (1, 'awarded_in', '2019', 'x', 1, '2020-06-01'), (1, 'awarded_in', '2019', 'x', 1, '2022-06-01')
     """
   with_upgraded_server(:before_rechecks, rows, () => {
-    desk = Desk { reporter: admin(), editor: admin() }
+    desk = admins_desk()
     listed = admin().get("/merges")
     expect listed.int_at("items.size") == 2 and not listed.contains("records_to_recheck")
     expect desk.undo(2).json_at("records_to_recheck") == "[2]"
