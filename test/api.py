@@ -35,6 +35,11 @@ def add(path, **fields):
     return body["id"]
 
 
+def undo(merge_id, reason="Not the same"):
+    """Returns the status and the body, as `call` does."""
+    return call("POST", f"/merges/{merge_id}/undo", {"reason": reason})
+
+
 def wait_until_ready(server):
     for _ in range(600):
         assert server.poll() is None, "the server stopped"

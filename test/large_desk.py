@@ -9,7 +9,7 @@ from concurrent.futures import ThreadPoolExecutor
 from datetime import datetime
 from itertools import combinations
 
-from api import add, call, get, running_server
+from api import add, call, get, running_server, undo
 
 MAX_SECONDS = 2
 TABLES = ["entity", "term", "award", "record", "duplicate"]
@@ -121,12 +121,6 @@ def check_every_filter(desk):
     assert [finding[:2] for finding in listed(after=after)] == pairs(desk.leads()[50:100])
 
 
-def undo(merge):
-    status, undone = call("POST", f"/merges/{merge}/undo", {"reason": "Not the same"})
-    assert status == 200, (status, undone)
-    return undone
-
-
 def undo_while_busy(merge, award):
     """Records keep coming in about an award that the merge joined. None may slip past the undo."""
     with ThreadPoolExecutor(1) as pool:
@@ -137,7 +131,8 @@ def undo_while_busy(merge, award):
             assert status == 201, (status, record)
             entered.append(record)
 
-    undone = undoing.result()
+    status, undone = undoing.result()
+    assert status == 200, (status, undone)
     ended = datetime.fromisoformat(undone["undone_at"])
     before = {one["id"] for one in entered if datetime.fromisoformat(one["entered_at"]) < ended}
     assert before <= set(undone["records_to_recheck"]) <= {one["id"] for one in entered}
@@ -178,6 +173,8 @@ with running_server():
     check_every_filter(desk)
 
     # Its awards and appointments all came in while the merge stood.
-    to_recheck = undo(merge)["records_to_recheck"]
+    status, undone = undo(merge)
+    assert status == 200, (status, undone)
+    to_recheck = undone["records_to_recheck"]
     assert len(set(to_recheck)) == 16_598 + 1_671 and to_recheck == sorted(to_recheck)
     assert get_quickly("/merges")["items"][-1]["records_to_recheck"] == to_recheck

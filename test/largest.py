@@ -5,7 +5,7 @@ import re
 from concurrent.futures import ThreadPoolExecutor
 from functools import partial
 
-from api import add, call, get, running_server
+from api import add, call, get, running_server, undo
 
 MAX_ACCEPTED = 200
 MAX_PAIRS = 100
@@ -21,6 +21,11 @@ def enter(**fields):
 
 def accept(record):
     return call("POST", f"/records/{record}/accept")[0]
+
+
+def merge(kind, duplicate, into, **more):
+    fields = dict(kind=kind, duplicate_id=duplicate, into_id=into, reason=PASSAGE)
+    return call("POST", "/merges", fields | more)
 
 
 def accept_all_but_one(records):
@@ -95,15 +100,6 @@ def check_largest_findings():
     assert merge("award", awards[1], awards[0])[1]["code"] == "too_many_records"
 
 
-def merge(kind, duplicate, into, **more):
-    fields = dict(kind=kind, duplicate_id=duplicate, into_id=into, reason=PASSAGE)
-    return call("POST", "/merges", fields | more)
-
-
-def undo(merge_id):
-    return call("POST", f"/merges/{merge_id}/undo", {"reason": PASSAGE})
-
-
 def add_entities(kind, label, count):
     return [add("/entities", kind=kind, name=f"{label} {n} {LABEL}"[:200]) for n in range(count)]
 
@@ -131,7 +127,7 @@ def check_largest_merges():
     assert [term["id"] for term in finding["directorships"]] == terms[-1:]
     assert len(get("/merges")["items"]) == 100
 
-    assert undo(merges[-1])[0] == 200 and undo(merges[CHAIN // 2])[0] == 200
+    assert undo(merges[-1], PASSAGE)[0] == 200 and undo(merges[CHAIN // 2], PASSAGE)[0] == 200
     finding = get(f"/awards/{award}/findings/{people[0]}")
     assert finding["person"]["id"] == people[CHAIN // 2]
     assert [term["id"] for term in finding["directorships"]] == terms[:-1]
@@ -151,7 +147,7 @@ def check_merges_that_race(label):
     agencies, [company] = add_entities("agency", label, 2), add_entities("company", label, 1)
     awards = [add("/awards", agency_id=id, company_id=company, title="x") for id in agencies]
     of_agencies = merge("entity", *agencies)[1]["id"]
-    statuses = race(partial(undo, of_agencies), partial(merge, "award", *awards))
+    statuses = race(partial(undo, of_agencies, PASSAGE), partial(merge, "award", *awards))
     assert statuses in ([200, 400], [409, 201]), statuses
 
 
