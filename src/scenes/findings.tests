@@ -5,7 +5,7 @@ import server/scenarios
 import ../model { Named }
 import ./helpers {
   ada, add_entity, all_pages, appointment, contract, directorship, dredging_company,
-  harbor_authority, open_desk, open_story, review, with_server,
+  harbor_authority, open_desk, open_possible_overlap, open_story, review, with_server,
 }
 
 with scenarios
@@ -220,6 +220,27 @@ test "findings about several people, agencies and companies are each listed once
         listed = all_pages<Listed>(desk.reporter, "/findings?{filter}", limit)
         expect listed.map(finding => (finding.award.id, finding.person.id)) == expected
       }
+    }
+  })
+}
+
+test "a finding has to fit every id in the filter, each in its own role" {
+  with_server(() => {
+    desk = open_possible_overlap()
+    parties = "person_id={ada}&agency_id={harbor_authority}&company_id={dredging_company}"
+    expect all_pages<Listed>(desk.reporter, "/findings?award_id={contract}&{parties}", 50)
+      == [Listed { award: Named { id: contract }, person: Named { id: ada } }]
+
+    other_company = add_entity(desk.reporter, "company", "Lund Gravel").int_at("id")
+    for filter in [
+      "agency_id={dredging_company}",
+      "company_id={harbor_authority}",
+      "agency_id={dredging_company}&company_id={harbor_authority}",
+      "person_id={harbor_authority}",
+      "award_id={contract}&company_id={other_company}",
+    ] {
+      page = desk.reporter.get("/findings?{filter}")
+      expect page.status() == 200 and page.json_at("items") == "[]"
     }
   })
 }

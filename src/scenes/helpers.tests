@@ -212,7 +212,10 @@ pub fn Desk.research(self) -> List<Text> {
 
 // ## Desks to start from
 
-// The admin's account is 1, so the reporter's is 2 and the editor's is 3.
+pub const admins_account = 1
+pub const reporters_account = 2
+pub const editors_account = 3
+
 pub fn open_empty_desk() -> Desk {
   Desk { reporter: add_account("rae", "reporter"), editor: add_account("ed", "editor") }
 }
@@ -245,6 +248,16 @@ pub fn open_story() -> Desk {
   _ = desk.establish(appointment, "ended_in", "2022")
   _ = desk.establish(directorship, "started_in", "2019")
   _ = desk.establish(directorship, "serving_in", "2021")
+  _ = desk.establish(contract, "awarded_in", "2019-09-12")
+  desk
+}
+
+// Records 1 to 4 have Ada in office on the day of the award, and on the board at some time that
+// year.
+pub fn open_possible_overlap() -> Desk {
+  desk = open_desk()
+  _ = desk.date_term(appointment, "2000", "2024")
+  _ = desk.establish(directorship, "serving_in", "2019")
   _ = desk.establish(contract, "awarded_in", "2019-09-12")
   desk
 }

@@ -5,8 +5,8 @@ import server/scenarios
 import ../model { Named }
 import ./helpers {
   Desk, a_vale, ada, add_entity, all_pages, appointment, conflict, contract, directorship,
-  dredging_company, harbor_authority, open_desk, open_long_career, open_split_career, review,
-  terms_in_the_way, vales_directorship, with_server,
+  dredging_company, harbor_authority, open_desk, open_long_career, open_possible_overlap,
+  open_split_career, review, terms_in_the_way, vales_directorship, with_server,
 }
 
 with scenarios
@@ -108,6 +108,21 @@ test "a merge of terms or awards needs two that are alike, and aren't duplicates
     }
 
     expect all_pages<Named>(desk.reporter, "/merges?", 1).map(merge => merge.id) == [1, 2]
+  })
+}
+
+test "a merge of terms or awards may say that they're separate, which changes nothing" {
+  with_server(() => {
+    desk = open_possible_overlap()
+    twins = [
+      ("term", desk.add_directorship(ada), directorship),
+      ("award", desk.add_contract(), contract),
+    ]
+    for (kind, second, kept) in twins {
+      merge = desk.merge(kind, second, kept, separate: true)
+      expect merge.status() == 201 and not merge.contains("separate")
+      expect desk.reporter.get("/{kind}s/{second}").int_at("id") == kept
+    }
   })
 }
 

@@ -1,9 +1,9 @@
 // Which names count as the same, and which text is refused.
 import json
-import server/scenarios
+import server/scenarios { Reply }
 import ./helpers {
-  ada, add_account, add_entity, admin, appointment, conflict, directorship, open_desk, search,
-  with_server,
+  ada, add_account, add_entity, admin, appointment, conflict, directorship, open_possible_overlap,
+  search, with_server,
 }
 
 with scenarios
@@ -82,39 +82,63 @@ test "a name that's pasted with a control character or a Braille blank is the sa
 
 // ## Every field that takes text
 
+// `others` has the rest of a request's body.
+data TextField { path: Text, name: Text, max_length: Size, others: Text = "" }
+
+fn TextField.send(self, text: Str) -> Reply {
+  admin().post(@path, "\{{@others}\"{@name}\":{json.quote(text)}}")
+}
+
+fn TextField.refuses(self, text: Str) -> Bool {
+  reply = @send(text)
+  reply.status() == 400 and reply.text_at("field") == @name
+}
+
+// Opens a desk on which each field's request can succeed once.
+fn open_text_fields() -> List<TextField> {
+  desk = open_possible_overlap()
+  pending = desk.enter(appointment, "serving_in", "2019")
+  accepted = desk.establish(appointment, "serving_in", "2019")
+  expect desk.merge("term", desk.add_directorship(ada), directorship).int_at("id") == 1
+  expect desk.add_directorship(ada) == 4
+
+  term = `"kind":"appointment","person_id":1,"organization_id":2,"separate":true,`
+  award = `"agency_id":2,"company_id":3,`
+  record = `"term_id":1,"says":"serving_in","period":"2019",`
+  merge = `"kind":"term","duplicate_id":4,"into_id":2,`
+  [
+    TextField { path: "/accounts", name: "name", max_length: 100, others: `"role":"editor",` },
+    TextField { path: "/entities", name: "name", max_length: 200, others: `"kind":"person",` },
+    TextField { path: "/terms", name: "title", max_length: 200, others: term },
+    TextField { path: "/awards", name: "title", max_length: 200, others: award },
+    TextField { path: "/records", name: "source", max_length: 2000, others: record },
+    TextField {
+      path: "/records",
+      name: "quote",
+      max_length: 2000,
+      others: record + `"source":"x",`,
+    },
+    TextField { path: "/records/{pending}/reject", name: "reason", max_length: 2000 },
+    TextField { path: "/records/{accepted}/retract", name: "reason", max_length: 2000 },
+    TextField { path: "/merges", name: "reason", max_length: 2000, others: merge },
+    TextField { path: "/merges/1/undo", name: "reason", max_length: 2000 },
+  ]
+}
+
 test "no name, title, source, quote or reason can be only control characters and blanks" {
   with_server(() => {
-    desk = open_desk()
-    pending = desk.enter(appointment, "serving_in", "2019")
-    accepted = desk.establish(appointment, "serving_in", "2019")
-    expect desk.merge("term", desk.add_directorship(ada), directorship).int_at("id") == 1
-    expect desk.add_directorship(ada) == 4
+    for field in open_text_fields() {
+      for text in ["\u{1}", "\u{2800}", " \u{9d}"] { expect field.refuses(text) }
+      expect field.send("x\u{1}").status() <= 201
+    }
+  })
+}
 
-    // Each has a path, a field, and the rest of a body.
-    record = `"term_id":1,"says":"serving_in","period":"2019",`
-    writes: List<(Text, Text, Text)> = [
-      ("/accounts", "name", `"role":"editor",`),
-      ("/entities", "name", `"kind":"person",`),
-      (
-        "/terms",
-        "title",
-        `"kind":"appointment","person_id":1,"organization_id":2,"separate":true,`,
-      ),
-      ("/awards", "title", `"agency_id":2,"company_id":3,`),
-      ("/records", "source", record),
-      ("/records", "quote", record + `"source":"x",`),
-      ("/records/{pending}/reject", "reason", ""),
-      ("/records/{accepted}/retract", "reason", ""),
-      ("/merges", "reason", `"kind":"term","duplicate_id":4,"into_id":2,`),
-      ("/merges/1/undo", "reason", ""),
-    ]
-    for (path, field, rest) in writes {
-      for text in ["\u{1}", "\u{2800}", " \u{9d}"] {
-        refusal = admin().post(path, "\{{rest}\"{field}\":{json.quote(text)}}")
-        expect refusal.status() == 400 and refusal.text_at("field") == field
-      }
-
-      expect admin().post(path, "\{{rest}\"{field}\":\"x\\u0001\"}").status() <= 201
+test "the length of a name, title, source, quote or reason is counted in characters" {
+  with_server(() => {
+    for field in open_text_fields() {
+      expect field.refuses("\u{e9}".repeat(field.max_length + 1))
+      expect field.send("\u{e9}".repeat(field.max_length)).status() <= 201
     }
   })
 }

@@ -2,7 +2,8 @@
 import tasks
 import server/scenarios { kill, start }
 import ./helpers {
-  admin, appointment, contract, directorship, open_desk, record_body, review, run_sql, with_server,
+  admin, admins_account, appointment, contract, directorship, editors_account, open_desk,
+  record_body, reporters_account, review, run_sql, with_server,
 }
 
 with scenarios
@@ -16,7 +17,8 @@ test "a record waits for review, and keeps its bare year through a restart" {
 
     record = desk.editor.get("/records/{id}")
     expect record.text_at("period") == "2019" and record.text_at("source") == "The Gazette"
-    expect record.text_at("status") == "pending" and record.int_at("entered_by") == 2
+    expect record.text_at("status") == "pending"
+      and record.int_at("entered_by") == reporters_account
     expect desk.editor.get("/records?status=pending&term_id={directorship}").int_at("items.size")
       == 1
     for filter in ["status=accepted", "term_id=1", "award_id=1"] {
@@ -78,7 +80,8 @@ test "only an editor reviews a record, and only once" {
 
     retracted = review(admin(), good, "retract")
     expect retracted.text_at("status") == "retracted" and retracted.text_at("reason") == "Misread"
-    expect retracted.int_at("reviewed_by") == 3 and retracted.int_at("retracted_by") == 1
+    expect retracted.int_at("reviewed_by") == editors_account
+      and retracted.int_at("retracted_by") == admins_account
     for action in actions {
       for id in [good, bad] { expect review(desk.editor, id, action).status() == 409 }
     }

@@ -1,7 +1,8 @@
 // What a record establishes if it says that someone served throughout a period.
 import server/scenarios
 import ./helpers {
-  ada, appointment, directorship, open_desk, open_long_career, record_body, review, with_server,
+  Desk, ada, appointment, directorship, editors_account, open_desk, open_long_career,
+  open_possible_overlap, record_body, review, with_server,
 }
 
 with scenarios
@@ -121,6 +122,24 @@ test "serving throughout a season leaves open the days that only one of its mean
     expect desk.weigh_award_in("2019-06-01") == "ruled_out"
     _ = desk.establish(appointment, "ended_by", "2019-05-30")
     expect desk.weigh_award_in("2019-06-01") == "blocked"
+  })
+}
+
+test "an editor can accept their own record of a range of seasons, which is read in any case" {
+  with_server(() => {
+    desk = open_possible_overlap()
+    alone = Desk { ..desk, reporter: desk.editor }
+    id = alone.establish(directorship, "serving_throughout", "SUMMER 2019..Fall 2019")
+
+    record = desk.reporter.get("/records/{id}")
+    expect record.int_at("entered_by") == editors_account
+    expect record.int_at("reviewed_by") == editors_account
+    expect record.text_at("period") == "SUMMER 2019..Fall 2019"
+
+    term = desk.reporter.get("/terms/{directorship}")
+    expect term.text_at("start.latest") == "2019-06-22"
+    expect term.text_at("end.earliest") == "2019-11-30"
+    expect desk.finding().text_at("verdict") == "certain"
   })
 }
 

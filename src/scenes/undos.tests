@@ -4,9 +4,9 @@ import tasks
 import server/scenarios { Reply, anonymous, wait }
 import ../model
 import ./helpers {
-  Desk, Undone, a_vale, ada, add_entity, admin, appointment, conflict, contract, directorship,
-  dredging_company, harbor_authority, open_desk, open_long_career, open_split_career, record_body,
-  review, terms_in_the_way, with_server,
+  Desk, Undone, a_vale, ada, add_entity, admin, admins_account, appointment, conflict, contract,
+  directorship, dredging_company, editors_account, harbor_authority, open_desk, open_long_career,
+  open_possible_overlap, open_split_career, record_body, review, terms_in_the_way, with_server,
 }
 
 with scenarios
@@ -23,8 +23,10 @@ test "only an editor merges or undoes, and an undone merge is still listed" {
 
     undone = Desk { ..desk, editor: admin() }.undo(id)
     expect undone.status() == 200 and undone.text_at("status") == "undone"
-    expect undone.int_at("merged_by") == 3 and undone.text_at("reason") == "Entered twice"
-    expect undone.int_at("undone_by") == 1 and undone.text_at("undo_reason") == "Not the same"
+    expect undone.int_at("merged_by") == editors_account
+      and undone.text_at("reason") == "Entered twice"
+    expect undone.int_at("undone_by") == admins_account
+      and undone.text_at("undo_reason") == "Not the same"
     expect undone.contains("undone_at") and conflict(desk.undo(id)) == "wrong_status"
 
     anew = desk.merge("term", second, directorship)
@@ -190,6 +192,45 @@ test "an undo names what was entered about merged awards, or about a company's t
     _ = desk.establish(contract, "awarded_in", "2019")
     _ = desk.establish(appointment, "serving_in", "2019")
     expect desk.undo(3).json_at("records_to_recheck") == "[3,4]"
+  })
+}
+
+test "a retried undo names the same records, even if they've since been retracted" {
+  with_server(() => {
+    desk = open_possible_overlap()
+    twin = add_entity(desk.reporter, "person", "A. Vale").int_at("id")
+    merge = desk.merge("entity", twin, ada).int_at("id")
+    record = desk.establish(directorship, "serving_throughout", "2019")
+
+    retrying = Desk { ..desk, editor: desk.editor.with_header("idempotency-key", "k") }
+    undone = retrying.undo(merge)
+    expect undone.json_at("records_to_recheck") == "[{record}]"
+    expect review(desk.editor, record, "retract").status() == 200
+
+    repeat = retrying.undo(merge)
+    expect repeat.status() == 200 and repeat.body == undone.body
+    expect conflict(desk.undo(merge)) == "wrong_status"
+  })
+}
+
+test "a refused undo names nothing, and each later one names what was entered during its merge" {
+  with_server(() => {
+    desk = open_possible_overlap()
+    harbour = add_entity(desk.reporter, "agency", "Harbour Authority").int_at("id")
+    second = desk.add_award(harbour, dredging_company).int_at("id")
+    of_agencies = desk.merge("entity", harbour, harbor_authority).int_at("id")
+    earlier = desk.establish(second, "awarded_in", "2019")
+    of_awards = desk.merge("award", second, contract).int_at("id")
+
+    expect conflict(desk.undo(of_agencies)) == "merge_in_use"
+    listed = desk.reporter.get("/merges")
+    expect listed.int_at("items.0.id") == of_agencies
+    expect listed.text_at("items.0.status") == "standing"
+      and not listed.contains("records_to_recheck")
+
+    later = desk.establish(contract, "awarded_by", "2020")
+    expect desk.undo(of_awards).json_at("records_to_recheck") == "[{later}]"
+    expect desk.undo(of_agencies).json_at("records_to_recheck") == "[{earlier},{later}]"
   })
 }
 
