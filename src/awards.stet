@@ -88,7 +88,11 @@ pub fn Award.dated_by(self, statements: AwardStatements) -> DatedAward {
 }
 
 fn show_award(member: Member, edit tx: Tx, id: Int) -> DatedAward {
-  plans.use_indexes(edit tx)  // Findings reuse these statements' plans.
+  // Findings also call `records.about_award`, and get whatever plan Postgres kept from here. If
+  // that scanned the records while they were few, each finding would still scan them after an
+  // import.
+  plans.use_indexes(edit tx)
+
   kept_id = duplicates.kept_id(member, edit tx, :award, id)
   award = error.found(tx.find<Award>(access.awards(member), kept_id))
   award.dated_by(records.about_award(member, edit tx, kept_id))

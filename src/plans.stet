@@ -4,6 +4,8 @@ import server/db { Tx }
 
 // For the rest of the transaction, no table is scanned because it seems tiny. Scans are only made
 // to look costly, so this also stops Postgres from compiling a statement that needs one.
+//
+// It doesn't change a plan that's already kept, so call it in every route that sends the statement.
 pub fn use_indexes(edit tx: Tx) {
   _ = tx.one<Text>(
     "select set_config('enable_seqscan', 'off', true) || set_config('jit', 'off', true)"

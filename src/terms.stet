@@ -141,7 +141,11 @@ pub fn Term.dated_by(self, statements: [Statement]) -> DatedTerm {
 }
 
 fn show_term(member: Member, edit tx: Tx, id: Int) -> DatedTerm {
-  plans.use_indexes(edit tx)  // Findings reuse these statements' plans.
+  // Findings also call `records.about_terms`, and get whatever plan Postgres kept from here. If
+  // that scanned the records while they were few, each finding would still scan them after an
+  // import.
+  plans.use_indexes(edit tx)
+
   kept_id = duplicates.kept_id(member, edit tx, :term, id)
   term = error.found(tx.find<Term>(access.terms(member), kept_id))
   term.dated_by(records.about_terms(member, edit tx, [kept_id])[kept_id])
