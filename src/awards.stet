@@ -25,18 +25,11 @@ pub fn add_routes(edit router: access.Router) {
 
 pub data Award is Json, Row { id: Id<Awards>, agency_id: Int, company_id: Int, title: Text }
 
-fn kept_awards(member: Member) -> sql.Rows<Awards> {
-  merged = duplicates.of_kind(member, :award)
-  access.awards(member)
-    .read_only()
-    .where("not exists (select 1 from {merged} where duplicate.id = award.id)")
-}
-
 data NewAward is Json { agency_id: Int, company_id: Int, title: Label }
 
 fn add_award(member: Member, edit tx: Tx, new: NewAward) -> Created<Award> {
-  agency_id = entities.kept_id(member, edit tx, "agency_id", new.agency_id, :agency)
-  company_id = entities.kept_id(member, edit tx, "company_id", new.company_id, :company)
+  agency_id = entities.resolve_or_refuse(member, edit tx, "agency_id", new.agency_id, :agency)
+  company_id = entities.resolve_or_refuse(member, edit tx, "company_id", new.company_id, :company)
   Created(row.required(tx.execute_one<Award>("""
     insert into {access.awards(member)} (
       agency_id, company_id, title, entered_agency_id, entered_company_id)
@@ -50,7 +43,7 @@ fn add_award(member: Member, edit tx: Tx, new: NewAward) -> Created<Award> {
 data Filter is http.Query { agency_id: Int? = none, company_id: Int? = none }
 
 fn list_awards(member: Member, edit tx: Tx, filter: Filter, paging: Paging) -> Page<Award> {
-  var rows = kept_awards(member)
+  var rows = duplicates.kept_awards(member)
   if filter.agency_id is some(id) {
     rows = rows.where("agency_id = {duplicates.kept_id(member, edit tx, :entity, id)}")
   }

@@ -4,7 +4,7 @@
 import json { Json }
 import sql { Row }
 import server/db { Tx }
-import ./access { Duplicates, Editor, Member }
+import ./access { Awards, Duplicates, Editor, Entities, Member, Terms }
 
 pub type Kind = entity | term | award
 pub Kind is Json
@@ -55,32 +55,63 @@ pub fn merge_ids(
     """)
 }
 
-// ## Changing them
+// ## The rows that aren't duplicates
+
+type IdColumn<T> {}
+
+fn only_kept<T: sql.Named>(
+  member: Member,
+  kind: Kind,
+  rows: sql.Rows<T>,
+  id: sql.Fragment<IdColumn<T>>,
+) -> sql.Rows<T> {
+  rows.where("not exists (select 1 from {of_kind(member, kind)} where duplicate.id = {id})")
+}
+
+pub fn kept_entities(member: Member) -> sql.Rows<Entities> {
+  only_kept(member, :entity, access.entities(member).read_only(), "entity.id")
+}
+
+pub fn kept_terms(member: Member) -> sql.Rows<Terms> {
+  only_kept(member, :term, access.terms(member).read_only(), "term.id")
+}
+
+pub fn kept_awards(member: Member) -> sql.Rows<Awards> {
+  only_kept(member, :award, access.awards(member).read_only(), "award.id")
+}
+
+// ## Joining and splitting
+
+// `to` takes those terms and awards of `from` that were entered with one of `entered_ids`.
+data Handover { from: Int, to: Int, entered_ids: List<Int> }
+
+type KeptColumn<T> {}
+type EnteredColumn<T> {}
+
+// A row names each of its entities in two columns. `kept` has the kept id. `entered` has the id
+// that its request named, but is null while that's the kept id too. So `coalesce` reads the id that
+// was entered, and `nullif` stores it again, as null if it's the new kept id.
+fn Handover.update<T: sql.Named>(
+  self,
+  edit tx: Tx,
+  rows: sql.Writable<T, sql.Everyone>,
+  kept: sql.Fragment<KeptColumn<T>>,
+  entered: sql.Fragment<EnteredColumn<T>>,
+) {
+  tx.execute("""
+    update {rows} set {kept} = {@to}, {entered} = nullif(coalesce({entered}, {@from}), {@to})
+    where {kept} = {@from} and coalesce({entered}, {@from}) = any({@entered_ids})
+    """)
+}
 
 // Gives the kept entity `to` those terms and awards of `from` whose entered ids now mean it.
 fn hand_over(editor: Editor, edit tx: Tx, from: Int, to: Int) {
   (terms, awards) = (access.terms(editor.member), access.awards(editor.member))
-  ids = same_ids(editor.member, edit tx, :entity, to)
-  tx.execute("""
-    update {terms} set person_id = {to},
-      entered_person_id = nullif(coalesce(entered_person_id, {from}), {to})
-    where person_id = {from} and coalesce(entered_person_id, {from}) = any({ids})
-    """)
-  tx.execute("""
-    update {terms} set organization_id = {to},
-      entered_organization_id = nullif(coalesce(entered_organization_id, {from}), {to})
-    where organization_id = {from} and coalesce(entered_organization_id, {from}) = any({ids})
-    """)
-  tx.execute("""
-    update {awards} set agency_id = {to},
-      entered_agency_id = nullif(coalesce(entered_agency_id, {from}), {to})
-    where agency_id = {from} and coalesce(entered_agency_id, {from}) = any({ids})
-    """)
-  tx.execute("""
-    update {awards} set company_id = {to},
-      entered_company_id = nullif(coalesce(entered_company_id, {from}), {to})
-    where company_id = {from} and coalesce(entered_company_id, {from}) = any({ids})
-    """)
+  handover = Handover { from, to, entered_ids: same_ids(editor.member, edit tx, :entity, to) }
+  handover.update(edit tx, terms, "person_id", "entered_person_id")
+  handover.update(edit tx, terms, "organization_id", "entered_organization_id")
+  handover.update(edit tx, awards, "agency_id", "entered_agency_id")
+  handover.update(edit tx, awards, "company_id", "entered_company_id")
 }
 
 // Neither of the pair may be a duplicate already.

@@ -39,7 +39,7 @@ pub fn with_other_names(member: Member, rows: sql.Rows<Entities>) -> sql.Rows<En
 
 // The kept id for one that came from a request's `field`. Fails with 400 unless it's that of an
 // entity of this kind.
-pub fn kept_id(member: Member, edit tx: Tx, field: Str, id: Int, kind: Kind) -> Int {
+pub fn resolve_or_refuse(member: Member, edit tx: Tx, field: Str, id: Int, kind: Kind) -> Int {
   if tx.one<Kind>("select kind from {access.entities(member)} where id = {id}") != kind {
     fail error.with_field(error.bad_request("No {kind} has that id."), field)
   }
@@ -95,11 +95,11 @@ fn add_entity(member: Member, edit tx: Tx, new: NewEntity) -> Created<Entity> {
 data Filter is http.Query { kind: Kind? = none, name: Label? = none }
 
 fn list_entities(member: Member, filter: Filter, paging: Paging) -> Page<Entity> {
-  (all, merged) = (access.entities(member).read_only(), duplicates.of_kind(member, :entity))
-  var rows = all.where("not exists (select 1 from {merged} where duplicate.id = entity.id)")
+  var rows = duplicates.kept_entities(member)
   if filter.kind is some(kind) { rows = rows.where("kind = {kind}") }
   if filter.name is some(part) {
     key = name_key(part)
+    (all, merged) = (access.entities(member).read_only(), duplicates.of_kind(member, :entity))
     rows = rows.where("""
       (strpos(name_key, {key}) > 0 or id in (
         select duplicate.kept_id from {merged} join {all} other on other.id = duplicate.id

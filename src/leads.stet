@@ -104,7 +104,8 @@ pub fn sourced_terms(member: Member) -> sql.Rows<Terms> {
 }
 
 // The candidates are sorted first, so that a page only looks up records until it's full. Merged
-// awards name the same entities, so a record about any of them gives a lead for the kept one.
+// awards name the same entities, so a record about any of them gives a lead for the kept one. This
+// leaves out the others itself, since `duplicates.kept_awards` would let Postgres choose a join.
 fn only_sourced(member: Member, rows: sql.Rows<Candidate>) -> sql.Rows<Lead> {
   terms = sourced_terms(member)
   merged = duplicates.of_kind(member, :award)

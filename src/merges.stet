@@ -166,19 +166,20 @@ fn check_still_alike(member: Member, edit tx: Tx, kind: Kind) {
   fail error.conflict("Merge {merge_id} depends on that one. Undo it first.", code: "merge_in_use")
 }
 
-// The terms and awards that a standing merge has joined, or that belong to the entity that it has.
-fn joined_by(member: Member, edit tx: Tx, merge: Merge) -> (List<Int>, List<Int>) {
+data Joined { term_ids: List<Int> = [], award_ids: List<Int> = [] }
+
+// The terms or awards that a standing merge has made one, or else all those of its kept entity.
+fn joined_by(member: Member, edit tx: Tx, merge: Merge) -> Joined {
   match merge.kind {
-    :term => (duplicates.same_ids(member, edit tx, :term, merge.into_id), [])
-    :award => ([], duplicates.same_ids(member, edit tx, :award, merge.into_id))
+    :term => Joined { term_ids: duplicates.same_ids(member, edit tx, :term, merge.into_id) }
+    :award => Joined { award_ids: duplicates.same_ids(member, edit tx, :award, merge.into_id) }
     :entity => {
       id = duplicates.kept_id(member, edit tx, :entity, merge.into_id)
-      (
-        tx.all<Int>(
-          "select id from {access.terms(member)} where {id} in (person_id, organization_id)"
-        ),
-        tx.all<Int>("select id from {access.awards(member)} where {id} in (agency_id, company_id)"),
-      )
+      (held, given) = (access.terms(member), access.awards(member))
+      Joined {
+        term_ids: tx.all<Int>("select id from {held} where {id} in (person_id, organization_id)"),
+        award_ids: tx.all<Int>("select id from {given} where {id} in (agency_id, company_id)"),
+      }
     }
   }
 }
@@ -186,7 +187,7 @@ fn joined_by(member: Member, edit tx: Tx, merge: Merge) -> (List<Int>, List<Int>
 // While a merge stands, a reporter may enter one side's evidence under the other's id. Only an
 // editor can tell whose it is.
 fn records_to_recheck(member: Member, edit tx: Tx, merge: Merge) -> List<Int> {
-  (term_ids, award_ids) = joined_by(member, edit tx, merge)
+  Joined { term_ids, award_ids } = joined_by(member, edit tx, merge)
 
   // A plan that's kept from when the table was tiny would try each record against each id.
   plans.afresh(edit tx, same => same.all<Int>("""

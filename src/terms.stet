@@ -40,13 +40,6 @@ pub data Term is Json, Row {
   title: Text,
 }
 
-fn kept_terms(member: Member) -> sql.Rows<Terms> {
-  merged = duplicates.of_kind(member, :term)
-  access.terms(member)
-    .read_only()
-    .where("not exists (select 1 from {merged} where duplicate.id = term.id)")
-}
-
 data NewTerm is Json {
   kind: Kind,
   person_id: Int,
@@ -69,7 +62,7 @@ pub fn listed(ids: [Int]) -> error.Sentence {
 // and then their sources would never be checked against each other.
 fn check_is_first(member: Member, edit tx: Tx, person_id: Int, organization_id: Int) {
   ids = tx.all<Int>("""
-    select id from {kept_terms(member)}
+    select id from {duplicates.kept_terms(member)}
     where organization_id = {organization_id} and person_id = {person_id}
     order by id limit 10
     """)
@@ -81,9 +74,14 @@ fn check_is_first(member: Member, edit tx: Tx, person_id: Int, organization_id: 
 }
 
 fn add_term(member: Member, edit tx: Tx, new: NewTerm) -> Created<Term> {
-  person_id = entities.kept_id(member, edit tx, "person_id", new.person_id, :person)
-  organization_id =
-    entities.kept_id(member, edit tx, "organization_id", new.organization_id, new.kind.held_at)
+  person_id = entities.resolve_or_refuse(member, edit tx, "person_id", new.person_id, :person)
+  organization_id = entities.resolve_or_refuse(
+    member,
+    edit tx,
+    "organization_id",
+    new.organization_id,
+    new.kind.held_at,
+  )
   if not new.separate { check_is_first(member, edit tx, person_id, organization_id) }
   Created(row.required(tx.execute_one<Term>("""
     insert into {access.terms(member)} (
@@ -99,7 +97,7 @@ fn add_term(member: Member, edit tx: Tx, new: NewTerm) -> Created<Term> {
 data Filter is http.Query { person_id: Int? = none, organization_id: Int? = none }
 
 fn list_terms(member: Member, edit tx: Tx, filter: Filter, paging: Paging) -> Page<Term> {
-  var rows = kept_terms(member)
+  var rows = duplicates.kept_terms(member)
   if filter.person_id is some(id) {
     rows = rows.where("person_id = {duplicates.kept_id(member, edit tx, :entity, id)}")
   }
