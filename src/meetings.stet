@@ -4,7 +4,7 @@ import sql { Row }
 import server/db { Tx }
 import ./access { Member }
 import ./duplicates { Pair }
-import ./reviews { max_accepted }
+import ./record_limit
 
 // The terms that meet in one place, those of them that aren't duplicates, and how many records
 // count there.
@@ -93,6 +93,9 @@ pub fn refusal(meetings: [Meeting], same_terms: [Pair], separate: Bool) -> Refus
     )
   }
 
-  if meetings.any(meeting => meeting.accepted_count > max_accepted) { return :too_many_records }
+  if meetings.any(meeting => record_limit.is_exceeded_by(meeting.accepted_count)) {
+    return :too_many_records
+  }
+
   none
 }

@@ -12,7 +12,7 @@ import ./duplicates { Kind, Pair }
 import ./fields { Paging, Passage, Why }
 import ./meetings { Refusal }
 import ./plans
-import ./reviews { max_accepted }
+import ./record_limit
 import ./terms
 import ./undo_lock
 
@@ -107,10 +107,7 @@ fn explain(refusal: Refusal) -> error.Error {
       "That would bring together terms that include {terms.listed(ids)}. Put any copies in same_terms. If the rest are different terms, send \"separate\": true.",
       code: "term_exists",
     )
-    :too_many_records => error.conflict(
-      "That would bring over {max_accepted} accepted records together. Retract some first.",
-      code: "too_many_records",
-    )
+    :too_many_records => record_limit.refusal_of_merge()
   }
 }
 
@@ -127,11 +124,7 @@ fn add_merge(editor: Editor, edit tx: Tx, new: NewMerge) -> Created<Merge> {
       met = meetings.find(editor.member, edit tx, pair)
       if meetings.refusal(met, same_terms, new.separate) is some(refusal) { fail explain(refusal) }
     }
-    :award => {
-      count = reviews.count_about_award(editor.member, edit tx, pair.duplicate_id)
-        + reviews.count_about_award(editor.member, edit tx, pair.into_id)
-      if count > max_accepted { fail explain(:too_many_records) }
-    }
+    :award => record_limit.check_merge_of_awards(editor.member, edit tx, pair)
     :term => {}  // Their records already count toward one limit.
   }
 

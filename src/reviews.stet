@@ -5,9 +5,9 @@ import sql
 import server/db { Tx }
 import server/row
 import server/verbs { Verbs }
-import ./access { Editor, Member, Records }
-import ./duplicates
+import ./access { Editor, Records }
 import ./fields { Why }
+import ./record_limit
 import ./records { Record, Status }
 import ./undo_lock
 
@@ -34,30 +34,6 @@ fn review(
   row.required(tx.execute_one<Record>("update {rows} set {changes} where id = {id} returning *"))
 }
 
-// This bounds the work and the size of a finding.
-pub const max_accepted = 200
-
-pub fn count_about_award(member: Member, edit tx: Tx, id: Int) -> Int {
-  same = duplicates.same_ids(member, edit tx, :award, id)
-  row.required(tx.one<Int>("""
-    select count(*) from {access.accepted_records(member)} where award_id = any({same})
-    """))
-}
-
-// Counts those about the record's award, or else about its person's terms at that organization.
-fn count_accepted_beside(member: Member, edit tx: Tx, record: Record) -> Int {
-  if record.award_id is some(id) { return count_about_award(member, edit tx, id) }
-
-  accepted = access.accepted_records(member)
-  terms = access.terms(member)
-  row.required(tx.one<Int>("""
-    select count(*) from {terms} own
-    join {terms} other using (organization_id, person_id)
-    join {accepted} on record.term_id = other.id
-    where own.id = {record.term_id}
-    """))
-}
-
 fn accept(editor: Editor, edit tx: Tx, id: Int) -> Record {
   by = editor.member.account_id
   record = review(
@@ -67,13 +43,7 @@ fn accept(editor: Editor, edit tx: Tx, id: Int) -> Record {
     :pending,
     "status = 'accepted', reviewed_by = {by}, reviewed_at = now()",
   )
-  if count_accepted_beside(editor.member, edit tx, record) > max_accepted {
-    fail error.conflict(
-      "{max_accepted} records are already accepted about that. Retract one first.",
-      code: "too_many_records",
-    )
-  }
-
+  record_limit.check_accepted(editor.member, edit tx, record)
   record
 }
 
