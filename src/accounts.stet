@@ -9,6 +9,7 @@ import server/row
 import server/verbs { Verbs }
 import ./access { Admin, Colleague, Member, Role }
 import ./fields { Paging }
+import ./names
 
 pub fn add_routes(edit router: access.Router) {
   router.change("POST /accounts", add_account)
@@ -19,8 +20,7 @@ pub fn add_routes(edit router: access.Router) {
 }
 
 type Name = Text
-  where it.char_count() <= 100 and not fields.as_seen(it).is_empty(),
-    "must have 1 to 100 characters"
+  where it.char_count() <= 100 and names.shows_anything(it), "must have 1 to 100 characters"
 
 data NewAccount is Json { name: Name, role: Role }
 data Added is Json, Row { id: Int }

@@ -162,8 +162,13 @@ pub Migrations is db.Schema {
         """,
     ),
 
-    // This gives stored keys the form that `fields.as_seen` does. Where several entities then have
-    // one key, all but one add a tab and their id, so that a search still finds each.
+    // Each `rekey_` step brings the stored keys up to the rules that names had when it was written.
+    // Today's are in src/names.stet. To change a key, it has to drop the rule that fixes an entity,
+    // and then add that again. A step's name can only be used once, so `entity_is_fixed`,
+    // `entity_stays_fixed`, `entity_remains_fixed` and `entity_is_still_fixed` are one rule.
+    //
+    // This one takes out invisible characters, but not yet control characters, and makes each run
+    // of spaces one. Where several entities then have one key, all but one add a tab and their id.
     db_rules.drop("entity_is_fixed"),
     db.step(
       "rekey_names",
@@ -214,8 +219,8 @@ pub Migrations is db.Schema {
         """,
     ),
 
-    // This gives stored keys the marks that `entities.as_typed` does, and drops the ids that twins'
-    // keys had. Twins of one kind now differ by tabs at the end, which no search can match.
+    // This gives stored keys a keyboard's quotes and hyphens, and drops the ids that twins' keys
+    // had. Twins of one kind now differ by tabs at the end, which no search can match.
     db_rules.drop("entity_stays_fixed"),
     db.step(
       "rekey_marks",
@@ -421,9 +426,8 @@ pub Migrations is db.Schema {
         """,
     ),
 
-    // This takes control characters and Braille blanks out of stored keys, as `fields.as_seen`
-    // does, and gives them the letters that `entities.with_plain_i` does. Twins whose keys don't
-    // change keep their tabs, and new twins come after them.
+    // This takes control characters out of stored keys, makes a Braille blank a space, and makes
+    // every i plain. Twins whose keys don't change keep their tabs, and new twins come after them.
     db_rules.drop("entity_remains_fixed"),
     db.step(
       "rekey_controls_and_letters",
@@ -451,7 +455,8 @@ pub Migrations is db.Schema {
     ),
     db_rules.on_update("entity_is_still_fixed", "entity", "false"),
 
-    // Findings look awards up with the same `+ 0`, so that Postgres can't pick another index.
+    // src/leads.stet looks awards up with the same `+ 0`, so that Postgres can't pick another
+    // index.
     db.step(
       "index_award_by_parties",
       """

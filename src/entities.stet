@@ -2,7 +2,6 @@
 import error
 import json { Json }
 import sql { Row }
-import unicode
 import server/db { Page, Tx }
 import server/http { Created }
 import server/row_ids { Id }
@@ -10,6 +9,7 @@ import server/verbs { Verbs }
 import ./access { Entities, Member }
 import ./duplicates
 import ./fields { Label, Paging }
+import ./names { name_key }
 
 pub fn add_routes(edit router: access.Router) {
   router.change("POST /entities", add_entity)
@@ -45,38 +45,6 @@ pub fn resolve_or_refuse(member: Member, edit tx: Tx, field: Str, id: Int, kind:
   }
 
   duplicates.kept_id(member, edit tx, :entity, id)
-}
-
-// The apostrophe, quotation mark or hyphen that a keyboard has for a typeset one.
-fn as_typed(char: Char) -> Char {
-  match char {
-    '\u{2018}' | '\u{2019}' | '\u{2bc}' => '\''
-    '\u{201c}' | '\u{201d}' => '"'
-    '\u{2010}'..='\u{2015}' | '\u{2212}' => '-'
-    else => char
-  }
-}
-
-// Turkish pairs i with İ and ı with I, so all four are one letter. This takes text in lower case,
-// where İ is an i and a dot, perhaps with an accent between them.
-fn with_plain_i(text: Str) -> Text {
-  var plain = "", is_on_i = false
-  for char in unicode.nfd(text).replace("ı", "i").chars {
-    if char is not '\u{300}'..='\u{36f}' { is_on_i = char == 'i' }
-    if not (is_on_i and char == '\u{307}') { plain.push_char(char) }
-  }
-
-  unicode.nfc(plain)
-}
-
-// Keys are stored, so a change to this needs a migration.
-pub fn name_key(name: Str) -> Text {
-  var key = ""
-  for char in with_plain_i(unicode.name_key(fields.as_seen(name))).chars {
-    key.push_char(as_typed(char))
-  }
-
-  key
 }
 
 data NewEntity is Json { kind: Kind, name: Label }

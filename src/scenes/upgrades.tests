@@ -5,9 +5,9 @@ import server/db { Schema }
 import server/scenarios { anonymous, becomes_true, start }
 import server/test_db
 import ../database
-import ../entities
 import ../main
 import ../model
+import ../names { name_key }
 import ../samples { mark_groups }
 import ./helpers {
   Desk, ada, add_entity, admin, admin_setting, all_pages, conflict, dredging_company, review,
@@ -213,7 +213,7 @@ test "an upgrade gives every stored name the key that a new one would get" {
       expect stored.map(one => one.name) == names
       taken = Set.of(stored.map(one => one.name_key))
       for one in stored {
-        key = entities.name_key(one.name)
+        key = name_key(one.name)
         expect one.name_key.cut('\t').0 == key and taken.has(key)
       }
     }

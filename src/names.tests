@@ -1,3 +1,4 @@
+import ./fields { Label, Passage }
 import ./samples { mark_groups }
 
 // Every character that has a Unicode property.
@@ -85,8 +86,8 @@ test "a dot counts on every other letter, even one that follows an i" {
 
 test "a name or a source has to have something that can be seen" {
   for unseen in spaces + invisibles {
-    expect Label.of(" {unseen}") is none and fields.Passage.of(" {unseen}") is none
-    expect Label.of("A{unseen}") is not none and fields.Passage.of("A{unseen}") is not none
+    expect Label.of(" {unseen}") is none and Passage.of(" {unseen}") is none
+    expect Label.of("A{unseen}") is not none and Passage.of("A{unseen}") is not none
   }
 }
 
