@@ -1,19 +1,19 @@
 # Overlapping Offices, Uncertain Dates
 
-An HTTP service on Postgres that tells a newsroom whether an official sat on a company's board when their agency awarded it a contract, even if the sources only give a year, a month or a passing mention.
+This is an HTTP service that tells a newsroom whether an official sat on a company's board when their agency awarded it a contract, even if the sources only give a year, a month or a passing mention. It keeps its data in Postgres.
 
-Reporters enter records with their sources, and editors accept them. The service narrows each term's start and end, labels each overlap, and names the dates that need confirming. NOTES.md has the rules, and the readings that we chose.
+Reporters enter records with their sources, and editors accept them. The service narrows each term's start and end, labels each overlap as certain, possible or ruled out, and names the dates that need confirming.
 
-## Running it
-It needs an empty Postgres database (14 or later, with the encoding UTF8), whose URL is in DATABASE_URL. It listens on HOST and PORT, or else on 127.0.0.1:8080.
+## An example
+You need `stet`, Postgres 14 or later, and curl 7.82 or later. Run these commands in bash, from this folder. The first ones start the server on a new, empty database, and wait until it answers. If it doesn't, server.log says why.
 
     stet build
     export ADMIN_TOKEN=$(openssl rand -hex 16)
-    tmp/main &
+    unset DATABASE_URL
+    DATA=$(mktemp -d) kit/bin/with-database tmp/main > server.log 2>&1 &
+    curl -sw '\n' --retry 60 --retry-delay 1 --retry-connrefused 127.0.0.1:8080/healthz
+    # ok
 
-It migrates its database when it starts. Stop an older release first, since that would go on storing names by its own rules. Don't go back to one, since it would misread the stored names, and may ignore merges, fail on `serving_throughout`, or undo a merge without naming its records to recheck.
-
-## An example
 Was Ada Vale on Brightwater's board when her agency gave it a contract? The admin can do everything, so this uses only that token.
 
     api() { curl -sw '\n' "127.0.0.1:8080$1" -H "Authorization: Bearer $ADMIN_TOKEN" "${@:2}"; }
@@ -52,6 +52,79 @@ The company register also has an "A. Vale", who left that board in 2017. An edit
     api /awards/1/findings/1
     # {"verdict":"certain",…
 
+When you're done, stop the server.
+
+    kill $!
+
+## Running it for a newsroom
+The example's database is only for trying things out. For real work, create an empty one on your own Postgres, with the encoding UTF8, as in `createdb -E UTF8 -T template0 offices`. Then build the server with `stet build`, and run `tmp/main` with these variables.
+
+| Variable | What it holds |
+|-|-|
+| DATABASE_URL | The database's URL, such as `postgres://user:password@localhost/offices` |
+| ADMIN_TOKEN | The first admin's token. The server won't start unless it has at least 16 bytes |
+| HOST, PORT | Where to listen, if that isn't 127.0.0.1:8080 |
+
+The admin adds each colleague with `POST /accounts`, and gets their token from `POST /accounts/:id/token`.
+
+The server migrates its database when it starts. Stop an older release first, since that would go on storing names by its own rules. Don't go back to one, since it would misread the stored names, and may ignore merges, fail on `serving_throughout`, or undo a merge without naming its records to recheck.
+
+## From records to verdicts
+- An **entity** is a person, an agency or a company.
+- A **term** is a person's unbroken spell at an agency (an appointment) or on a company's board (a directorship). It includes its first and last days. Someone who left and came back has two.
+- An **award** is a contract that an agency gave a company on one day.
+- A **record** is one thing that one source says about the dates of a term or an award. Those have no dates but what their records give them.
+- A **finding** says whether a person held both seats on the day of an award.
+
+A new record is pending until an editor accepts or rejects it, and only accepted records count. Nobody can reword or delete one. If an accepted record is wrong, an editor retracts it, and you enter it again.
+
+At most 200 records can be accepted at once about one award, or about one person's terms at one organization, counting across merges. Accepting another gets 409 `too_many_records`.
+
+### What a record says
+A record's `says` is what the source tells you about the term or the award.
+
+| `says` | Means that it |
+|-|-|
+| `started_in`, `ended_in`, `awarded_in` | Happened on some day of the period |
+| `started_by`, `ended_by`, `awarded_by` | Happened in the period or earlier. Enter "before 2019" as by 2018 |
+| `started_no_earlier_than`, `ended_no_earlier_than`, `awarded_no_earlier_than` | Happened in the period or later |
+| `serving_in`, `serving_by` | Was held on at least one day of the period |
+| `serving_throughout` | Was held for the whole of the period. It may have begun any time earlier, and ended any time later |
+
+### Periods
+A record's `period` is when the source says that it was. Enter it no more exactly than the source does, since a bare year stands for any of its days, and never just January first.
+
+| `period` | Could be any day of |
+|-|-|
+| `2019`, `2019-03`, `2019-03-14` | That year, month or day |
+| `spring 2019`, `summer 2019` | 1 March to 22 June, and 1 June to 24 September |
+| `autumn 2019` or `fall 2019`, `winter 2019/2020` | 1 September to 23 December, and 1 December to 21 March |
+| `2018-07..2019-06` | The range from the first day of one to the last of the other, with the earlier one first. Use it for a quarter, a fiscal year or a southern season |
+| `undated` | Any time, as for "a former director" |
+
+A year and a month that could also be a fiscal year, such as `2011-12` or `1905-06`, gets 400. Write `2011-12..2011-12` for the month, or the fiscal year's own months, as in `2011-07..2012-06`. So does a range whose ends differ and could both be fiscal years, such as `2005-06..2006-07`. Write exact days for the months, as in `2005-06-01..2006-07-31`, or the fiscal years' own months, as in `2005-07..2007-06`.
+
+**In any other range, such an end is a month.** So `2005-06..2008` begins in June 2005, and `2011-12..2011-12` is December, even if the source meant a fiscal year.
+
+### Serving in, or serving throughout
+Choose `serving_throughout` only if the source says that they served for all of the period, as in an annual report's "served throughout the year". If it only places them there, as in "a director in 2019" or "served during the year", choose `serving_in`. With `2019`, the first has them on the board for an award in September, and the second leaves that to confirm.
+
+- A range means all of it, so don't widen one because you're unsure of the dates. For a fiscal year, give its own months, as in `2018-07..2019-06`.
+- A source may mean the weather's season or the sun's, so only the days in both count. Those are 21 March to 31 May, 22 June to 31 August, 24 September to 30 November, and 23 December to the end of February. `spring 2019..summer 2019` is 21 March to 31 August.
+- With `undated` it narrows nothing.
+
+### Verdicts
+A finding is about one award and one person, and weighs all of their terms at its agency and its company. A term or an award is left out while no record about it is accepted, so there's no finding until the award, an appointment and a directorship each have one.
+
+| `verdict` | They held both seats on the day of the award |
+|-|-|
+| `certain` | For all the dates that the accepted sources allow |
+| `possible` | For some of them. `to_confirm` has the dates that could change the answer |
+| `ruled_out` | For none of them |
+| `blocked` | No dates fit the sources. `conflicting_record_ids` has those that disagree |
+
+A verdict is about the terms that have been entered, so `ruled_out` doesn't say that there was no other term. A finding's `record_ids` lists exactly the records that it used.
+
 ## The API
 Every route but `GET /healthz` needs a bearer token. An `editor` can do all that a `reporter` can, and an `admin` all that an editor can. A list is `{"items": […], "next": …}`, and takes `limit`, and `after` with the last page's `next`. To retry a write safely, send an `idempotency-key` header.
 
@@ -77,10 +150,17 @@ Every route but `GET /healthz` needs a bearer token. An `editor` can do all that
 | `GET /findings` | reporter | Filters: `award_id`, `person_id`, `agency_id`, `company_id`, `verdict`. With `verdict` a page may be empty and still have a `next` |
 | `GET /awards/:award_id/findings/:person_id` | reporter | Nothing. It has the finding, and its `records` in full |
 
+**A misspelled filter is ignored.** So `GET /findings?person=2` gets 200 with everyone's findings, since the filter is `person_id`.
+
+## Keeping one entry for each thing
+If a person, a term or an award is entered twice, its evidence is split, which can hide an overlap or a contradiction. So the service refuses the copies that it can recognize, and an editor can merge the rest.
+
 ### Names
-A name that's already entered for that kind gets 409 `name_taken`, whatever its case, spaces, invisible or control characters, or style of quotes. A search ignores the same. The letters i, I, ı and İ are all one, also where the dot is a separate mark (U+0307), so `AYŞE YILMAZ` is `Ayşe Yılmaz`.
+A name that's already entered for that kind gets 409 `name_taken`, whatever its case, spaces, invisible or control characters, or style of quotes. A search ignores the same. The letters i, I, ı and İ are all one, also where the dot is a separate mark (U+0307), so `AYŞE YILMAZ` is `Ayşe Yılmaz`. Tell namesakes apart in the name, as in `Ada Vale (born 1961)`.
 
 **Other accents count, even where capitals drop them,** as Greek ones do. So `ΝΙΚΟΣ ΠΑΠΑΣ` can be entered beside `Νίκος Παπάς`, and a search for one misses the other. Search for both spellings first, and merge any that's entered twice.
+
+One kind of old name escapes the check. If an earlier release stored a name with a Greek iota subscript, then an invisible character, then a separate accent, that name can be entered once more. Merge the two if it is.
 
 ### A second term
 If the person already has a term at that organization, whatever its title, `POST /terms` gets 409 `term_exists` with the ids of those terms, or of the first ten. If it's the same spell, enter your records about the term that's there. If it's a different one, send `"separate": true`. **Terms that are entered as separate are never checked against each other,** so a copy that's entered that way can hide a contradiction until it's merged.
@@ -100,45 +180,9 @@ The list has the ids, ascending, of the records that were entered while the merg
 
 **To correct a name,** enter the right one, and merge the wrong one into it. The wrong one stays in `also_known_as`. This won't mend only a name's case, spaces or style of quotes, since the right one then counts as taken.
 
-### What a record says
-| `says` | Means that it |
-|-|-|
-| `started_in`, `ended_in`, `awarded_in` | Happened on some day of the period |
-| `started_by`, `ended_by`, `awarded_by` | Happened in the period or earlier. Enter "before 2019" as by 2018 |
-| `started_no_earlier_than`, `ended_no_earlier_than`, `awarded_no_earlier_than` | Happened in the period or later |
-| `serving_in`, `serving_by` | Was held on at least one day of the period |
-| `serving_throughout` | Was held for the whole of the period. It may have begun any time earlier, and ended any time later |
-
-| `period` | Could be any day of |
-|-|-|
-| `2019`, `2019-03`, `2019-03-14` | That year, month or day |
-| `spring 2019`, `summer 2019` | 1 March to 22 June, and 1 June to 24 September |
-| `autumn 2019` or `fall 2019`, `winter 2019/2020` | 1 September to 23 December, and 1 December to 21 March |
-| `2018-07..2019-06` | The range from the first day of one to the last of the other, with the earlier one first. Use it for a quarter, a fiscal year or a southern season |
-| `undated` | Any time, as for "a former director" |
-
-A year and a month that could also be a fiscal year, such as `2011-12` or `1905-06`, gets 400. Write `2011-12..2011-12` for the month, or the fiscal year's own months, as in `2011-07..2012-06`. So does a range whose ends differ and could both be fiscal years, such as `2005-06..2006-07`. Write exact days for the months, as in `2005-06-01..2006-07-31`, or the fiscal years' own months, as in `2005-07..2007-06`.
-
-**In any other range, such an end is a month.** So `2005-06..2008` begins in June 2005, and `2011-12..2011-12` is December, even if the source meant a fiscal year.
-
-### Serving in, or serving throughout
-Choose `serving_throughout` only if the source says that they served for all of the period, as in an annual report's "served throughout the year". If it only places them there, as in "a director in 2019" or "served during the year", choose `serving_in`. With `2019`, the first has them on the board for an award in September, and the second leaves that to confirm.
-
-- A range means all of it, so don't widen one because you're unsure of the dates. For a fiscal year, give its own months, as in `2018-07..2019-06`.
-- A source may mean the weather's season or the sun's, so only the days in both count. Those are 21 March to 31 May, 22 June to 31 August, 24 September to 30 November, and 23 December to the end of February. `spring 2019..summer 2019` is 21 March to 31 August.
-- With `undated` it narrows nothing.
-
-### Verdicts
-A finding is about one award and one person, and weighs all of their terms at its agency and its company.
-
-| `verdict` | They held both seats on the day of the award |
-|-|-|
-| `certain` | For all the dates that the accepted sources allow |
-| `possible` | For some of them. `to_confirm` has the dates that could change the answer |
-| `ruled_out` | For none of them |
-| `blocked` | No dates fit the sources. `conflicting_record_ids` has those that disagree |
-
 ## What's proved, and what's tested
+`stet prove` checks the proofs, and `stet test --scripts` runs the tests. NOTES.md has the rules that must always hold, and the finer ones that this page leaves out. AGENTS.md says how to change the program.
+
 ### Proved
 The proofs cover the reasoning, from a record's words to the values in a reply. Fetching the right records and writing the JSON are only tested. The proofs say that an answer is right, and not that a request can't fail.
 
@@ -186,15 +230,17 @@ The database checks these on every write, whoever makes it, and tests try to bre
 Only the server checks the rest of `says`, and `period`. So enter records through the API: one that's added by plain SQL with other words makes each page that has it fail with 500, and can't be deleted. Merge through the API too, since only the server checks that a merge is allowed, and puts it into effect.
 
 ### Only tested
+Tests check each of these, but nothing proves them.
 - The days of a month, a day or a season, the rest of a range whose second end begins first, and which words are refused, such as a backward range or a month or a range that could be of fiscal years.
 - Which days `serving_throughout` establishes for a month, a day, a season or a range.
 - Everything between the database and the reasoning: who has a finding, that it gets all the accepted records about its award and terms and no others, and the JSON of the reply, with its lists in order and without repeats. The server is compared with a slow model (src/model.tests) after drawn entries, acceptances, rejections and retractions among several people, agencies and companies. The model's sources name only five days, so years and seasons go through the routes in fixed stories alone.
 - That findings under merges are as if everything had been entered under the kept ids, and that an undo leaves them as if its merge had never been made. The server is compared with the same model after drawn merges and undos, which also covers their refusals, `merge_ids`, `also_known_as` and `records_to_recheck`.
 - Paging and filters.
-- Which names count as the same.
+- Which names count as the same, and which text is refused as blank or too long.
 - That a term is marked as separate only when its request says so, and which terms a refusal names.
 - That the list of accounts has no token or hash.
 - Roles, retries, records, reviews, merges and undos that race, and a token that's replaced during a request.
+- That the server won't start, or create a table, without an ADMIN_TOKEN of at least 16 bytes.
 - Upgrading a database that has pasted or Turkish names, twins to merge, standing and undone merges, a doubled term, fiscal years, a backward range or a token for account 1.
 - The limit of 200 accepted records, and the largest findings and merges, on the built server.
 - That findings are listed within 2 s on a desk of 200,000 awards, straight after a merge, an undo or an import, with no upkeep of the database. That script needs `psql`.
