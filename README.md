@@ -76,7 +76,7 @@ The server migrates its database when it starts. Stop an older release first, si
 - A **record** is one thing that one source says about the dates of a term or an award. Those have no dates but what their records give them.
 - A **finding** says whether a person held both seats on the day of an award.
 
-A new record is pending until an editor accepts or rejects it, and only accepted records count. Nobody can reword or delete one. If an accepted record is wrong, an editor retracts it, and you enter it again.
+A new record is pending until an editor accepts or rejects it, and only accepted records count. Nobody can reword or delete one. If an accepted record is wrong, an editor retracts it, and you enter it again. Entities, terms and awards can't be changed or deleted either, so to drop a mistaken term or award from findings, retract its records.
 
 At most 200 records can be accepted at once about one award, or about one person's terms at one organization, counting across merges. Accepting another gets 409 `too_many_records`.
 
@@ -88,7 +88,7 @@ A record's `says` is what the source tells you about the term or the award.
 | `started_in`, `ended_in`, `awarded_in` | Happened on some day of the period |
 | `started_by`, `ended_by`, `awarded_by` | Happened in the period or earlier. Enter "before 2019" as by 2018 |
 | `started_no_earlier_than`, `ended_no_earlier_than`, `awarded_no_earlier_than` | Happened in the period or later |
-| `serving_in`, `serving_by` | Was held on at least one day of the period |
+| `serving_in`, `serving_by` | Was held on at least one day of the period. If a source only says that they had joined by then, use `started_by` |
 | `serving_throughout` | Was held for the whole of the period. It may have begun any time earlier, and ended any time later |
 
 ### Periods
@@ -126,7 +126,7 @@ A finding is about one award and one person, and weighs all of their terms at it
 A verdict is about the terms that have been entered, so `ruled_out` doesn't say that there was no other term. A finding's `record_ids` lists exactly the records that it used.
 
 ## The API
-Every route but `GET /healthz` needs a bearer token. An `editor` can do all that a `reporter` can, and an `admin` all that an editor can. A list is `{"items": […], "next": …}`, and takes `limit`, and `after` with the last page's `next`. To retry a write safely, send an `idempotency-key` header.
+Every route but `GET /healthz` needs a bearer token. The whole desk shares its research, so anyone with a token can read all of it. An `editor` can do all that a `reporter` can, and an `admin` all that an editor can. A list is `{"items": […], "next": …}`, and takes `limit`, and `after` with the last page's `next`. To retry a write safely, send an `idempotency-key` header.
 
 | Route | Who | Takes |
 |-|-|-|
