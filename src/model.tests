@@ -1,6 +1,6 @@
-// A slow model of the whole desk, for main.tests to compare the server with. It's written from
-// NOTES.md and README.md, and calls none of the server's reasoning. Its days are those of the small
-// world in samples.tests, where day 2 is 2 March 2019.
+// A slow model of the whole desk, for scenes/trials.tests to compare the server with. It's written
+// from NOTES.md and README.md, and calls none of the server's reasoning. Its days are those of the
+// small world in samples.tests, where day 2 is 2 March 2019.
 import json { Json }
 import ./narrowing { Statement, Tenure }
 import ./samples { last_day, tenures_allowed_by }

@@ -1,15 +1,21 @@
 // What the database refuses. These statements go around the routes, as a mistaken new route or a
-// script might.
+// script might. The admin's account is 1, the reporter's is 2 and the editor's is 3.
 import sql
 import server/scenarios
 import ../narrowing { Says }
 import ./helpers {
-  a_vale, accepted_by_editor, ada, add_entity, appointment, breaks, contract, directorship,
-  dredging_company, harbor_authority, open_desk, open_split_career, run_sql, undone_by_editor,
-  vales_directorship, with_server,
+  a_vale, accepted_by_editor, ada, add_entity, appointment, contract, directorship,
+  dredging_company, harbor_authority, open_desk, open_split_career, run_sql, vales_directorship,
+  with_server,
 }
 
 with scenarios
+
+// Naming the rule keeps a test from passing because something else refused the statement.
+fn breaks(rule: Str, statement: sql.Statement) -> Bool {
+  _ = run_sql(statement) catch e { return "{e.detail()}".contains(rule) }
+  false
+}
 
 type Tampering {}
 
@@ -241,6 +247,9 @@ test "the database keeps who accepted a record and when, and makes a retraction 
 }
 
 // ## Merges
+
+const undone_by_editor: Sql =
+  "status = 'undone', undone_by = 3, undone_at = now(), undo_reason = 'Not the same'"
 
 test "the database refuses to reword or delete a merge, or to credit a reporter with one" {
   with_server(() => {

@@ -69,12 +69,6 @@ pub fn add_entity(client: TestClient, kind: Str, name: Str) -> Reply {
   client.post("/entities", json.object().put("kind", kind).put("name", name).finish())
 }
 
-// The names that a search finds.
-pub fn search(part: Str) -> List<Text> {
-  page = admin().get("/entities?name={part.percent_encode()}")
-  json.parse(page.body).at("items").items().map(item => item.at("name").text())
-}
-
 data TermBody is Json {
   kind: Text,
   person_id: Int,
@@ -179,6 +173,12 @@ pub fn Desk.undo(self, merge_id: Int) -> Reply {
 }
 
 // ## Reading research
+
+// The names that a search finds.
+pub fn search(part: Str) -> List<Text> {
+  page = admin().get("/entities?name={part.percent_encode()}")
+  json.parse(page.body).at("items").items().map(item => item.at("name").text())
+}
 
 // The ids in a list, whose path already has a query.
 pub fn Desk.ids_listed(self, path: Str) -> List<Int> {
@@ -288,14 +288,5 @@ pub fn run_sql(statement: sql.Statement) -> Int {
   with db.Pool = db.new_pool(), db.Db = test_db.of_scene() { db.execute(statement) }
 }
 
-// Naming the rule keeps a test from passing because something else refused the statement.
-pub fn breaks(rule: Str, statement: sql.Statement) -> Bool {
-  _ = run_sql(statement) catch e { return "{e.detail()}".contains(rule) }
-  false
-}
-
 // Account 3 is the desk's editor.
 pub const accepted_by_editor: Sql = "status = 'accepted', reviewed_by = 3, reviewed_at = now()"
-
-pub const undone_by_editor: Sql =
-  "status = 'undone', undone_by = 3, undone_at = now(), undo_reason = 'Not the same'"
